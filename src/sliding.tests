@@ -1,0 +1,58 @@
+import ./vehicles { AxleLoad, Spacing }
+
+fn trailer_of(loads: [AxleLoad], spacings: [Spacing]) -> Vehicle {
+  Vehicle { axle_loads_kn: copy loads, axle_spacings_m: copy spacings }
+}
+
+test "the peak on a triangular line has the heavy axle over the apex" {
+  line = Line { length: 8, ordinates: [0.0, 1.0, 0.0] }
+  expect find_peak(line, trailer_of([40, 100], [2]))
+    == Peak { strain: 120.0, position: Position { direction: :a_to_b, travel_mm: 6000 } }
+}
+
+test "the worse direction is the one that's reported" {
+  line = Line { length: 8, ordinates: [0.0, 0.25, 0.5, 1.0, 0.0] }
+  expect find_peak(line, trailer_of([40, 100], [2]))
+    == Peak { strain: 120.0, position: Position { direction: :b_to_a, travel_mm: 4000 } }
+}
+
+test "compression is the peak when it's greater than tension" {
+  line = Line { length: 4, ordinates: [0.0, 1.0, 0.0, -2.0, 0.0] }
+  expect find_peak(line, trailer_of([10], [])).strain == -20.0
+}
+
+test "a trailer longer than the bridge can peak after its front has left" {
+  line = Line { length: 4, ordinates: [0.0, 1.0, 0.0] }
+  expect find_peak(line, trailer_of([10, 20, 90], [10, 10]))
+    == Peak { strain: 90.0, position: Position { direction: :a_to_b, travel_mm: 22_000 } }
+}
+
+type Small = Int where 1 <= it <= 30
+
+// A sum of straight pieces peaks at a corner, where some axle is over some node. So this model
+// tries only those positions, in whole numbers. Nodes and axles are on a grid of 0.1 m.
+test "the peak matches a search of the corners" (
+  inner: [i8; 6],
+  front_load: Small,
+  rear: [(Small, Small); 3],
+) {
+  heights = [0] + inner.map(height => Int(height)) + [0]
+  var axles: List<(Int, Int)> = [(front_load, 0)]
+  for (load, gap) in rear { axles.push((load, axles[axles.size - 1].1 + gap)) }
+
+  var greatest = 0
+  for front in -100..110 {
+    for sign in [-1, 1] {
+      strain = axles.sum(((load, offset)) => load * (heights.get(front + sign * offset) else 0))
+      greatest = max(greatest, strain.abs())
+    }
+  }
+
+  line = Line { length: 0.7, ordinates: heights.map(height => F64(height)) }
+  trailer = Vehicle {
+    axle_loads_kn: axles.map(((load, _)) => AxleLoad.units(load * 1_000_000)),
+    axle_spacings_m: rear.map(((_, gap)) => Spacing.units(gap * 100)),
+  }
+
+  expect find_peak(line, trailer).strain.abs().is_near(F64(greatest), 1e-6)
+}
