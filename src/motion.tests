@@ -1,0 +1,31 @@
+fn fixes_of(pairs: [(F64, F64)]) -> List<Fix> {
+  pairs.map(((time, travel)) => Fix { time, travel })
+}
+
+test "a braking truck is followed between the detectors, on any clock" {
+  clock = each(0.0, -50.0, 1.8e9)
+
+  // The truck has gone 10 t - t^2 meters.
+  fixes = fixes_of([(clock, 0.0), (clock + 0.5, 4.75), (clock + 3.0, 21.0), (clock + 4.0, 24.0)])
+  motion = fit(fixes) else panic("the fixes are exact")
+  expect motion.travel(clock + 2.0).is_near(16.0, 1e-9)
+  expect motion.mean_speed().is_near(6.0, 1e-9)
+}
+
+test "two fixes give a constant speed" {
+  motion = fit(fixes_of([(1.0, 0.0), (3.0, 20.0)])) else panic("the fixes are exact")
+  expect motion.travel(1.5).is_near(5.0, 1e-9)
+}
+
+test "a truck that waited on the bridge has no motion" {
+  expect fit(fixes_of([(0.0, 0.0), (0.4, 4.0), (6.0, 20.0), (6.4, 24.0)])) is none
+}
+
+test "a motion may not overshoot and come back" {
+  expect fit(fixes_of([(0.0, 0.0), (0.5, 4.75), (3.0, 21.0), (6.0, 24.0)])) is none
+}
+
+test "fixes that take no time have no motion" {
+  expect fit([]) is none
+  expect fit(fixes_of([(1.0, 0.0), (1.0, 20.0)])) is none
+}
