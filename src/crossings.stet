@@ -1,0 +1,121 @@
+// Turns a recording into a crossing, which is strain against position, or else rejects it.
+import math
+import ./lines { BridgeLength, Direction }
+import ./motion { Fix, Motion }
+import ./recordings { Sample, pulse_times }
+import ./vehicles { Vehicle, in_meters }
+
+// The gauge's zero is taken from this many seconds on each side of the crossing.
+const zero_window = 2.0
+
+// The strain under the truck has to be more than this many times that of the empty bridge, in RMS.
+const least_signal_to_noise = 2.0
+
+// One drive of a test truck over the bridge, as it was recorded.
+pub data Run { name: Text, truck: Vehicle, samples: List<Sample> }
+
+pub type Rejection = axle_count(declared: Int, at_a: Int, at_b: Int) | unsteady_motion | no_response
+
+// A strain above the gauge's zero, when the front axle had gone `travel` meters. `stretch` is the
+// distance that this point stands for, so that a slow crossing doesn't count for more than a fast
+// one.
+pub data Point { travel: F64, stretch: F64, strain: F64 }
+
+// Only `accept` makes one of these, and lines are fitted to nothing else.
+pub type Crossing {
+  pub readonly run: Run,
+  pub readonly direction: Direction,
+  pub readonly speed: F64,
+  pub readonly points: List<Point>,
+}
+  claim has_declared_axle_count(@run)
+
+pub spec fn has_declared_axle_count(run: Run) -> Bool {
+  pulse_times(run.samples, :a).size == run.truck.axle_loads_kn.size
+    and pulse_times(run.samples, :b).size == run.truck.axle_loads_kn.size
+}
+
+pub fn accept(take run: Run, length: BridgeLength) -> Crossing {
+  claim (fails Rejection.axle_count(_, _, _)) == not has_declared_axle_count(old run)
+  claim if succeeds { identical(result.run, old run) }
+
+  at_a = pulse_times(run.samples, :a)
+  at_b = pulse_times(run.samples, :b)
+  declared = run.truck.axle_count()
+  if at_a.size != declared or at_b.size != declared {
+    fail Rejection.axle_count(declared, at_a.size, at_b.size)
+  }
+
+  direction: Direction = if at_a[0] < at_b[0] { :a_to_b } else { :b_to_a }
+  fixes = match direction {
+    :a_to_b => fixes_from(run.truck, at_a, at_b, length)
+    :b_to_a => fixes_from(run.truck, at_b, at_a, length)
+  }
+
+  fitted = motion.fit(fixes) else fail Rejection.unsteady_motion
+  points = response(run.samples, fitted) else fail Rejection.no_response
+  Crossing { run, direction, speed: fitted.mean_speed(), points }
+}
+
+fn fixes_from(truck: Vehicle, entries: [F64], exits: [F64], length: BridgeLength) -> List<Fix> {
+  var fixes = List<Fix>()
+  for index, axle in truck.axles() {
+    fixes.push(Fix { time: entries[index], travel: axle.offset })
+    fixes.push(Fix { time: exits[index], travel: axle.offset + in_meters(length) })
+  }
+
+  fixes
+}
+
+// Returns the points at which the truck was on the bridge, or none if they don't stand out from the
+// gauge's noise. A dead gauge would otherwise pass for a very stiff bridge.
+fn response(samples: [Sample], fitted: Motion) -> List<Point>? {
+  // Every pulse is inside the recording, so there are samples both before and after these.
+  first = samples.partition_point(sample => sample.time_s <= fitted.start)
+  end = samples.partition_point(sample => sample.time_s < fitted.end)
+  if first >= end { return none }
+
+  before = samples[..first].filter(s => s.time_s >= samples[first - 1].time_s - zero_window)
+  after = samples[end..].filter(s => s.time_s <= samples[end].time_s + zero_window)
+  zero = Zero.between(before, after)
+  noise = zero.mean_square(before + after)
+  if zero.mean_square(samples[first..end]) <= least_signal_to_noise.powi(2) * noise { return none }
+
+  var points = List<Point>()
+  for index in first..end {
+    previous = fitted.travel(max(samples[index - 1].time_s, fitted.start))
+    next = fitted.travel(min(samples[index + 1].time_s, fitted.end))
+    points.push(Point {
+      travel: fitted.travel(samples[index].time_s),
+      stretch: (next - previous) / 2.0,
+      strain: zero.strain_above(samples[index]),
+    })
+  }
+
+  points
+}
+
+// What the gauge reads on the empty bridge. It drifts with temperature, by `drift` each second.
+type Zero { time: F64, strain: F64, drift: F64 }
+
+fn Zero.between(before: [Sample], after: [Sample]) -> Zero {
+  time = mean(before, sample => sample.time_s)
+  strain = mean(before, sample => sample.strain_ue)
+  rise = mean(after, sample => sample.strain_ue) - strain
+  Zero { time, strain, drift: rise / (mean(after, sample => sample.time_s) - time) }
+}
+
+fn Zero.strain_above(self, sample: Sample) -> F64 {
+  sample.strain_ue - @strain - @drift * (sample.time_s - @time)
+}
+
+fn Zero.mean_square(self, samples: [Sample]) -> F64 {
+  mean(samples, sample => @strain_above(sample).powi(2))
+}
+
+// Summing differences from the first value keeps the digits of Unix times, and is exact for a gauge
+// that's stuck.
+fn mean(samples: [Sample], value: fn(Sample) -> F64) -> F64 {
+  first = value(samples[0])
+  first + math.sum_of(samples, sample => value(sample) - first) / F64(samples.size)
+}

@@ -1,0 +1,66 @@
+// A simulated bridge whose true influence line is known. It uses none of the program's arithmetic.
+import random
+import ./crossings { Run }
+import ./lines { BridgeLength }
+import ./recordings { Sample }
+import ./vehicles { Vehicle }
+
+pub const bridge_length: BridgeLength = 12
+
+pub const van = Vehicle { axle_loads_kn: [40, 70], axle_spacings_m: [3.2] }
+pub const tipper = Vehicle { axle_loads_kn: [60, 95, 95], axle_spacings_m: [3.8, 1.35] }
+
+// A simple span, whose gauge is 4 m from end A and reads 0.8 microstrain per kN there.
+pub fn true_line(spot: F64) -> F64 { max(0.0, min(0.2 * spot, 0.1 * (12.0 - spot))) }
+
+fn spots_of(truck: Vehicle, travel: F64, is_from_b: Bool) -> List<F64> {
+  List.filled_by(truck.axle_loads_kn.size, axle => {
+    gone = travel - F64(truck.axle_spacings_m[..axle].sum().units) / 1000.0
+    if is_from_b { 12.0 - gone } else { gone }
+  })
+}
+
+pub fn true_strain(truck: Vehicle, travel: F64, is_from_b: Bool = false) -> F64 {
+  var strain = 0.0
+  for axle, spot in spots_of(truck, travel, is_from_b) {
+    strain += F64(truck.axle_loads_kn[axle].units) / 1e6 * true_line(spot)
+  }
+
+  strain
+}
+
+pub data Drive {
+  truck: Vehicle = tipper,
+  speed: F64 = 8.0,
+  acceleration: F64 = 0.0,
+  is_from_b: Bool = false,
+  gain: F64 = 1.0,
+  zero: F64 = 0.0,
+  drift: F64 = 0.0,
+  noise: F64 = 0.0,
+  seed: u64 = 0,
+}
+
+fn pulses(spots: [F64], detector: F64) -> F64 {
+  spots.sum(spot => (-((spot - detector) / 0.25).powi(2)).exp())
+}
+
+// Records at 100 Hz, from 3 m before the bridge until the rear axle is 3 m beyond it.
+pub fn Drive.run(self, name: Str = "run") -> Run {
+  var rng = random.new(@seed), samples = List<Sample>()
+  loop {
+    time = F64(samples.size) / 100.0
+    travel = -3.0 + time * (@speed + time * @acceleration / 2.0)
+    if travel > 15.0 + F64(@truck.axle_spacings_m.sum().units) / 1000.0 { break }
+    spots = spots_of(@truck, travel, @is_from_b)
+    strain = @gain * true_strain(@truck, travel, @is_from_b)
+    samples.push(Sample {
+      time_s: time,
+      strain_ue: strain + @zero + @drift * time + @noise * rng.normal(),
+      detector_a: pulses(spots, 0.0),
+      detector_b: pulses(spots, 12.0),
+    })
+  }
+
+  Run { name, truck: @truck, samples }
+}
