@@ -1,0 +1,82 @@
+// Decides which runs count, and recovers the influence line if there are enough of them.
+import ./crossings { Crossing, Rejection, Run, has_declared_axle_count }
+import ./fitting { Smoothing }
+import ./lines { BridgeLength, Line }
+
+pub type Reason = unusable(Rejection) | repeat_of(Text)
+pub data Rejected { name: Text, reason: Reason }
+
+pub type Screening {
+  pub readonly length: BridgeLength,
+  pub readonly accepted: List<Crossing>,
+  pub readonly rejected: List<Rejected>,
+}
+  claim are_distinct(@accepted)
+
+// Two real crossings never give the same strain readings, so a match is one recording under two
+// names, even if its clock or its declared truck differs.
+fn is_same_recording(one: Run, other: Run) -> Bool {
+  claim if one.samples == other.samples { result }
+
+  one.samples.size == other.samples.size
+    and every index, sample in one.samples { sample.strain_ue == other.samples[index].strain_ue }
+}
+
+spec fn are_distinct(given: [Crossing]) -> Bool {
+  every later in 0..given.size {
+    every earlier in 0..later { not is_same_recording(given[earlier].run, given[later].run) }
+  }
+}
+
+pub fn screen(runs: [Run], length: BridgeLength) -> Screening {
+  claim result.accepted.size + result.rejected.size == runs.size
+  claim every run in runs {
+    if not has_declared_axle_count(run) { result.rejected.any(each => each.name == run.name) }
+  }
+
+  var accepted = List<Crossing>(), rejected = List<Rejected>()
+  for run in runs {
+    crossing = crossings.accept(run, length) catch rejection {
+      rejected.push(Rejected { name: run.name, reason: :unusable(rejection) })
+      continue
+    }
+
+    if accepted.first_where(earlier => is_same_recording(earlier.run, crossing.run))
+        is some(first) {
+      rejected.push(Rejected { name: run.name, reason: :repeat_of(first.run.name) })
+    } else {
+      accepted.push(crossing)
+    }
+  }
+
+  Screening { length, accepted, rejected }
+}
+
+pub type Refusal = too_few_crossings(accepted: Int) | unsolvable
+
+// Only `recover` makes one of these, and every prediction needs one. `line` is fitted to all of the
+// crossings together, and each of `own_lines` to the crossing with the same index.
+pub type Recovery {
+  pub readonly crossings: List<Crossing>,
+  pub readonly smoothing: Smoothing,
+  pub readonly line: Line,
+  pub readonly own_lines: List<Line>,
+}
+  claim @crossings.size >= 2 and are_distinct(@crossings)
+
+pub fn recover(screening: Screening, smoothing: Smoothing) -> Recovery {
+  claim (fails Refusal.too_few_crossings(_)) == (screening.accepted.size < 2)
+  claim if succeeds { identical(result.crossings, screening.accepted) }
+
+  accepted = screening.accepted
+  if accepted.size < 2 { fail Refusal.too_few_crossings(accepted.size) }
+
+  line = fitting.fit(accepted, screening.length, smoothing) else fail Refusal.unsolvable
+  var own_lines = List<Line>()
+  for index in 0..accepted.size {
+    alone = accepted[index..index + 1]
+    own_lines.push(fitting.fit(alone, screening.length, smoothing) else fail Refusal.unsolvable)
+  }
+
+  Recovery { crossings: accepted, smoothing, line, own_lines }
+}
