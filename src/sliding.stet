@@ -23,14 +23,19 @@ fn strain_at(line: Line, axles: [Axle], position: Position) -> F64 {
 // Finds the strain of greatest magnitude, whether in tension or compression. If positions tie, the
 // first wins, and A to B comes before B to A.
 pub fn find_peak(line: Line, trailer: Vehicle) -> Peak {
-  claim identical(result.strain, strain_at(line, trailer.axles(), result.position))
-  claim never_exceeds(line, trailer.axles(), :a_to_b, passage_mm(line, trailer), result.strain)
-  claim never_exceeds(line, trailer.axles(), :b_to_a, passage_mm(line, trailer), result.strain)
+  claim is_peak(result, line, trailer)
 
   axles = trailer.axles()
   forward = find_peak_one_way(line, axles, :a_to_b, passage_mm(line, trailer))
   backward = find_peak_one_way(line, axles, :b_to_a, passage_mm(line, trailer))
   if backward.strain.abs() > forward.strain.abs() { backward } else { forward }
+}
+
+// The peak's position gives its strain, and no position gives a greater one.
+pub spec fn is_peak(peak: Peak, line: Line, trailer: Vehicle) -> Bool {
+  identical(peak.strain, strain_at(line, trailer.axles(), peak.position))
+    and never_exceeds(line, trailer.axles(), :a_to_b, passage_mm(line, trailer), peak.strain)
+    and never_exceeds(line, trailer.axles(), :b_to_a, passage_mm(line, trailer), peak.strain)
 }
 
 spec fn never_exceeds(
@@ -58,4 +63,31 @@ fn find_peak_one_way(line: Line, axles: [Axle], direction: Direction, end_mm: In
   }
 
   peak
+}
+
+// The line with the index `highest` gives `strain` more than the one with the index `lowest`.
+pub data Gap { strain: F64, highest: Int, lowest: Int }
+
+// Finds the most by which two of the lines differ about the trailer's strain at any one position.
+// The lines all have to be of one length.
+pub fn find_widest_gap(rivals: [Line], trailer: Vehicle) -> Gap {
+  require rivals.size >= 2
+
+  axles = trailer.axles()
+  var widest = Gap { strain: 0.0, highest: 0, lowest: 1 }, strains = List<F64>()
+  for direction in Direction.all {
+    for travel_mm in 0..passage_mm(rivals[0], trailer) {
+      strains.clear()
+      for line in rivals {
+        strains.push(strain_at(line, axles, Position { direction, travel_mm }))
+      }
+
+      highest = strains.find_max_by(strain => strain) else panic("there are lines")
+      lowest = strains.find_min_by(strain => strain) else panic("there are lines")
+      gap = strains[highest] - strains[lowest]
+      if gap > widest.strain { widest = Gap { strain: gap, highest, lowest } }
+    }
+  }
+
+  widest
 }

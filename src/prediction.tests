@@ -1,0 +1,51 @@
+import ./crossings { Run }
+import ./test_bridge { Drive, bridge_length, tipper, van }
+
+const low_loader = Vehicle {
+  axle_loads_kn: [70, 110, 110, 120, 120, 120, 120],
+  axle_spacings_m: [3.6, 1.4, 8, 1.5, 1.5, 1.5],
+}
+
+fn predicted(runs: [Run], trailer: Vehicle) -> Prediction {
+  predict(recovery.recover(recovery.screen(runs, bridge_length), 0.12), trailer)
+}
+
+// With an inner axle over the gauge, the rear bogie gives 120 * (0.5 + 0.8 + 0.65 + 0.5) = 294.
+test "noisy crossings predict the real strain under a long trailer" {
+  runs = [
+    Drive { noise: 1.0, seed: 1, zero: 50.0 }.run(),
+    Drive { noise: 1.0, seed: 2, truck: van, is_from_b: true, drift: 1.0 }.run(),
+  ]
+  peak = predicted(runs, low_loader).peak
+  expect peak.strain.is_near(294.0, 2.0)
+
+  // The two directions tie. Smoothing moves a lopsided corner, by less than its own length.
+  true_travel = if peak.position.direction == :a_to_b { 20.0 } else { 22.5 }
+  expect peak.position.travel().is_near(true_travel, 0.12)
+}
+
+test "a crossing that reads a tenth higher disagrees by a tenth of the strain" {
+  runs = [Drive {}.run(), Drive { gain: 1.1 }.run(), Drive { gain: 1.05 }.run()]
+  prediction = predicted(runs, low_loader)
+  gap = prediction.disagreement
+  expect gap.strain.is_near(0.1 * prediction.peak.strain / 1.05, 0.01)  // The mean gain is 1.05.
+  expect gap.highest == 1 and gap.lowest == 0
+}
+
+test "a heavier load is an extrapolation even if it strains the bridge less" {
+  spread_out = Vehicle { axle_loads_kn: [63, 63, 63, 63], axle_spacings_m: [13, 13, 13] }
+  runs = [Drive {}.run(), Drive { speed: 10.0 }.run()]
+  heavier = predicted(runs, spread_out)
+  tested = predicted(runs, tipper)
+  expect heavier.peak.strain < tested.peak.strain / 2.0
+  expect heavier.excess.is_extrapolation() and not tested.excess.is_extrapolation()
+}
+
+test "a truck whose crossing was rejected wasn't tested" {
+  runs = [
+    Drive { truck: van }.run(),
+    Drive { truck: van, speed: 10.0 }.run(),
+    Run { ..Drive {}.run(), truck: low_loader },
+  ]
+  expect predicted(runs, tipper).excess.is_extrapolation()
+}
