@@ -1,0 +1,48 @@
+// Reads a survey's folder, and a proposed trailer's file.
+import io
+import json { Json }
+import ./crossings { Run }
+import ./lines { BridgeLength }
+import ./recordings
+import ./vehicles { Vehicle }
+
+// The contents of survey.json.
+data Plan { length_m: BridgeLength, trucks: Map<Text, Vehicle>, crossings: List<Entry> }
+data Entry { file: Text, truck: Text }
+
+Plan is Json
+
+pub data Survey { length: BridgeLength, runs: List<Run> }
+
+// The message names the file, and says what's wrong with it.
+pub data BadInput { message: Text }
+
+pub fn read_survey(folder: Path) -> Survey {
+  plan_path: Path = "{folder}/survey.json"
+  plan = read_json<Plan>(plan_path)
+  var runs = List<Run>()
+  for entry in plan.crossings {
+    truck = plan.trucks.get(entry.truck)
+      else fail bad_input(plan_path, "no truck is named {json.quote(entry.truck)}")
+    path = folder.resolve_inside(entry.file) catch _ {
+      fail bad_input(plan_path, "{json.quote(entry.file)} isn't inside the survey's folder")
+    }
+
+    text = read_text(path)
+    samples = recordings.parse(text) catch e { fail bad_input(path, "{e}") }
+    runs.push(Run { name: entry.file, truck, samples })
+  }
+
+  Survey { length: plan.length_m, runs }
+}
+
+fn read_json<T: Json + Owned>(path: Path) -> T {
+  text = read_text(path)
+  json.decode_strict<T>(text) catch e { fail bad_input(path, "{e}") }
+}
+
+fn read_text(path: Path) -> Text {
+  io.read_text(path) catch e { fail BadInput { message: "{e.unquoted()}" } }
+}
+
+fn bad_input(path: Path, problem: Str) -> BadInput { BadInput { message: "{path}: {problem}" } }
