@@ -4,38 +4,53 @@ import system
 import ./fitting { Smoothing }
 import ./recovery { Recovery, Refusal, Screening }
 import ./reports
-import ./surveys { BadInput, Survey }
+import ./surveys { BadInput }
 
-// Recovers a bridge's influence line from test truck crossings. SURVEY is a folder that holds
-// survey.json and the recordings that it lists.
+// Recovers a bridge's influence line from test truck crossings, and predicts a trailer's strain.
+// SURVEY is a folder that holds survey.json and its recordings. TRAILER is a JSON file.
 data Options {
   smoothing: Smoothing?,  // smooth over this length (default: 1% of the bridge, at most 0.2 m)
   command: Command,
 }
 
 type Command =
-  | line(survey: cli.File)  // print the influence line as CSV
+  | predict(survey: cli.File, trailer: cli.File)  // report the peak strain under a trailer
+  | line(survey: cli.File)                        // print the influence line as CSV
 
 Options is cli.Cli { smoothing as "--smoothing METERS", command as "COMMAND" }
 
 fn print_message(message: Str) { Log.line("influence: {system.unquoted_line(message)}") }
 
-// Rejections go to standard error, so that they're seen even if there's no result.
-fn screen(survey: Survey) -> Screening {
-  screening = recovery.screen(survey.runs, survey.length)
+fn print_rejections(screening: Screening) {
   for rejected in screening.rejected { print_message(reports.rejection(rejected)) }
-  screening
 }
 
-fn recover(screening: Screening, smoothing: Smoothing?) -> Recovery {
-  recovery.recover(screening, smoothing else fitting.default_smoothing(screening.length))
+fn screen(folder: Path) -> Screening {
+  survey = surveys.read_survey(folder)
+  recovery.screen(survey.runs, survey.length)
+}
+
+fn recover(screening: Screening, chosen: Smoothing?) -> Recovery {
+  smoothing = chosen else fitting.default_smoothing(screening.length)
+  recovery.recover(screening, smoothing) catch refusal {
+    print_rejections(screening)
+    fail refusal
+  }
 }
 
 fn run(options: Options) {
   match options.command {
+    :predict(folder, trailer_file) => {
+      trailer = surveys.read_trailer(trailer_file.path())
+      screening = screen(folder.path())
+      recovered = recover(screening, options.smoothing)
+      io.write_stdout(reports.assessment(recovered, screening.rejected, trailer))
+    }
     :line(folder) => {
-      screening = screen(surveys.read_survey(folder.path()))
-      io.write_stdout(reports.line_table(recover(screening, options.smoothing).line))
+      screening = screen(folder.path())
+      recovered = recover(screening, options.smoothing)
+      print_rejections(screening)
+      io.write_stdout(reports.line_table(recovered.line))
     }
   }
 }

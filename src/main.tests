@@ -84,3 +84,61 @@ test "bad input is named, and exits with 2" with scenarios {
     expect run_command("line s --smoothing 0").exit_code == 2
   })
 }
+
+fn predict(loads: Str, spacings: Str) -> CommandResult {
+  write_file("t.json", "\{\"axle_loads_kn\": [{loads}], \"axle_spacings_m\": [{spacings}]}")
+  run_command("predict s t.json")
+}
+
+// The true peak is 200 * 0.8 + 100 * 0.6 = 220, with the front axle 6 m past A. The tipper read a
+// tenth high once, so the fit is 5% above that, and the crossings disagree by 22. Smoothing takes
+// 1.3% off both.
+test "predict reports the peak, its position and the disagreement" with scenarios {
+  with_survey([("1.csv", "tipper"), ("3.csv", "tipper"), ("2.csv", "tipper")], () => {
+    report = """
+      EXTRAPOLATION: the gross weight and an axle load are above any tested
+
+      Peak strain     227.9 microstrain
+      Position        driving A to B, front axle 6.02 m past end A
+      Disagreement    21.7 microstrain (9.5% of the peak), between 3.csv and 1.csv
+      Trailer         300 kN gross, heaviest axle 200 kN
+      Tested up to    250 kN gross, heaviest axle 95 kN
+      Influence line  peak 0.8263 microstrain/kN, 4.08 m from A (smoothing 0.12 m)
+
+      Crossing  Direction   Gross      Speed  Recorded peak  Misfit
+      1.csv     A to B     250 kN  28.8 km/h          156.0    5.0%
+      3.csv     A to B     250 kN  21.6 km/h          171.8    4.5%
+
+      2.csv is rejected: 3 axles declared, but 2 detected at A and 2 at B
+
+      """
+    expect predict("100, 200", "2") == CommandResult { stdout: report }
+  })
+}
+
+test "the first line says how a load is heavier than those tested" with scenarios {
+  (loads, label) = each(
+    ("60, 95, 95", "Within the tested weights"),
+    ("60.001, 95, 95", "EXTRAPOLATION: the gross weight is above any tested"),
+    ("1, 1, 95.001", "EXTRAPOLATION: an axle load is above any tested"),
+  )
+  with_survey([("1.csv", "tipper"), ("2.csv", "van")], () => {
+    result = predict(loads, "20, 20")
+    expect result.exit_code == 0 and result.stdout.lines()[0] == label
+  })
+}
+
+test "there's no prediction when only one crossing is left" with scenarios {
+  with_survey([("1.csv", "tipper"), ("2.csv", "tipper")], () => {
+    expect predict("10", "") == failure(1, [
+      "2.csv is rejected: 3 axles declared, but 2 detected at A and 2 at B",
+      "no result: it takes at least 2 accepted crossings, and this survey has 1",
+    ])
+  })
+}
+
+test "a trailer with a missing spacing is refused" with scenarios {
+  with_survey([("1.csv", "tipper"), ("2.csv", "van")], () => {
+    expect predict("10, 10", "") == failure(2, ["t.json: needs one more axle load than spacings"])
+  })
+}

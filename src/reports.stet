@@ -1,8 +1,110 @@
 // Words the results for the assessor.
 import printf
+import unicode
+import ./fitting
 import ./lines { Line }
 import ./motion
-import ./recovery { Reason, Refusal, Rejected }
+import ./prediction { Prediction, is_heavier_than_tested }
+import ./recovery { Reason, Recovery, Refusal, Rejected }
+import ./sliding { Position }
+import ./vehicles { Excess, Kilonewtons, Vehicle }
+
+pub fn assessment(recovered: Recovery, rejected: [Rejected], trailer: Vehicle) -> Text {
+  claim result.starts_with("EXTRAPOLATION") == is_heavier_than_tested(trailer, recovered)
+
+  predicted = prediction.predict(recovered, trailer)
+  label(predicted.excess) + details(predicted, recovered, rejected, trailer)
+}
+
+fn label(excess: Excess) -> Text {
+  claim result.size >= "EXTRAPOLATION".size
+  claim result.starts_with("EXTRAPOLATION") == excess.is_extrapolation()
+
+  match (excess.in_gross_weight, excess.in_axle_load) {
+    (true, true) => "EXTRAPOLATION: the gross weight and an axle load are above any tested"
+    (true, false) => "EXTRAPOLATION: the gross weight is above any tested"
+    (false, true) => "EXTRAPOLATION: an axle load is above any tested"
+    (false, false) => "Within the tested weights"
+  }
+}
+
+fn details(
+  predicted: Prediction,
+  recovered: Recovery,
+  rejected: [Rejected],
+  trailer: Vehicle,
+) -> Text {
+  var text = "\n\n{summary(predicted, recovered, trailer)}\n{crossing_table(recovered)}"
+  if not rejected.is_empty() { text.add("\n") }
+  for each in rejected { text.add("{rejection(each)}\n") }
+  text
+}
+
+fn summary(predicted: Prediction, recovered: Recovery, trailer: Vehicle) -> Text {
+  rows: List<List<Text>> = [
+    ["Peak strain", "{predicted.peak.strain.to_fixed(1)} microstrain"],
+    ["Position", position_text(predicted.peak.position)],
+    ["Disagreement", disagreement_text(predicted, recovered)],
+    ["Trailer", weights_text([trailer])],
+    ["Tested up to", weights_text(prediction.tested_trucks(recovered))],
+    ["Influence line", line_text(recovered)],
+  ]
+  unicode.format_table(rows, [:left, :left])
+}
+
+fn position_text(position: Position) -> Text {
+  entrance = match position.direction {
+    :a_to_b => "A"
+    :b_to_a => "B"
+  }
+
+  "driving {position.direction.label}, front axle {position.travel().to_fixed(2)} m past end {entrance}"
+}
+
+fn disagreement_text(predicted: Prediction, recovered: Recovery) -> Text {
+  gap = predicted.disagreement
+  peak = predicted.peak.strain.abs()
+  share = if peak > 0.0 { " ({percent(gap.strain / peak)} of the peak)" } else { "" }
+  highest = shown(recovered.crossings[gap.highest].run.name)
+  lowest = shown(recovered.crossings[gap.lowest].run.name)
+  "{gap.strain.to_fixed(1)} microstrain{share}, between {highest} and {lowest}"
+}
+
+fn weights_text(fleet: [Vehicle]) -> Text {
+  gross = fleet.map(vehicle => vehicle.gross_weight()).max() else panic("there's a vehicle")
+  axle = fleet.map(vehicle => vehicle.heaviest_axle()).max() else panic("there's a vehicle")
+  "{kilonewtons(gross)} gross, heaviest axle {kilonewtons(axle)}"
+}
+
+fn line_text(recovered: Recovery) -> Text {
+  line = recovered.line
+  node = line.ordinates.find_max_by(ordinate => ordinate.abs()) else panic("a line has nodes")
+  "peak {line.ordinates[node].to_fixed(4)} microstrain/kN, {line.node_spot(node).to_fixed(2)} m from A"
+    + " (smoothing {recovered.smoothing.text().without_trailing_zeros()} m)"
+}
+
+fn crossing_table(recovered: Recovery) -> Text {
+  var rows: List<List<Text>> = [
+    ["Crossing", "Direction", "Gross", "Speed", "Recorded peak", "Misfit"],
+  ]
+  for crossing in recovered.crossings {
+    peak = crossing.points.max_by(point => point.strain.abs()) else panic("a crossing has points")
+    rows.push([
+      shown(crossing.run.name),
+      crossing.direction.label,
+      kilonewtons(crossing.run.truck.gross_weight()),
+      "{(crossing.speed * 3.6).to_fixed(1)} km/h",
+      peak.strain.to_fixed(1),
+      percent(fitting.misfit(recovered.line, crossing)),
+    ])
+  }
+
+  unicode.format_table(rows, [:left, :left, :right, :right, :right, :right])
+}
+
+fn kilonewtons(weight: Kilonewtons) -> Text { "{weight.text().without_trailing_zeros()} kN" }
+
+fn percent(fraction: F64) -> Text { "{(100.0 * fraction).to_fixed(1)}%" }
 
 // The line as CSV.
 pub fn line_table(line: Line) -> Text {

@@ -36,6 +36,8 @@ pub fn read_survey(folder: Path) -> Survey {
   Survey { length: plan.length_m, runs }
 }
 
+pub fn read_trailer(path: Path) -> Vehicle { read_json<Vehicle>(path) }
+
 fn read_json<T: Json + Owned>(path: Path) -> T {
   text = read_text(path)
   json.decode_strict<T>(text) catch e { fail bad_input(path, "{e}") }
