@@ -1,0 +1,72 @@
+"""Writes surveys of simulated bridges whose true influence lines are known."""
+import json
+import math
+import os
+import random
+from itertools import accumulate
+
+VAN = {"axle_loads_kn": [45, 80], "axle_spacings_m": [4.2]}
+TIPPER = {"axle_loads_kn": [65, 95, 95], "axle_spacings_m": [3.8, 1.35]}
+
+
+def simple_span(length):
+    """The line for a gauge at midspan, which reads 0.6 microstrain per kN there."""
+    return lambda x: 0.6 * max(0, 1 - abs(2 * x / length - 1))
+
+
+def two_spans(length):
+    """The line for a gauge in the middle of the first of two continuous spans."""
+    def line(x):
+        if not 0 < x < length:
+            return 0
+        u = 2 * min(x, length - x) / length
+        free = min(u, 1 - u) / 2 if x < length / 2 else 0
+        return 3 * (free - u * (1 - u * u) / 8)
+    return line
+
+
+def axle_spots(vehicle, length, travel, from_b):
+    gone = [travel - offset for offset in accumulate([0] + vehicle["axle_spacings_m"])]
+    return [length - each for each in gone] if from_b else gone
+
+
+def strain(line, length, vehicle, travel, from_b):
+    spots = axle_spots(vehicle, length, travel, from_b)
+    return sum(load * line(spot) for load, spot in zip(vehicle["axle_loads_kn"], spots))
+
+
+def write_recording(path, line, length, truck, speed, from_b, rate):
+    """Records a crossing with a changing speed, a drifting zero, noise and a vibrating deck."""
+    rng = random.Random(os.path.basename(path))
+    acceleration = rng.uniform(-0.05, 0.05) * speed * speed / length
+    zero, phase = rng.uniform(-40, 40), rng.uniform(0, math.tau)
+    with open(path, "w") as out:
+        out.write("time_s,strain_ue,detector_a,detector_b\n")
+        index, travel = 0, 0
+        while travel < length + sum(truck["axle_spacings_m"]) + 3:
+            time = index / rate
+            travel = -3 + time * (speed + acceleration * time / 2)
+            static = strain(line, length, truck, travel, from_b)
+            vibration = 0.02 * static * math.sin(math.tau * 6 * time + phase)
+            reading = static + vibration + zero + 0.3 * time + rng.gauss(0, 0.8)
+            axles = list(zip(truck["axle_loads_kn"], axle_spots(truck, length, travel, from_b)))
+            a, b = (
+                sum(load * math.exp(-((spot - end) / 0.3) ** 2) for load, spot in axles)
+                + rng.gauss(0, 1)
+                for end in (0, length)
+            )
+            out.write(f"{time:.4f},{reading:.1f},{a:.0f},{b:.0f}\n")
+            index += 1
+
+
+def write_survey(folder, line, length, drives, rate=100):
+    """Each drive is the declared truck's name, the real truck, its speed and if it came from B."""
+    os.makedirs(folder, exist_ok=True)
+    crossings = []
+    for number, (declared, truck, speed, from_b) in enumerate(drives, 1):
+        name = f"run{number}.csv"
+        write_recording(f"{folder}/{name}", line, length, truck, speed, from_b, rate)
+        crossings.append({"file": name, "truck": declared})
+    plan = {"length_m": length, "trucks": {"van": VAN, "tipper": TIPPER}, "crossings": crossings}
+    with open(f"{folder}/survey.json", "w") as out:
+        json.dump(plan, out)
