@@ -1,4 +1,5 @@
 import ./crossings { Run }
+import ./recordings { Reading }
 import ./test_bridge { Drive, bridge_length, tipper, van }
 
 const low_loader = Vehicle {
@@ -48,4 +49,40 @@ test "a truck whose crossing was rejected wasn't tested" {
     Run { ..Drive {}.run(), truck: low_loader },
   ]
   expect predicted(runs, tipper).excess.is_extrapolation()
+}
+
+// Each kind of damage is done to one sample, or from it onward.
+type Damage =
+  | spike(Reading)
+  | pulse_at_a(Reading)
+  | pulse_at_b(Reading)
+  | dropout(u8)
+  | pause(u16)
+  | cut
+
+fn damage(edit run: Run, place: u16, kind: Damage) {
+  index = Int(place) % run.samples.size
+  match kind {
+    :spike(level) => run.samples[index].strain_ue = level
+    :pulse_at_a(level) => run.samples[index].detector_a = level
+    :pulse_at_b(level) => run.samples[index].detector_b = level
+    :dropout(count) => run.samples.remove_range(index + 1, min(index + 1 + count, run.samples.size))
+    :pause(ms) => for edit sample in run.samples[index..] { sample.time_s += F64(ms) / 1000.0 }
+    :cut => run.samples.truncate(index + 1)
+  }
+}
+
+// Smoothing alone moves the true peak of 294 by less than 2.
+test "a damaged recording is rejected, or its error shows as disagreement" (
+  damages: [(u16, Damage); 2],
+) {
+  var damaged = Drive { speed: 10.0, noise: 0.5 }.run()
+  for (place, kind) in damages { damage(edit damaged, place, kind) }
+  screening = recovery.screen([Drive {}.run(), damaged], bridge_length)
+  if screening.rejected.is_empty() {
+    prediction = predict(recovery.recover(screening, 0.12), low_loader)
+    expect (prediction.peak.strain - 294.0).abs() <= prediction.disagreement.strain + 2.0
+  } else {
+    expect screening.accepted.size == 1
+  }
 }
