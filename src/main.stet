@@ -50,6 +50,7 @@ fn run(options: Options) {
       screening = screen(folder.path())
       recovered = recover(screening, options.smoothing)
       print_rejections(screening)
+      if reports.poor_fit_warning(recovered) is some(warning) { print_message(warning) }
       io.write_stdout(reports.line_table(recovered.line))
     }
   }

@@ -142,3 +142,13 @@ test "a trailer with a missing spacing is refused" with scenarios {
     expect predict("10, 10", "") == failure(2, ["t.json: needs one more axle load than spacings"])
   })
 }
+
+test "a line that's smoothed flat comes with a warning" with scenarios {
+  with_survey([("1.csv", "tipper"), ("3.csv", "tipper")], () => {
+    warning =
+      "WARNING: the line misses 3.csv by 100.0%. Check the smoothing and the declared loads."
+    expect not predict("10", "").stdout.contains("WARNING")
+    expect run_command("predict s t.json --smoothing 100").stdout.lines()[1] == warning
+    expect run_command("line s --smoothing 100").stderr == "influence: {warning}\n"
+  })
+}

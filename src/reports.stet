@@ -9,6 +9,8 @@ import ./recovery { Reason, Recovery, Refusal, Rejected }
 import ./sliding { Position }
 import ./vehicles { Excess, Kilonewtons, Vehicle }
 
+const largest_quiet_misfit = 0.1
+
 pub fn assessment(recovered: Recovery, rejected: [Rejected], trailer: Vehicle) -> Text {
   claim result.starts_with("EXTRAPOLATION") == is_heavier_than_tested(trailer, recovered)
 
@@ -34,10 +36,22 @@ fn details(
   rejected: [Rejected],
   trailer: Vehicle,
 ) -> Text {
-  var text = "\n\n{summary(predicted, recovered, trailer)}\n{crossing_table(recovered)}"
+  var text = "\n"
+  if poor_fit_warning(recovered) is some(warning) { text.add("{warning}\n") }
+  text.add("\n{summary(predicted, recovered, trailer)}\n{crossing_table(recovered)}")
   if not rejected.is_empty() { text.add("\n") }
   for each in rejected { text.add("{rejection(each)}\n") }
   text
+}
+
+// Too much smoothing flattens every crossing's line alike, so the peak and the disagreement would
+// both look reassuring. Only the misfit gives it away.
+pub fn poor_fit_warning(recovered: Recovery) -> Text? {
+  worst = try recovered.crossings.max_by(crossing => fitting.misfit(recovered.line, crossing))
+  misfit = fitting.misfit(recovered.line, worst)
+  if misfit <= largest_quiet_misfit { return none }
+  "WARNING: the line misses {shown(worst.run.name)} by {percent(misfit)}."
+    + " Check the smoothing and the declared loads."
 }
 
 fn summary(predicted: Prediction, recovered: Recovery, trailer: Vehicle) -> Text {
