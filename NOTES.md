@@ -19,3 +19,25 @@
    the reported peak, and the reported position gives that peak.
 5. The recovered line is the smoothed least-squares fit, so good recordings give back the bridge's
    real line, whatever the truck's speed or direction.
+
+## Other rules
+- An axle is a pulse that rises and then falls by over a fifth of its channel's range. Both detectors
+  have to find the declared count.
+- A crossing is also rejected if:
+  - no forward motion with constant acceleration puts the declared axles within 0.3 m of their pulses,
+    as when the truck stopped, or its spacings or `length_m` are wrong
+  - its RMS strain under the truck is no more than twice the empty bridge's, as with a dead gauge
+  - its strain readings are all the same as an accepted crossing's.
+- A file that's missing or malformed, or whose time doesn't increase, stops the command. It isn't just
+  rejected. Unknown JSON fields are errors, and extra CSV columns are ignored.
+- Recordings have to be inside the survey's folder.
+- The gauge's zero is a straight line between its means over up to 2 s before and after the crossing.
+- Each meter of a crossing counts equally in the fit, whatever the speed or sampling rate.
+- The line is zero at both detectors. Its nodes are about 0.1 m apart, but there are always from 200 to
+  2,000 intervals.
+- `line` needs two accepted crossings too. It prints rejections and warnings to standard error, as
+  `predict` does when there's no result.
+- If positions tie exactly for the peak, the first is reported, and A to B comes before B to A.
+- Ranges: a bridge is 0.5 to 2,000 m long, an axle load is over 0 and at most 5,000 kN, a spacing or the
+  smoothing is over 0 and at most 100 m, and a reading is within 1e12 of zero. Lengths have at most 3
+  decimal places, and loads 6.

@@ -18,6 +18,29 @@ expect_text() {
   grep -qF -- "$2" "$1" || { echo "expected '$2' in $1, but got: $(cat "$1")"; exit 1; }
 }
 
+project=$(dirname "$0")/..
+
+# The report in README.md is the one that the program prints.
+sed -n '/^    EXTRAPOLATION/,/^    run4.csv/s/^\(    \)\{0,1\}//p' "$project/README.md" > expected
+expect_exit 0 "$PROGRAM" predict "$project/example" "$project/example/trailer.json"
+diff expected out
+
+expect_exit 0 "$PROGRAM" line "$project/example"
+expect_text out '18.0000,0.000000'
+expect_text err 'run4.csv is rejected'
+
+# With two of its three good recordings the same as the third, the survey has one crossing.
+cp -R "$project/example" copied
+cp copied/run1.csv copied/run2.csv
+cp copied/run1.csv copied/run3.csv
+expect_exit 1 "$PROGRAM" predict copied copied/trailer.json
+expect_text err 'this survey has 1'
+[ ! -s out ]
+
+if [ -w /dev/full ]; then
+  expect_exit 3 sh -c '"$PROGRAM" line "$1" > /dev/full' sh "$project/example"
+fi
+
 expect_exit 2 "$PROGRAM" line missing
 expect_text err 'no such file or folder'
 
