@@ -27,7 +27,8 @@
   - no forward motion with constant acceleration puts the declared axles within 0.3 m of their pulses,
     as when the truck stopped, or its spacings or `length_m` are wrong
   - its RMS strain under the truck is no more than twice the empty bridge's, as with a dead gauge
-  - its strain readings are all the same as an accepted crossing's.
+  - it repeats an accepted crossing: the strain readings under the truck in either one appear in the
+    other, row for row, apart from a constant.
 - A file that's missing or malformed, or whose time doesn't increase, stops the command. It isn't just
   rejected. Unknown JSON fields are errors, and extra CSV columns are ignored.
 - Recordings have to be inside the survey's folder.

@@ -69,8 +69,8 @@ Proved:
 - A line is fitted only to crossings in which both detectors found the declared number of axles. Any
   other is rejected, and a count that matches is never the reason for a rejection. Finding the axles in
   the signal is only tested.
-- No prediction is made unless at least two crossings were accepted, and no two accepted crossings
-  are the same recording. That the fit then uses them all is only tested.
+- No prediction is made unless at least two crossings were accepted, and no accepted recording has
+  the strains of another, whole or trimmed, with or without a constant added. That the fit then uses them all is only tested.
 - The report begins with EXTRAPOLATION exactly when the trailer's gross weight is above that of every
   accepted crossing's truck, or one of its axles is heavier than all of theirs.
 - The peak that's found is the strain at the position that's found, and no whole millimeter of the

@@ -21,14 +21,18 @@ pub type Rejection = axle_count(declared: Int, at_a: Int, at_b: Int) | unsteady_
 // one.
 pub data Point { travel: F64, stretch: F64, strain: F64 }
 
-// Only `accept` makes one of these, and lines are fitted to nothing else.
+// Only `accept` makes one of these, and lines are fitted to nothing else. The truck was on the
+// bridge for the samples `first..end`.
 pub type Crossing {
   pub readonly run: Run,
+  pub readonly first: Int,
+  pub readonly end: Int,
   pub readonly direction: Direction,
   pub readonly speed: F64,
   pub readonly points: List<Point>,
 }
   claim has_declared_axle_count(@run)
+  claim 0 <= @first < @end <= @run.samples.size
 
 pub spec fn has_declared_axle_count(run: Run) -> Bool {
   pulse_times(run.samples, :a).size == run.truck.axle_loads_kn.size
@@ -53,8 +57,14 @@ pub fn accept(take run: Run, length: BridgeLength) -> Crossing {
   }
 
   fitted = motion.fit(fixes) else fail Rejection.unsteady_motion
-  points = response(run.samples, fitted) else fail Rejection.no_response
-  Crossing { run, direction, speed: fitted.mean_speed(), points }
+
+  // Every pulse is inside the recording, so there are samples both before and after these.
+  first = run.samples.partition_point(sample => sample.time_s <= fitted.start)
+  end = run.samples.partition_point(sample => sample.time_s < fitted.end)
+  if first >= end { fail Rejection.no_response }
+
+  points = response(run.samples, first, end, fitted) else fail Rejection.no_response
+  Crossing { run, first, end, direction, speed: fitted.mean_speed(), points }
 }
 
 fn fixes_from(truck: Vehicle, entries: [F64], exits: [F64], length: BridgeLength) -> List<Fix> {
@@ -69,12 +79,7 @@ fn fixes_from(truck: Vehicle, entries: [F64], exits: [F64], length: BridgeLength
 
 // Returns the points at which the truck was on the bridge, or none if they don't stand out from the
 // gauge's noise. A dead gauge would otherwise pass for a very stiff bridge.
-fn response(samples: [Sample], fitted: Motion) -> List<Point>? {
-  // Every pulse is inside the recording, so there are samples both before and after these.
-  first = samples.partition_point(sample => sample.time_s <= fitted.start)
-  end = samples.partition_point(sample => sample.time_s < fitted.end)
-  if first >= end { return none }
-
+fn response(samples: [Sample], first: Int, end: Int, fitted: Motion) -> List<Point>? {
   before = samples[..first].filter(s => s.time_s >= samples[first - 1].time_s - zero_window)
   after = samples[end..].filter(s => s.time_s <= samples[end].time_s + zero_window)
   zero = Zero.between(before, after)

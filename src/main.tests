@@ -64,6 +64,18 @@ test "one recording that's listed twice gives no line" with scenarios {
   })
 }
 
+test "a trimmed or zeroed copy of the only recording gives no prediction" with scenarios {
+  with_survey([("1.csv", "tipper"), ("copy.csv", "tipper")], () => {
+    var rows = csv_of(Drive {}).lines().map(row => "{row}\n")
+    rows.remove(1)
+    write_file("s/copy.csv", each(rows.join(""), csv_of(Drive { zero: -5.0 })))
+    expect predict("10", "") == failure(1, [
+      "copy.csv is rejected: it has the same strain readings as 1.csv",
+      "no result: it takes at least 2 accepted crossings, and this survey has 1",
+    ])
+  })
+}
+
 test "bad input is named, and exits with 2" with scenarios {
   with_survey([("1.csv", "bus")], () => {
     expect run_command("line s") == failure(2, [`s/survey.json: no truck is named "bus"`])

@@ -2,6 +2,7 @@
 import ./crossings { Crossing, Rejection, Run, has_declared_axle_count }
 import ./fitting { Smoothing }
 import ./lines { BridgeLength, Line }
+import ./repeats { is_excerpt, is_same_recording }
 
 pub type Reason = unusable(Rejection) | repeat_of(Text)
 pub data Rejected { name: Text, reason: Reason }
@@ -13,18 +14,13 @@ pub type Screening {
 }
   claim are_distinct(@accepted)
 
-// Two real crossings never give the same strain readings, so a match is one recording under two
-// names, even if its clock or its declared truck differs.
-fn is_same_recording(one: Run, other: Run) -> Bool {
-  claim if one.samples == other.samples { result }
-
-  one.samples.size == other.samples.size
-    and every index, sample in one.samples { sample.strain_ue == other.samples[index].strain_ue }
-}
-
+// No recording is another one over again, whole or trimmed, even with a different zero.
 spec fn are_distinct(given: [Crossing]) -> Bool {
   every later in 0..given.size {
-    every earlier in 0..later { not is_same_recording(given[earlier].run, given[later].run) }
+    every earlier in 0..later {
+      not is_excerpt(given[earlier].run.samples, given[later].run.samples)
+        and not is_excerpt(given[later].run.samples, given[earlier].run.samples)
+    }
   }
 }
 
@@ -41,8 +37,7 @@ pub fn screen(runs: [Run], length: BridgeLength) -> Screening {
       continue
     }
 
-    if accepted.first_where(earlier => is_same_recording(earlier.run, crossing.run))
-        is some(first) {
+    if accepted.first_where(earlier => is_same_recording(earlier, crossing)) is some(first) {
       rejected.push(Rejected { name: run.name, reason: :repeat_of(first.run.name) })
     } else {
       accepted.push(crossing)

@@ -1,0 +1,81 @@
+// Tells when two files hold one recording. A copy may have been trimmed or zeroed, and may have
+// another clock or another declared truck.
+import ./crossings { Crossing }
+import ./recordings { Sample }
+
+// In microstrain. This allows for floats' rounding, and is far below what a gauge can resolve.
+const rounding = 1e-6
+
+pub fn is_same_recording(one: Crossing, other: Crossing) -> Bool {
+  claim if is_excerpt(one.run.samples, other.run.samples) { result }
+  claim if is_excerpt(other.run.samples, one.run.samples) { result }
+
+  appears_in(one, other.run.samples) or appears_in(other, one.run.samples)
+}
+
+// The strains of `part` are those of some consecutive rows of `whole`, plus a constant. Decimal
+// readings aren't exact as floats, so they may be off by 1e-7.
+pub spec fn is_excerpt(part: [Sample], whole: [Sample]) -> Bool {
+  any skipped in 0..=whole.size - part.size {
+    any constant: F64 { is_excerpt_at(part, whole, skipped, constant) }
+  }
+}
+
+spec fn is_excerpt_at(part: [Sample], whole: [Sample], skipped: Int, constant: F64) -> Bool {
+  0 <= skipped <= whole.size - part.size and every row in 0..part.size {
+    (part[row].strain_ue - whole[skipped + row].strain_ue - constant).abs() <= 1e-7
+  }
+}
+
+// Looks only for the readings under the truck, since two copies may have been trimmed differently.
+fn appears_in(crossing: Crossing, samples: [Sample]) -> Bool {
+  claim if is_excerpt(crossing.run.samples, samples) { result }
+
+  loaded = crossing.run.samples[crossing.first..crossing.end]
+  prove every skipped in 0..=samples.size - crossing.run.samples.size {
+    every constant: F64 {
+      if is_excerpt_at(crossing.run.samples, samples, skipped, constant) {
+        matches_at(loaded, samples, skipped + crossing.first)
+      }
+    }
+  } by {
+    excerpt_matches(crossing.run.samples, samples, skipped, constant, crossing.first, crossing.end)
+  }
+
+  any start in 0..=samples.size - loaded.size { matches_at(loaded, samples, start) }
+}
+
+fn matches_at(loaded: [Sample], samples: [Sample], start: Int) -> Bool {
+  require loaded.size > 0, 0 <= start <= samples.size - loaded.size
+
+  shift = loaded[0].strain_ue - samples[start].strain_ue
+  every row in 0..loaded.size {
+    (loaded[row].strain_ue - samples[start + row].strain_ue - shift).abs() <= rounding
+  }
+}
+
+proof fn excerpt_matches(
+  part: [Sample],
+  whole: [Sample],
+  skipped: Int,
+  constant: F64,
+  first: Int,
+  end: Int,
+) {
+  require is_excerpt_at(part, whole, skipped, constant), 0 <= first < end <= part.size
+  require whole.size <= 1 << 48
+  claim matches_at(part[first..end], whole, skipped + first)
+
+  shift = part[first].strain_ue - whole[skipped + first].strain_ue
+  prove every row in first..end {
+    (part[row].strain_ue - whole[skipped + row].strain_ue - shift).abs() <= rounding
+  } by {
+    both_near(part[row].strain_ue - whole[skipped + row].strain_ue, shift, constant)
+  }
+}
+
+proof fn both_near(one: F64, other: F64, constant: F64) {
+  require one.abs() <= 1e13, other.abs() <= 1e13
+  require (one - constant).abs() <= 1e-7, (other - constant).abs() <= 1e-7
+  claim (one - other).abs() <= rounding
+}
