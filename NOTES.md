@@ -8,6 +8,9 @@
   every tested truck, *or* an axle heavier than every tested axle. An equal weight isn't heavier.
 - **How is "the disagreement between crossings" measured?** Each crossing is also solved alone, and
   the disagreement is the widest gap between those lines' strains as the trailer passes.
+- **When are two files one crossing?** We catch a copy by its readings or by its noise (see below).
+  One that was filtered, resampled, coarsely rounded or heavily retouched can
+  still pass for a second crossing, as can a second logger's record of the same drive.
 
 ## Rules that must always hold
 1. A crossing whose detected axle count differs from its truck's declared count is rejected, and has
@@ -28,7 +31,8 @@
     as when the truck stopped, or its spacings or `length_m` are wrong
   - its RMS strain under the truck is no more than twice the empty bridge's, as with a dead gauge
   - it repeats an accepted crossing: the strain readings under the truck in either one appear in the
-    other, row for row, apart from a constant.
+    other, row for row, apart from a constant. Or either one, at any gain, predicts the other's steps
+    from reading to reading to within half of its noise, over at least 30 readings.
 - A file that's missing or malformed, or whose time doesn't increase, stops the command. It isn't just
   rejected. Unknown JSON fields are errors, and extra CSV columns are ignored.
 - Recordings have to be inside the survey's folder.

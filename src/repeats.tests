@@ -29,6 +29,57 @@ test "two copies are repeats even if neither holds all of the other" {
   expect is_repeat(trimmed(original, 30, 0), trimmed(original, 0, 30))
 }
 
+type Edit = recalibrated | inverted | detrended | rounded | retouched | row_lost | halved | turned
+
+fn edited(run: Run, change: Edit) -> Run {
+  var changed = copy run
+  match change {
+    :recalibrated => return with_strains(run, sample => 1.03 * sample.strain_ue + 2.0)
+    :inverted => return with_strains(run, sample => -sample.strain_ue)
+    :detrended => return with_strains(run, sample => sample.strain_ue - 3.0 * sample.time_s)
+    :rounded => return with_strains(run, sample => sample.strain_ue.round())
+    :retouched => changed.samples[120].strain_ue += 10.0
+    :row_lost => changed.samples.remove(120)
+    :halved => changed.samples = run.samples.chunks(2).map(pair => pair[0])
+    :turned => for edit sample in changed.samples {
+      sample = Sample { ..sample, detector_a: sample.detector_b, detector_b: sample.detector_a }
+    }
+  }
+
+  changed
+}
+
+// The rounding is a quarter of the noise. At a half, a rare copy gets through, because a third of a
+// second of empty bridge can understate the noise.
+test "an edited copy is known by its noise" (seed: u64) {
+  original = Drive { noise: 4.0, seed, acceleration: 0.3 }.run()
+  for change in Edit.all {
+    expect is_repeat(original, trimmed(edited(original, change), 3, 7))
+  }
+}
+
+test "drives at one speed aren't repeats on a coarse logger, even if its zero flickers" (
+  seed: u64,
+) {
+  drive = Drive { noise: each(0.05, 0.3), zero: each(0.0, 0.5), gain: each(0.05, 1.0), seed }
+  other = Drive { ..drive, speed: 8.02, seed: seed +% 1 }
+  expect not is_repeat(edited(drive.run(), :rounded), edited(other.run(), :rounded))
+}
+
+test "two drives whose few coarse steps nearly coincide aren't repeats" {
+  drive = Drive { noise: 0.05, zero: 0.5, gain: 0.05, seed: 16951793093556887536 }
+  other = Drive { ..drive, speed: 8.02, seed: drive.seed + 1 }
+  expect not is_repeat(edited(drive.run(), :rounded), edited(other.run(), :rounded))
+}
+
+test "a deck that rings afterward doesn't make two drives repeats" {
+  runs = [1, 2].map(seed => with_strains(Drive { noise: 0.1, seed: u64(seed) }.run(), sample => {
+    sample.strain_ue + if sample.time_s > 2.55 { 10.0 * (90.0 * sample.time_s).sin() } else { 0.0 }
+  }))
+
+  expect not is_repeat(runs[0], runs[1])
+}
+
 test "drives at one speed that differ only in their noise aren't repeats" (seed: u64) {
   noise = each(0.001, 1.0, 10.0)
   expect not is_repeat(Drive { noise, seed }.run(), Drive { noise, seed: seed +% 1 }.run())
