@@ -70,7 +70,10 @@ Proved:
   other is rejected, and a count that matches is never the reason for a rejection. Finding the axles in
   the signal is only tested.
 - No prediction is made unless at least two crossings were accepted, and no accepted recording has
-  the strains of another, whole or trimmed, with or without a constant added. That the fit then uses them all is only tested.
+  the strains of another, whole or trimmed, with or without a constant added.
+- The accepted crossings are exactly the usable runs that don't repeat an earlier accepted one, so a
+  run with the wrong axle count changes nothing, wherever it's listed. The line is fitted to each of
+  them once, and to nothing else.
 - The report begins with EXTRAPOLATION exactly when the trailer's gross weight is above that of every
   accepted crossing's truck, or one of its axles is heavier than all of theirs.
 - The peak that's found is the strain at the position that's found, and no whole millimeter of the

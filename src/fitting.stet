@@ -32,6 +32,15 @@ fn Grid.add_term(self, edit terms: List<Term>, node: Int, coefficient: F64) {
 
 // Returns none if the equations are too nearly singular to solve with this smoothing.
 pub fn fit(crossings: [Crossing], length: BridgeLength, smoothing: Smoothing) -> Line? {
+  // Each crossing goes into the problem once, and nothing else does.
+  claim before add_points(crossing: added) {
+    add_points.calls.size < crossings.size and identical(added, crossings[add_points.calls.size])
+  }
+
+  claim if result is some(line) {
+    add_points.calls.size == crossings.size and line.length == length
+  }
+
   grid = Grid { length: in_meters(length), intervals: interval_count(length) }
   longest_wheelbase = try crossings.map(crossing => crossing.run.truck.wheelbase()).max()
   reach = (min(longest_wheelbase, length).units * grid.intervals).ceil_div(length.units) + 2

@@ -149,6 +149,17 @@ test "there's no prediction when only one crossing is left" with scenarios {
   })
 }
 
+test "a rejected crossing changes nothing in the report but its own line" with scenarios {
+  var listed: List<(Str, Str)> = [("1.csv", "tipper"), ("2.csv", "van")]
+  with_survey(copy listed, () => {
+    without = predict("100, 200", "2")
+    listed.insert(each(0, 1, 2), ("3.csv", "van"))
+    write_survey(listed)
+    rejection = "3.csv is rejected: 2 axles declared, but 3 detected at A and 3 at B"
+    expect predict("100, 200", "2") == CommandResult { stdout: "{without.stdout}\n{rejection}\n" }
+  })
+}
+
 test "a trailer with a missing spacing is refused" with scenarios {
   with_survey([("1.csv", "tipper"), ("2.csv", "van")], () => {
     expect predict("10, 10", "") == failure(2, ["t.json: needs one more axle load than spacings"])

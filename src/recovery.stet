@@ -24,14 +24,44 @@ spec fn are_distinct(given: [Crossing]) -> Bool {
   }
 }
 
+// The crossings that count, in the order listed. They're those of the usable runs, apart from any
+// that repeats one that already counts.
+pub spec fn counted(runs: [Run], length: BridgeLength) -> [Crossing] {
+  run = runs.last() else return []
+  earlier = counted(runs[..runs.size - 1], length)
+  if crossings.accept(run, length) returns crossing {
+    if not earlier.any(each => is_same_recording(each, crossing)) { return earlier + [crossing] }
+  }
+
+  earlier
+}
+
+// Wherever a run with the wrong axle count is listed, the same crossings count as without it.
+pub proof fn miscounted_run_is_ignored(
+  before: [Run],
+  run: Run,
+  after: [Run],
+  length: BridgeLength,
+) {
+  require not has_declared_axle_count(run)
+  claim identical(counted(before + [run] + after, length), counted(before + after, length))
+
+  if after.size > 0 {
+    miscounted_run_is_ignored(before, run, after[..after.size - 1], length)
+  }
+}
+
 pub fn screen(runs: [Run], length: BridgeLength) -> Screening {
+  claim identical(result.accepted, counted(runs, length)) and result.length == length
   claim result.accepted.size + result.rejected.size == runs.size
   claim every run in runs {
     if not has_declared_axle_count(run) { result.rejected.any(each => each.name == run.name) }
   }
 
   var accepted = List<Crossing>(), rejected = List<Rejected>()
-  for run in runs {
+  for index, run in runs {
+    invariant identical(accepted, counted(runs[..index], length))
+
     crossing = crossings.accept(run, length) catch rejection {
       rejected.push(Rejected { name: run.name, reason: :unusable(rejection) })
       continue
@@ -62,6 +92,17 @@ pub type Recovery {
 pub fn recover(screening: Screening, smoothing: Smoothing) -> Recovery {
   claim (fails Refusal.too_few_crossings(_)) == (screening.accepted.size < 2)
   claim if succeeds { identical(result.crossings, screening.accepted) }
+  claim if succeeds {
+    fitting.fit(screening.accepted, screening.length, smoothing) is some(line)
+      and identical(result.line, line)
+  }
+
+  claim if succeeds {
+    result.own_lines.size == screening.accepted.size and every index, own in result.own_lines {
+      fitting.fit(screening.accepted[index..index + 1], screening.length, smoothing) is some(line)
+        and identical(own, line)
+    }
+  }
 
   accepted = screening.accepted
   if accepted.size < 2 { fail Refusal.too_few_crossings(accepted.size) }

@@ -31,3 +31,49 @@ test "a recording that was rejected under the wrong truck still counts under the
   run = Drive {}.run()
   expect screen([Run { ..run, truck: van }, run], bridge_length).accepted.size == 1
 }
+
+type Listed = light | usual | heavy | trimmed_heavy | miscounted | dead
+type Listing = List<Listed> where it.size <= 6
+
+fn run_of(listed: Listed) -> Run {
+  heavy = Drive { speed: 12.0, gain: 1.5 }.run(listed.name)
+  match listed {
+    :light => Drive { speed: 16.0, gain: 0.8, is_from_b: true }.run(listed.name)
+    :usual => Drive { speed: 14.0 }.run(listed.name)
+    :heavy => heavy
+    :trimmed_heavy => Run { ..heavy, samples: copy heavy.samples[2..] }
+    :miscounted => miscounted()
+    :dead => Drive { gain: 0.0 }.run(listed.name)
+  }
+}
+
+table true_gain(listed: Listed) -> F64? {
+  :light                   => 0.8
+  :usual                   => 1.0
+  :heavy or :trimmed_heavy => 1.5
+  :miscounted or :dead     => none
+}
+
+// One truck makes every drive, so the line's height is the mean gain of the drives that count.
+test "the line comes from each good drive once, in whatever order they're listed" (
+  listing: Listing,
+) {
+  var gains = List<F64>(), names = List<Text>()
+  for listed in listing {
+    if true_gain(listed) is some(gain) and not gains.has(gain) {
+      gains.push(gain)
+      names.push(listed.name)
+    }
+  }
+
+  runs = listing.map(listed => run_of(listed))
+  if gains.size < 2 {
+    expect recovered(runs) fails :too_few_crossings(_)
+    return
+  }
+
+  recovery = recovered(runs)
+  expect recovery.crossings.map(crossing => crossing.run.name) == names
+  expect recovery.line.at(8.0).is_near(0.4 * gains.sum(gain => gain) / F64(gains.size), 0.002)
+  for index, own in recovery.own_lines { expect own.at(8.0).is_near(0.4 * gains[index], 0.002) }
+}
