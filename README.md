@@ -76,9 +76,9 @@ Proved:
   them once, and to nothing else.
 - The report begins with EXTRAPOLATION exactly when the trailer's gross weight is above that of every
   accepted crossing's truck, or one of its axles is heavier than all of theirs.
-- The peak that's found is the strain at the position that's found, and no whole millimeter of the
-  passage, in either direction, gives a greater magnitude. The passage's length, the strain at one
-  position and the printing of the result are only tested.
+- The peak that's found is the sum of each axle's load times the line under it, at the position that's
+  found. No whole-millimeter position, in either direction, gives a greater magnitude. The printing of
+  the result is only tested.
 
 Only tested: reading the files, converting time to position, the least-squares fit, the disagreement
 and the misfit. On simulated bridges from 3 m to 2 km long, with noise, drift, vibration and changing

@@ -1,7 +1,8 @@
 // Slides a trailer along an influence line, a millimeter at a time and in both directions. Lengths
 // and spacings are whole millimeters, so every position at which an axle comes on or off is tried.
 import ./lines { Direction, Line }
-import ./vehicles { Axle, Meters, Vehicle, in_meters }
+import ./statics
+import ./vehicles { Meters, Vehicle, in_meters }
 
 // `travel_mm` is how far the front axle is past the end where it came on.
 pub data Position { direction: Direction, travel_mm: Int }
@@ -12,12 +13,44 @@ pub fn Position.travel(self) -> F64 { in_meters(Meters.units(@travel_mm)) }
 // How far the front axle has gone when the rear one leaves the bridge.
 fn passage_mm(line: Line, trailer: Vehicle) -> Int { line.length.units + trailer.wheelbase().units }
 
-fn strain_at(line: Line, axles: [Axle], position: Position) -> F64 {
-  strain = line.strain(axles, position.direction, position.travel())
+fn strain_at(line: Line, trailer: Vehicle, position: Position) -> F64 {
+  claim identical(result, statics.strain(line, trailer, position.direction, position.travel_mm))
+  claim result.is_finite()
+
+  length_mm = line.length.units
+  var total = 0.0, gone_mm = position.travel_mm
+  for index, load in trailer.axle_loads_kn {
+    invariant gone_mm
+      == position.travel_mm - trailer.axle_spacings_m[..max(index - 1, 0)].sum().units
+    invariant identical(
+      total,
+      statics.from_front_axles(line, trailer, position.direction, position.travel_mm, index),
+    )
+
+    if index > 0 { gone_mm -= trailer.axle_spacings_m[index - 1].units }
+    if not (0 < gone_mm < length_mm) { continue }
+    spot_mm = match position.direction {
+      :a_to_b => gone_mm
+      :b_to_a => length_mm - gone_mm
+    }
+
+    total += F64(load.units) * height_at(line, spot_mm)
+  }
 
   // A NaN loses every comparison, so it would be passed over silently.
-  if strain.is_nan() { panic("a line's ordinates are finite") }
+  strain = total / 1e6
+  if not strain.is_finite() { panic("a line's ordinates are finite") }
   strain
+}
+
+fn height_at(line: Line, spot_mm: Int) -> F64 {
+  require 0 < spot_mm < line.length.units
+  claim identical(result, statics.height(line, spot_mm))
+
+  scaled = spot_mm * (line.ordinates.size - 1)
+  node = scaled / line.length.units
+  fraction = F64(scaled % line.length.units) / F64(line.length.units)
+  line.ordinates[node] * (1.0 - fraction) + line.ordinates[node + 1] * fraction
 }
 
 // Finds the strain of greatest magnitude, whether in tension or compression. If positions tie, the
@@ -25,41 +58,56 @@ fn strain_at(line: Line, axles: [Axle], position: Position) -> F64 {
 pub fn find_peak(line: Line, trailer: Vehicle) -> Peak {
   claim is_peak(result, line, trailer)
 
-  axles = trailer.axles()
-  forward = find_peak_one_way(line, axles, :a_to_b, passage_mm(line, trailer))
-  backward = find_peak_one_way(line, axles, :b_to_a, passage_mm(line, trailer))
+  forward = find_peak_one_way(line, trailer, :a_to_b)
+  backward = find_peak_one_way(line, trailer, :b_to_a)
   if backward.strain.abs() > forward.strain.abs() { backward } else { forward }
 }
 
 // The peak's position gives its strain, and no position gives a greater one.
 pub spec fn is_peak(peak: Peak, line: Line, trailer: Vehicle) -> Bool {
-  identical(peak.strain, strain_at(line, trailer.axles(), peak.position))
-    and never_exceeds(line, trailer.axles(), :a_to_b, passage_mm(line, trailer), peak.strain)
-    and never_exceeds(line, trailer.axles(), :b_to_a, passage_mm(line, trailer), peak.strain)
+  identical(
+    peak.strain,
+    statics.strain(line, trailer, peak.position.direction, peak.position.travel_mm),
+  )
+    and never_exceeds(line, trailer, :a_to_b, peak.strain)
+    and never_exceeds(line, trailer, :b_to_a, peak.strain)
 }
 
-spec fn never_exceeds(
-  line: Line,
-  axles: [Axle],
-  direction: Direction,
-  end_mm: Int,
-  peak: F64,
-) -> Bool {
-  every travel_mm in 0..end_mm {
-    strain_at(line, axles, Position { direction, travel_mm }).abs() <= peak.abs()
+spec fn never_exceeds(line: Line, trailer: Vehicle, direction: Direction, peak: F64) -> Bool {
+  every travel_mm: Int {
+    statics.strain(line, trailer, direction, travel_mm).abs() <= peak.abs()
   }
 }
 
-fn find_peak_one_way(line: Line, axles: [Axle], direction: Direction, end_mm: Int) -> Peak {
-  claim identical(result.strain, strain_at(line, axles, result.position))
-  claim never_exceeds(line, axles, direction, end_mm, result.strain)
+fn find_peak_one_way(line: Line, trailer: Vehicle, direction: Direction) -> Peak {
+  claim identical(
+    result.strain,
+    statics.strain(line, trailer, result.position.direction, result.position.travel_mm),
+  )
+  claim never_exceeds(line, trailer, direction, result.strain)
 
   start = Position { direction, travel_mm: 0 }
-  var peak = Peak { strain: strain_at(line, axles, start), position: start }
+  end_mm = passage_mm(line, trailer)
+  var peak = Peak { strain: strain_at(line, trailer, start), position: start }
   for travel_mm in 0..end_mm {
+    invariant peak.strain.is_finite()
+    invariant identical(
+      peak.strain,
+      statics.strain(line, trailer, peak.position.direction, peak.position.travel_mm),
+    )
+    invariant every done in 0..travel_mm {
+      statics.strain(line, trailer, direction, done).abs() <= peak.strain.abs()
+    }
+
     position = Position { direction, travel_mm }
-    strain = strain_at(line, axles, position)
+    strain = strain_at(line, trailer, position)
     if strain.abs() > peak.strain.abs() { peak = Peak { strain, position } }
+  }
+
+  prove every other: Int {
+    if not (0 <= other < end_mm) { statics.strain(line, trailer, direction, other) == 0.0 }
+  } by {
+    statics.none_off_the_bridge(line, trailer, direction, other, trailer.axle_loads_kn.size)
   }
 
   peak
@@ -73,13 +121,12 @@ pub data Gap { strain: F64, highest: Int, lowest: Int }
 pub fn find_widest_gap(rivals: [Line], trailer: Vehicle) -> Gap {
   require rivals.size >= 2
 
-  axles = trailer.axles()
   var widest = Gap { strain: 0.0, highest: 0, lowest: 1 }, strains = List<F64>()
   for direction in Direction.all {
     for travel_mm in 0..passage_mm(rivals[0], trailer) {
       strains.clear()
       for line in rivals {
-        strains.push(strain_at(line, axles, Position { direction, travel_mm }))
+        strains.push(strain_at(line, trailer, Position { direction, travel_mm }))
       }
 
       highest = strains.find_max_by(strain => strain) else panic("there are lines")

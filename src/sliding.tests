@@ -27,6 +27,17 @@ test "a trailer longer than the bridge can peak after its front has left" {
     == Peak { strain: 90.0, position: Position { direction: :a_to_b, travel_mm: 22_000 } }
 }
 
+// The apex is a third of a millimeter from the nearest position, and the line falls 3 in a meter.
+test "a corner between two millimeters is missed by no more than half a millimeter's slope" {
+  line = Line { length: 1, ordinates: [0.0, 1.0, 0.0, 0.0] }
+  expect find_peak(line, trailer_of([100], [])).strain.is_near(100.0, 100.0 * 3.0 * 0.0005)
+}
+
+test "one axle ties in the two directions, and A to B is reported" (inner: [i8; 6]) {
+  line = Line { length: 1.234, ordinates: [0.0] + inner.map(height => F64(height) / 7.0) + [0.0] }
+  expect find_peak(line, trailer_of([95.5], [])).position.direction == :a_to_b
+}
+
 type Small = Int where 1 <= it <= 30
 
 // A sum of straight pieces peaks at a corner, where some axle is over some node. So this model
