@@ -79,7 +79,9 @@ Proved:
 - The peak that's found is the sum of each axle's load times the line under it, at the position that's
   found. No whole-millimeter position, in either direction, gives a greater magnitude. The printing of
   the result is only tested.
+- Each crossing's own line is fitted to that crossing alone. Two of those lines differ by the
+  disagreement at some position, and no two differ by more at any whole-millimeter position.
 
-Only tested: reading the files, converting time to position, the least-squares fit, the disagreement
+Only tested: reading the files, converting time to position, the least-squares fit
 and the misfit. On simulated bridges from 3 m to 2 km long, with noise, drift, vibration and changing
 speed, the predicted peak is within 2.5% of the truth. It hasn't been tried on a real bridge.

@@ -1,6 +1,7 @@
 // What a recovered line says about a proposed trailer.
+import ./disagreement { Gap, find_widest_gap, is_widest_gap }
 import ./recovery { Recovery }
-import ./sliding { Gap, Peak, is_peak }
+import ./sliding { Peak, is_peak }
 import ./vehicles { Excess, Vehicle }
 
 // `disagreement` is between the crossings' own lines, so its indexes are those of the crossings.
@@ -35,11 +36,12 @@ pub spec fn is_heavier_than_tested(trailer: Vehicle, recovered: Recovery) -> Boo
 
 pub fn predict(recovered: Recovery, trailer: Vehicle) -> Prediction {
   claim is_peak(result.peak, recovered.line, trailer)
+  claim is_widest_gap(result.disagreement, recovered.own_lines, trailer)
   claim result.excess.is_extrapolation() == is_heavier_than_tested(trailer, recovered)
 
   Prediction {
     peak: sliding.find_peak(recovered.line, trailer),
-    disagreement: sliding.find_widest_gap(recovered.own_lines, trailer),
+    disagreement: find_widest_gap(recovered.own_lines, trailer),
     excess: trailer.excess_over(tested_trucks(recovered)),
   }
 }

@@ -88,6 +88,8 @@ pub type Recovery {
   pub readonly own_lines: List<Line>,
 }
   claim @crossings.size >= 2 and are_distinct(@crossings)
+  claim @own_lines.size == @crossings.size
+    and every own in @own_lines { own.length == @line.length }
 
 pub fn recover(screening: Screening, smoothing: Smoothing) -> Recovery {
   claim (fails Refusal.too_few_crossings(_)) == (screening.accepted.size < 2)

@@ -11,10 +11,16 @@ pub data Peak { strain: F64, position: Position }
 pub fn Position.travel(self) -> F64 { in_meters(Meters.units(@travel_mm)) }
 
 // How far the front axle has gone when the rear one leaves the bridge.
-fn passage_mm(line: Line, trailer: Vehicle) -> Int { line.length.units + trailer.wheelbase().units }
+pub fn passage_mm(line: Line, trailer: Vehicle) -> Int {
+  line.length.units + trailer.wheelbase().units
+}
 
-fn strain_at(line: Line, trailer: Vehicle, position: Position) -> F64 {
-  claim identical(result, statics.strain(line, trailer, position.direction, position.travel_mm))
+pub spec fn defined_strain(line: Line, trailer: Vehicle, position: Position) -> F64 {
+  statics.strain(line, trailer, position.direction, position.travel_mm)
+}
+
+pub fn strain_at(line: Line, trailer: Vehicle, position: Position) -> F64 {
+  claim identical(result, defined_strain(line, trailer, position))
   claim result.is_finite()
 
   length_mm = line.length.units
@@ -65,10 +71,7 @@ pub fn find_peak(line: Line, trailer: Vehicle) -> Peak {
 
 // The peak's position gives its strain, and no position gives a greater one.
 pub spec fn is_peak(peak: Peak, line: Line, trailer: Vehicle) -> Bool {
-  identical(
-    peak.strain,
-    statics.strain(line, trailer, peak.position.direction, peak.position.travel_mm),
-  )
+  identical(peak.strain, defined_strain(line, trailer, peak.position))
     and never_exceeds(line, trailer, :a_to_b, peak.strain)
     and never_exceeds(line, trailer, :b_to_a, peak.strain)
 }
@@ -80,10 +83,7 @@ spec fn never_exceeds(line: Line, trailer: Vehicle, direction: Direction, peak: 
 }
 
 fn find_peak_one_way(line: Line, trailer: Vehicle, direction: Direction) -> Peak {
-  claim identical(
-    result.strain,
-    statics.strain(line, trailer, result.position.direction, result.position.travel_mm),
-  )
+  claim identical(result.strain, defined_strain(line, trailer, result.position))
   claim never_exceeds(line, trailer, direction, result.strain)
 
   start = Position { direction, travel_mm: 0 }
@@ -91,10 +91,7 @@ fn find_peak_one_way(line: Line, trailer: Vehicle, direction: Direction) -> Peak
   var peak = Peak { strain: strain_at(line, trailer, start), position: start }
   for travel_mm in 0..end_mm {
     invariant peak.strain.is_finite()
-    invariant identical(
-      peak.strain,
-      statics.strain(line, trailer, peak.position.direction, peak.position.travel_mm),
-    )
+    invariant identical(peak.strain, defined_strain(line, trailer, peak.position))
     invariant every done in 0..travel_mm {
       statics.strain(line, trailer, direction, done).abs() <= peak.strain.abs()
     }
@@ -111,30 +108,4 @@ fn find_peak_one_way(line: Line, trailer: Vehicle, direction: Direction) -> Peak
   }
 
   peak
-}
-
-// The line with the index `highest` gives `strain` more than the one with the index `lowest`.
-pub data Gap { strain: F64, highest: Int, lowest: Int }
-
-// Finds the most by which two of the lines differ about the trailer's strain at any one position.
-// The lines all have to be of one length.
-pub fn find_widest_gap(rivals: [Line], trailer: Vehicle) -> Gap {
-  require rivals.size >= 2
-
-  var widest = Gap { strain: 0.0, highest: 0, lowest: 1 }, strains = List<F64>()
-  for direction in Direction.all {
-    for travel_mm in 0..passage_mm(rivals[0], trailer) {
-      strains.clear()
-      for line in rivals {
-        strains.push(strain_at(line, trailer, Position { direction, travel_mm }))
-      }
-
-      highest = strains.find_max_by(strain => strain) else panic("there are lines")
-      lowest = strains.find_min_by(strain => strain) else panic("there are lines")
-      gap = strains[highest] - strains[lowest]
-      if gap > widest.strain { widest = Gap { strain: gap, highest, lowest } }
-    }
-  }
-
-  widest
 }

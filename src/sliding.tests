@@ -1,8 +1,5 @@
+import ./test_bridge { trailer_of }
 import ./vehicles { AxleLoad, Spacing }
-
-fn trailer_of(loads: [AxleLoad], spacings: [Spacing]) -> Vehicle {
-  Vehicle { axle_loads_kn: copy loads, axle_spacings_m: copy spacings }
-}
 
 test "the peak on a triangular line has the heavy axle over the apex" {
   line = Line { length: 8, ordinates: [0.0, 1.0, 0.0] }
@@ -66,19 +63,4 @@ test "the peak matches a search of the corners" (
   }
 
   expect find_peak(line, trailer).strain.abs().is_near(F64(greatest), 1e-6)
-}
-
-test "lines with equal peaks in different places still disagree" {
-  rivals = [
-    Line { length: 3, ordinates: [0.0, 0.75, 0.75, 0.0] },
-    Line { length: 3, ordinates: [0.0, 1.0, 0.25, 0.0] },
-    Line { length: 3, ordinates: [0.0, 0.5, 1.0, 0.0] },
-  ]
-  expect find_widest_gap(rivals, trailer_of([100], []))
-    == Gap { strain: 75.0, highest: 2, lowest: 1 }
-}
-
-test "equal lines have no gap" {
-  line = Line { length: 3, ordinates: [0.0, 1.0, 0.0] }
-  expect find_widest_gap([line, line], trailer_of([100, 50], [1])).strain == 0.0
 }

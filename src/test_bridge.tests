@@ -3,12 +3,16 @@ import random
 import ./crossings { Run }
 import ./lines { BridgeLength }
 import ./recordings { Sample }
-import ./vehicles { Vehicle }
+import ./vehicles { AxleLoad, Spacing, Vehicle }
 
 pub const bridge_length: BridgeLength = 12
 
 pub const van = Vehicle { axle_loads_kn: [40, 70], axle_spacings_m: [3.2] }
 pub const tipper = Vehicle { axle_loads_kn: [60, 95, 95], axle_spacings_m: [3.8, 1.35] }
+
+pub fn trailer_of(loads: [AxleLoad], spacings: [Spacing]) -> Vehicle {
+  Vehicle { axle_loads_kn: copy loads, axle_spacings_m: copy spacings }
+}
 
 // A simple span, whose gauge is 4 m from end A and reads 0.8 microstrain per kN there.
 pub fn true_line(spot: F64) -> F64 { max(0.0, min(0.2 * spot, 0.1 * (12.0 - spot))) }

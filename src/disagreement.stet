@@ -1,0 +1,146 @@
+// Slides a trailer along each crossing's own line, to see how far apart their strains get.
+import ./lines { Direction, Line }
+import ./sliding { Position, defined_strain, passage_mm, strain_at }
+import ./statics
+import ./vehicles { Vehicle }
+
+// The line with the index `highest` gives `strain` more than the one with the index `lowest`.
+pub data Gap { strain: F64, highest: Int, lowest: Int }
+
+// Finds the most by which two of the lines differ about the trailer's strain at any one position.
+pub fn find_widest_gap(rivals: [Line], trailer: Vehicle) -> Gap {
+  require rivals.size >= 2, every line in rivals { line.length == rivals[0].length }
+  claim is_widest_gap(result, rivals, trailer)
+
+  forward = find_widest_gap_one_way(rivals, trailer, :a_to_b)
+  backward = find_widest_gap_one_way(rivals, trailer, :b_to_a)
+  if backward.strain > forward.strain { backward } else { forward }
+}
+
+// The gap's two lines differ by that much somewhere, and no two lines differ by more anywhere.
+pub spec fn is_widest_gap(gap: Gap, rivals: [Line], trailer: Vehicle) -> Bool {
+  is_reached(gap, rivals, trailer)
+    and (every travel_mm: Int {
+      agree_within(gap.strain, rivals, trailer, :a_to_b, travel_mm)
+    })
+    and every travel_mm: Int {
+      agree_within(gap.strain, rivals, trailer, :b_to_a, travel_mm)
+    }
+}
+
+spec fn is_reached(gap: Gap, rivals: [Line], trailer: Vehicle) -> Bool {
+  any position: Position { is_reached_at(gap, rivals, trailer, position) }
+}
+
+spec fn is_reached_at(gap: Gap, rivals: [Line], trailer: Vehicle, position: Position) -> Bool {
+  0 <= gap.highest < rivals.size
+    and 0 <= gap.lowest < rivals.size
+    and gap.highest != gap.lowest
+    and gap.strain
+      == defined_strain(rivals[gap.highest], trailer, position)
+        - defined_strain(rivals[gap.lowest], trailer, position)
+}
+
+spec fn agree_within(
+  limit: F64,
+  rivals: [Line],
+  trailer: Vehicle,
+  direction: Direction,
+  travel_mm: Int,
+) -> Bool {
+  every one in rivals {
+    every other in rivals {
+      statics.strain(one, trailer, direction, travel_mm)
+          - statics.strain(other, trailer, direction, travel_mm)
+        <= limit
+    }
+  }
+}
+
+fn find_widest_gap_one_way(rivals: [Line], trailer: Vehicle, direction: Direction) -> Gap {
+  require rivals.size >= 2, every line in rivals { line.length == rivals[0].length }
+  claim is_reached(result, rivals, trailer)
+  claim every travel_mm: Int {
+    agree_within(result.strain, rivals, trailer, direction, travel_mm)
+  }
+
+  end_mm = passage_mm(rivals[0], trailer)
+  var widest = Gap { strain: 0.0, highest: 0, lowest: 1 }
+  spec var reached = Position { direction, travel_mm: 0 }
+  proof statics.none_off_the_bridge(rivals[0], trailer, direction, 0, trailer.axle_loads_kn.size)
+  proof statics.none_off_the_bridge(rivals[1], trailer, direction, 0, trailer.axle_loads_kn.size)
+  for travel_mm in 0..end_mm {
+    invariant widest.strain >= 0.0 and is_reached_at(widest, rivals, trailer, reached)
+    invariant every done in 0..travel_mm {
+      agree_within(widest.strain, rivals, trailer, direction, done)
+    }
+
+    position = Position { direction, travel_mm }
+    gap = gap_at(rivals, trailer, position)
+    if gap.strain > widest.strain {
+      widest = gap
+      spec reached = position
+    }
+  }
+
+  prove every other: Int {
+    every line in rivals {
+      if not (0 <= other < end_mm) {
+        identical(statics.strain(line, trailer, direction, other), 0.0)
+      }
+    }
+  } by {
+    statics.none_off_the_bridge(line, trailer, direction, other, trailer.axle_loads_kn.size)
+  }
+
+  widest
+}
+
+fn gap_at(rivals: [Line], trailer: Vehicle, position: Position) -> Gap {
+  require rivals.size >= 2
+  claim if result.strain > 0.0 { is_reached_at(result, rivals, trailer, position) }
+  claim agree_within(result.strain, rivals, trailer, position.direction, position.travel_mm)
+
+  var high = strain_at(rivals[0], trailer, position), low = high, highest = 0, lowest = 0
+  for index in 1..rivals.size {
+    invariant 0 <= highest < index and 0 <= lowest < index and high.is_finite() and low.is_finite()
+    invariant identical(high, defined_strain(rivals[highest], trailer, position))
+    invariant identical(low, defined_strain(rivals[lowest], trailer, position))
+    invariant every line in rivals[..index] {
+      low <= defined_strain(line, trailer, position) <= high
+    }
+
+    strain = strain_at(rivals[index], trailer, position)
+    if strain > high {
+      high = strain
+      highest = index
+    } else if strain < low {
+      low = strain
+      lowest = index
+    }
+  }
+
+  prove every one in rivals {
+    every other in rivals {
+      defined_strain(one, trailer, position) - defined_strain(other, trailer, position)
+        <= high - low
+    }
+  } by {
+    differ_within(
+      defined_strain(one, trailer, position),
+      defined_strain(other, trailer, position),
+      low,
+      high,
+    )
+  }
+
+  Gap { strain: high - low, highest, lowest }
+}
+
+proof fn differ_within(one: F64, other: F64, low: F64, high: F64) {
+  require low.is_finite(), high.is_finite(), low <= one <= high, low <= other <= high
+  claim one - other <= high - low
+
+  prove one - other <= high - other
+  prove high - other <= high - low
+}
