@@ -12,7 +12,7 @@ The example is a simulated 18 m span. It prints:
     EXTRAPOLATION: the gross weight and an axle load are above any tested
 
     Peak strain     326.0 microstrain
-    Position        driving A to B, front axle 27.05 m past end A
+    Position        driving A to B, front axle 27.050 m past end A
     Disagreement    10.6 microstrain (3.2% of the peak), between run2.csv and run1.csv
     Trailer         1010 kN gross, heaviest axle 120 kN
     Tested up to    255 kN gross, heaviest axle 95 kN

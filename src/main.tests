@@ -111,7 +111,7 @@ test "predict reports the peak, its position and the disagreement" with scenario
       EXTRAPOLATION: the gross weight and an axle load are above any tested
 
       Peak strain     227.9 microstrain
-      Position        driving A to B, front axle 6.02 m past end A
+      Position        driving A to B, front axle 6.020 m past end A
       Disagreement    21.7 microstrain (9.5% of the peak), between 3.csv and 1.csv
       Trailer         300 kN gross, heaviest axle 200 kN
       Tested up to    250 kN gross, heaviest axle 95 kN

@@ -72,7 +72,7 @@ fn position_text(position: Position) -> Text {
     :b_to_a => "B"
   }
 
-  "driving {position.direction.label}, front axle {position.travel().to_fixed(2)} m past end {entrance}"
+  "driving {position.direction.label}, front axle {position.travel().to_fixed(3)} m past end {entrance}"
 }
 
 fn disagreement_text(predicted: Prediction, recovered: Recovery) -> Text {

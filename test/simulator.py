@@ -25,6 +25,11 @@ def two_spans(length):
     return line
 
 
+def shear(length, gauge):
+    """The line for a shear gauge on a simple span, which jumps as an axle passes over it."""
+    return lambda x: 0.6 * ((x >= gauge) - x / length) if 0 < x < length else 0
+
+
 def axle_spots(vehicle, length, travel, from_b):
     gone = [travel - offset for offset in accumulate([0] + vehicle["axle_spacings_m"])]
     return [length - each for each in gone] if from_b else gone
@@ -59,13 +64,25 @@ def write_recording(path, line, length, truck, speed, from_b, rate):
             index += 1
 
 
-def write_survey(folder, line, length, drives, rate=100):
+def write_clean_recording(path, line, length, truck, speed, from_b, rate):
+    """Records a crossing at a steady speed, with perfect instruments."""
+    with open(path, "w") as out:
+        out.write("time_s,strain_ue,detector_a,detector_b\n")
+        for index in range(int((length + sum(truck["axle_spacings_m"]) + 6) / speed * rate)):
+            travel = -3 + speed * index / rate
+            spots = axle_spots(truck, length, travel, from_b)
+            a, b = (sum(math.exp(-((spot - end) / 0.3) ** 2) for spot in spots) for end in (0, length))
+            reading = strain(line, length, truck, travel, from_b)
+            out.write(f"{index / rate:.4f},{reading:.4f},{a:.5f},{b:.5f}\n")
+
+
+def write_survey(folder, line, length, drives, rate=100, record=write_recording):
     """Each drive is the declared truck's name, the real truck, its speed and if it came from B."""
     os.makedirs(folder, exist_ok=True)
     crossings = []
     for number, (declared, truck, speed, from_b) in enumerate(drives, 1):
         name = f"run{number}.csv"
-        write_recording(f"{folder}/{name}", line, length, truck, speed, from_b, rate)
+        record(f"{folder}/{name}", line, length, truck, speed, from_b, rate)
         crossings.append({"file": name, "truck": declared})
     plan = {"length_m": length, "trucks": {"van": VAN, "tipper": TIPPER}, "crossings": crossings}
     with open(f"{folder}/survey.json", "w") as out:
