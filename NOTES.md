@@ -11,6 +11,9 @@
 - **When are two files one crossing?** We catch a copy by its readings or by its noise (see below).
   One that was filtered, resampled, coarsely rounded or heavily retouched can
   still pass for a second crossing, as can a second logger's record of the same drive.
+- **Is the default smoothing light enough?** It takes 3 to 11% off a trailer's peak on lines with a
+  sharp corner (README.md has a table), which is the unsafe direction. Less of it lets noise through,
+  so we kept it, and `predict` warns when a lighter fit gives a greater peak. `line` doesn't warn of it.
 
 ## Rules that must always hold
 1. A crossing whose detected axle count differs from its truck's declared count is rejected, and has

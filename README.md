@@ -39,8 +39,22 @@ To get the influence line itself, as CSV in microstrain per kN:
 
 `--smoothing` is a length in meters, and works with both commands. It defaults to 1% of the bridge's
 length, up to 0.2 m. More of it calms a noisy line, but rounds off a sharp peak, and so tends to
-understate the strain. The default takes 1 to 2% off the peak for a gauge near the middle of a
-simple span.
+understate the strain. How much depends on the line's shape. On clean simulated recordings, the
+default takes this much off the peak under an 11-axle trailer:
+
+| Gauge | Peak lost | Warning |
+|-|-:|-|
+| Middle of an 18 m span | 0% | no |
+| 1 m into a 10 m span | 0.9% | no |
+| Middle of one of two continuous 2 m spans | 3.5% | yes |
+| Shear, 1 m into a 10 m span | 4.2% | yes |
+| Middle of an 18 m span, where a wheel within 0.3 m adds up to 50% | 4.4% | yes |
+| The same, where a wheel within 0.15 m adds up to 100% | 11.4% | yes |
+
+A single axle can lose more: over a third in the last case. So `predict` fits the line again with a
+quarter of the smoothing, and warns if the peak grows by over 2%. That second figure can still be
+low, or high if the recordings are noisy. A spike that's narrower than the line's nodes are apart can
+be missed with no warning.
 
 The exit code is 0 for a result (even an extrapolation), 1 if the crossings can't support one, 2 for
 bad input, and 3 if the output was lost.
@@ -83,5 +97,7 @@ Proved:
   disagreement at some position, and no two differ by more at any whole-millimeter position.
 
 Only tested: reading the files, converting time to position, the least-squares fit
-and the misfit. On simulated bridges from 3 m to 2 km long, with noise, drift, vibration and changing
-speed, the predicted peak is within 2.5% of the truth. It hasn't been tried on a real bridge.
+and the misfit. There's no general bound on the error. Four simulated surveys from 3 m to 2 km long,
+each with a gauge at the middle of a span, and with noise, drift, vibration and changing speed, give
+peaks within 2.5% of the truth. The six gauges in the table above, with and without noise, are either
+that close or get the warning. It hasn't been tried on a real bridge.

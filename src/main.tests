@@ -175,3 +175,14 @@ test "a line that's smoothed flat comes with a warning" with scenarios {
     expect run_command("line s --smoothing 100").stderr == "influence: {warning}\n"
   })
 }
+
+// The true peak is 100 * 0.8 = 80.
+test "a peak that smoothing has rounded off comes with a warning" with scenarios {
+  with_survey([("1.csv", "tipper"), ("2.csv", "van")], () => {
+    expect not predict("100", "").stdout.contains("WARNING")
+    rows = run_command("predict s t.json --smoothing 0.4").stdout.lines().map(row => "{row}")
+    expect rows[1]
+      == "WARNING: smoothing may understate the peak. With --smoothing 0.1 it's 79.0 microstrain."
+    expect rows[3] == "Peak strain     75.8 microstrain"
+  })
+}

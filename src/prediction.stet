@@ -1,5 +1,6 @@
 // What a recovered line says about a proposed trailer.
 import ./disagreement { Gap, find_widest_gap, is_widest_gap }
+import ./fitting { Smoothing }
 import ./recovery { Recovery }
 import ./sliding { Peak, is_peak }
 import ./vehicles { Excess, Vehicle }
@@ -44,4 +45,20 @@ pub fn predict(recovered: Recovery, trailer: Vehicle) -> Prediction {
     disagreement: find_widest_gap(recovered.own_lines, trailer),
     excess: trailer.excess_over(tested_trucks(recovered)),
   }
+}
+
+// A peak that grows by more than this fraction with less smoothing has been rounded off by more
+// than an ordinary span's is.
+const largest_quiet_growth = 0.02
+
+pub data SharperPeak { smoothing: Smoothing, strain: F64 }
+
+// Smoothing rounds off every crossing's line alike, and a narrow corner adds little to the misfit,
+// so neither that nor the disagreement shows the loss. Fitting again with a quarter of it does.
+pub fn sharper_peak(recovered: Recovery, trailer: Vehicle, peak: Peak) -> SharperPeak? {
+  smoothing: Smoothing = recovered.smoothing.div(4, :up)
+  line = try fitting.fit(recovered.crossings, recovered.line.length, smoothing)
+  strain = sliding.find_peak(line, trailer).strain
+  if strain.abs() <= (1.0 + largest_quiet_growth) * peak.strain.abs() { return none }
+  SharperPeak { smoothing, strain }
 }

@@ -4,7 +4,7 @@ import unicode
 import ./fitting
 import ./lines { Line }
 import ./motion
-import ./prediction { Prediction, is_heavier_than_tested }
+import ./prediction { Prediction, SharperPeak, is_heavier_than_tested }
 import ./recovery { Reason, Recovery, Refusal, Rejected }
 import ./sliding { Position }
 import ./vehicles { Excess, Kilonewtons, Vehicle }
@@ -38,6 +38,10 @@ fn details(
 ) -> Text {
   var text = "\n"
   if poor_fit_warning(recovered) is some(warning) { text.add("{warning}\n") }
+  if prediction.sharper_peak(recovered, trailer, predicted.peak) is some(sharper) {
+    text.add("{rounded_peak_warning(sharper)}\n")
+  }
+
   text.add("\n{summary(predicted, recovered, trailer)}\n{crossing_table(recovered)}")
   if not rejected.is_empty() { text.add("\n") }
   for each in rejected { text.add("{rejection(each)}\n") }
@@ -52,6 +56,11 @@ pub fn poor_fit_warning(recovered: Recovery) -> Text? {
   if misfit <= largest_quiet_misfit { return none }
   "WARNING: the line misses {shown(worst.run.name)} by {percent(misfit)}."
     + " Check the smoothing and the declared loads."
+}
+
+fn rounded_peak_warning(sharper: SharperPeak) -> Text {
+  "WARNING: smoothing may understate the peak. With --smoothing"
+    + " {sharper.smoothing.text().without_trailing_zeros()} it's {sharper.strain.to_fixed(1)} microstrain."
 }
 
 fn summary(predicted: Prediction, recovered: Recovery, trailer: Vehicle) -> Text {

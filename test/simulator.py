@@ -30,6 +30,16 @@ def shear(length, gauge):
     return lambda x: 0.6 * ((x >= gauge) - x / length) if 0 < x < length else 0
 
 
+def off_center(length, gauge):
+    """The line for a gauge that's `gauge` meters into a simple span."""
+    return lambda x: 0.6 * max(0, min(x / gauge, (length - x) / (length - gauge)))
+
+
+def spiked(length, width, height):
+    """The line for a midspan gauge that also feels a wheel within `width` meters of it."""
+    return lambda x: simple_span(length)(x) + height * max(0, 1 - abs(x - length / 2) / width)
+
+
 def axle_spots(vehicle, length, travel, from_b):
     gone = [travel - offset for offset in accumulate([0] + vehicle["axle_spacings_m"])]
     return [length - each for each in gone] if from_b else gone
