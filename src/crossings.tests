@@ -40,3 +40,29 @@ test "a dead gauge is rejected" {
   drive = Drive { gain: 0.0, zero: 123.4, noise: each(0.0, 2.0) }
   expect accept(drive.run(), bridge_length) fails :no_response
 }
+
+// The tipper's RMS strain is about 92 times the gain, and the noise's is 1. Together they come to
+// 1.8 at the first gain, and 2.2 at the second.
+test "the strain under the truck has to be twice the empty bridge's" {
+  (gain, is_enough) = each((0.016, false), (0.021, true))
+  var run = Drive { gain }.run()
+  for row in 0..run.samples.size {
+    run.samples[row].strain_ue += if row % 2 == 0 { 1.0 } else { -1.0 }
+  }
+
+  if is_enough {
+    expect accept(run, bridge_length) succeeds
+  } else {
+    expect accept(run, bridge_length) fails :no_response
+  }
+}
+
+// The truck is on the bridge from 0.4 s to 2.5 s.
+test "what the gauge read over 2 s from the crossing doesn't move its zero" {
+  run = Drive {}.run()
+  disturbed = Sample { time_s: -1.8, strain_ue: 50.0, detector_a: 0.0, detector_b: 0.0 }
+  longer = Run { ..run, samples: [disturbed] + run.samples + [Sample { ..disturbed, time_s: 4.7 }] }
+  for point in accept(longer, bridge_length).points {
+    expect point.strain.is_near(true_strain(tipper, point.travel), 0.3)
+  }
+}

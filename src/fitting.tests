@@ -19,6 +19,14 @@ fn worst_error(line: Line) -> F64 {
   worst
 }
 
+test interval_count {
+  0.5   => 200
+  20    => 200
+  50.01 => 501
+  200   => 2000
+  2000  => 2000
+}
+
 type Speed = Int where 5 <= it <= 20
 
 // The true line's peak is 0.8, so this is within 2% of it.

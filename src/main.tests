@@ -186,3 +186,35 @@ test "a peak that smoothing has rounded off comes with a warning" with scenarios
     expect rows[3] == "Peak strain     75.8 microstrain"
   })
 }
+
+// The line is midway between the two gains, so it misses 1.csv by half of their difference.
+test "a misfit over a tenth comes with a warning" with scenarios {
+  (gain, warns) = each((1.19, false), (1.21, true))
+  with_survey([("1.csv", "tipper"), ("3.csv", "tipper")], () => {
+    write_file("s/3.csv", csv_of(Drive { speed: 6.0, gain }))
+    expect predict("10", "").stdout.contains("WARNING: the line misses 1.csv") == warns
+  })
+}
+
+test "a gauge in compression gives the same report, but for its signs" with scenarios {
+  with_survey([("1.csv", "tipper"), ("3.csv", "tipper")], () => {
+    _ = predict("100", "")
+    tension = run_command("predict s t.json --smoothing 0.4").stdout
+    write_file("s/1.csv", csv_of(Drive { gain: -1.0 }))
+    write_file("s/3.csv", csv_of(Drive { speed: 6.0, gain: -1.1 }))
+    report = run_command("predict s t.json --smoothing 0.4").stdout
+    expect report.contains("Peak strain     -") and not report.contains("(-")
+    unsigned = report.replace(" -", " ").replace("1.csv and 3.csv", "3.csv and 1.csv")
+    expect unsigned.words().list() == tension.replace(" -", " ").words().list()
+  })
+}
+
+test "a file's name can't forge a line of the report" with scenarios {
+  name = "x\nEXTRAPOLATION"
+  with_survey([("1.csv", "tipper"), ("2.csv", "van"), (name, each("tipper", "van"))], () => {
+    write_file("s/{name}", csv_of(Drive { speed: 6.0 }))
+    result = predict("10", "")
+    expect result.exit_code == 0 and result.stdout.contains("EXTRAPOLATION")
+    expect not result.stdout.contains("\nEXTRAPOLATION")
+  })
+}

@@ -29,3 +29,15 @@ test "fixes that take no time have no motion" {
   expect fit([]) is none
   expect fit(fixes_of([(1.0, 0.0), (1.0, 20.0)])) is none
 }
+
+test "a motion may not start by reversing" {
+  expect fit(fixes_of([(0.0, 0.0), (2.0, 2.0), (3.0, 6.0), (4.0, 12.0)])) is none
+}
+
+// No change of speed or acceleration takes up any of this pattern of misses.
+test "a pulse may miss the motion by up to 0.3 m" {
+  miss = each(0.29, 0.31)
+  fixes =
+    fixes_of([(0.0, -miss / 3.0), (1.0, 10.0 + miss), (2.0, 20.0 - miss), (3.0, 30.0 + miss / 3.0)])
+  expect (fit(fixes) is none) == (miss > 0.3)
+}

@@ -72,9 +72,10 @@ test "two drives whose few coarse steps nearly coincide aren't repeats" {
   expect not is_repeat(edited(drive.run(), :rounded), edited(other.run(), :rounded))
 }
 
-test "a deck that rings afterward doesn't make two drives repeats" {
+test "a deck that rings doesn't make two drives repeats" {
+  start = each(1.0, 2.55)  // The truck leaves at 2.5 s.
   runs = [1, 2].map(seed => with_strains(Drive { noise: 0.1, seed: u64(seed) }.run(), sample => {
-    sample.strain_ue + if sample.time_s > 2.55 { 10.0 * (90.0 * sample.time_s).sin() } else { 0.0 }
+    sample.strain_ue + if sample.time_s > start { 10.0 * (90.0 * sample.time_s).sin() } else { 0.0 }
   }))
 
   expect not is_repeat(runs[0], runs[1])
