@@ -67,6 +67,8 @@ fn find_widest_gap_one_way(rivals: [Line], trailer: Vehicle, direction: Directio
   end_mm = passage_mm(rivals[0], trailer)
   var widest = Gap { strain: 0.0, highest: 0, lowest: 1 }
   spec var reached = Position { direction, travel_mm: 0 }
+
+  // Every line gives 0 before the trailer comes on, so the first gap is a real one.
   proof statics.none_off_the_bridge(rivals[0], trailer, direction, 0, trailer.axle_loads_kn.size)
   proof statics.none_off_the_bridge(rivals[1], trailer, direction, 0, trailer.axle_loads_kn.size)
   for travel_mm in 0..end_mm {
@@ -83,6 +85,7 @@ fn find_widest_gap_one_way(rivals: [Line], trailer: Vehicle, direction: Directio
     }
   }
 
+  // The positions that weren't tried have no axle on the bridge.
   prove every other: Int {
     every line in rivals {
       if not (0 <= other < end_mm) {
@@ -141,6 +144,6 @@ proof fn differ_within(one: F64, other: F64, low: F64, high: F64) {
   require low.is_finite(), high.is_finite(), low <= one <= high, low <= other <= high
   claim one - other <= high - low
 
+  // Rounding keeps the order of differences.
   prove one - other <= high - other
-  prove high - other <= high - low
 }

@@ -60,6 +60,7 @@ pub fn screen(runs: [Run], length: BridgeLength) -> Screening {
 
   var accepted = List<Crossing>(), rejected = List<Rejected>()
   for index, run in runs {
+    // Whether a run counts depends only on the runs before it.
     invariant identical(accepted, counted(runs[..index], length))
 
     crossing = crossings.accept(run, length) catch rejection {

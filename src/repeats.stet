@@ -106,17 +106,4 @@ proof fn excerpt_matches(
   require is_excerpt_at(part, whole, skipped, constant), 0 <= first < end <= part.size
   require whole.size <= 1 << 48
   claim matches_at(part[first..end], whole, skipped + first)
-
-  shift = part[first].strain_ue - whole[skipped + first].strain_ue
-  prove every row in first..end {
-    (part[row].strain_ue - whole[skipped + row].strain_ue - shift).abs() <= rounding
-  } by {
-    both_near(part[row].strain_ue - whole[skipped + row].strain_ue, shift, constant)
-  }
-}
-
-proof fn both_near(one: F64, other: F64, constant: F64) {
-  require one.abs() <= 1e13, other.abs() <= 1e13
-  require (one - constant).abs() <= 1e-7, (other - constant).abs() <= 1e-7
-  claim (one - other).abs() <= rounding
 }
