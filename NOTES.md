@@ -9,8 +9,10 @@
 - **How is "the disagreement between crossings" measured?** Each crossing is also solved alone, and
   the disagreement is the widest gap between those lines' strains as the trailer passes.
 - **When are two files one crossing?** We catch a copy by its readings or by its noise (see below).
-  One that was filtered, resampled, coarsely rounded or heavily retouched can
-  still pass for a second crossing, as can a second logger's record of the same drive.
+  One that was filtered, resampled, coarsely rounded or heavily retouched can still pass for a second
+  crossing, as can a second logger's record of the same drive.
+- **Is a millimeter fine enough for rule 4?** The trailer slides a millimeter at a time. The line's
+  nodes needn't be at whole millimeters, so a position in between can give slightly more than the peak.
 - **Is the default smoothing light enough?** It takes 3 to 11% off a trailer's peak on lines with a
   sharp corner (README.md has a table), which is the unsafe direction. Less of it lets noise through,
   so we kept it, and `predict` warns when a lighter fit gives a greater peak. `line` doesn't warn of it.
@@ -43,8 +45,8 @@
 - Each meter of a crossing counts equally in the fit, whatever the speed or sampling rate.
 - The line is zero at both detectors. Its nodes are about 0.1 m apart, but there are always from 200 to
   2,000 intervals.
-- `line` needs two accepted crossings too. It prints rejections and warnings to standard error, as
-  `predict` does when there's no result.
+- `line` needs two accepted crossings too. It prints rejections and the misfit's warning to standard
+  error, as `predict` does with rejections when there's no result.
 - If positions tie exactly for the peak, the first is reported, and A to B comes before B to A.
 - Ranges: a bridge is 0.5 to 2,000 m long, an axle load is over 0 and at most 5,000 kN, a spacing or the
   smoothing is over 0 and at most 100 m, and a reading is within 1e12 of zero. Lengths have at most 3

@@ -79,25 +79,34 @@ seconds, strain in microstrain, and the detectors in any unit:
 [NOTES.md](NOTES.md) has the ranges, and every reason for which a crossing is rejected.
 
 ## What's proved, and what's tested
-Proved:
-- A line is fitted only to crossings in which both detectors found the declared number of axles. Any
-  other is rejected, and a count that matches is never the reason for a rejection. Finding the axles in
-  the signal is only tested.
-- No prediction is made unless at least two crossings were accepted, and no accepted recording has
-  the strains of another, whole or trimmed, with or without a constant added.
-- The accepted crossings are exactly the usable runs that don't repeat an earlier accepted one, so a
-  run with the wrong axle count changes nothing, wherever it's listed. The line is fitted to each of
-  them once, and to nothing else.
-- The report begins with EXTRAPOLATION exactly when the trailer's gross weight is above that of every
-  accepted crossing's truck, or one of its axles is heavier than all of theirs.
-- The peak that's found is the sum of each axle's load times the line under it, at the position that's
-  found. No whole-millimeter position, in either direction, gives a greater magnitude. The printing of
-  the result is only tested.
-- Each crossing's own line is fitted to that crossing alone. Two of those lines differ by the
-  disagreement at some position, and no two differ by more at any whole-millimeter position.
+Proved, for every run that gives an answer:
+- **Axle counts.** A line is fitted only to crossings in which both detectors found the declared number
+  of axles. Any other is rejected, and a count that matches is never the reason for a rejection.
+  Finding the axles in the signal is only tested.
+- **Which crossings count.** They're exactly the usable runs that don't repeat an earlier accepted one,
+  so the same ones count with or without a miscounted run, wherever it's listed. Each goes into the
+  line's fit once, and nothing else does. It's only tested that a good recording is found usable, and
+  isn't taken for a repeat.
+- **Two crossings.** No prediction is made unless at least two were accepted. No accepted recording has
+  the strains of another, whole or with rows cut off its ends, even with a constant added. Catching
+  other copies is only tested: two different trims, or one that's recalibrated, detrended, finely
+  rounded, thinned or lightly retouched. Those edits are caught by the gauge's noise, so the recording
+  has to show some. A filtered or resampled copy can pass for a second crossing.
+- **The label.** The report begins with EXTRAPOLATION exactly when the trailer's gross weight is above
+  that of every accepted crossing's truck, or one of its axles is heavier than all of theirs.
+- **The peak.** It's the sum of each axle's load times the recovered line under it, at the position
+  that's found. No whole-millimeter position, in either direction, gives a greater magnitude. That sum
+  is defined apart from the code, in [src/statics.stet](src/statics.stet). Positions between two
+  millimeters are only tested, and can give slightly more.
+- **The disagreement.** Each crossing's own line is fitted to that crossing alone. Two of those lines
+  differ by the disagreement at some position, and no two differ by more at any whole millimeter.
 
-Only tested: reading the files, converting time to position, the least-squares fit
-and the misfit. There's no general bound on the error. Four simulated surveys from 3 m to 2 km long,
-each with a gauge at the middle of a span, and with noise, drift, vibration and changing speed, give
-peaks within 2.5% of the truth. The six gauges in the table above, with and without noise, are either
-that close or get the warning. It hasn't been tried on a real bridge.
+Checked as it runs: the input's ranges, and that every strain in the slide is finite.
+
+Only tested: reading the files, passing them to the code above, converting time to position, the
+arithmetic of the least-squares fit, the misfit, both warnings, and all that's printed after the label.
+
+There's no general bound on the error. Four simulated surveys from 3 m to 2 km long, each with a gauge
+at the middle of a span, and with noise, drift, vibration and changing speed, give peaks within 2.5% of
+the truth. The six gauges in the table above, with and without noise, are either that close or get the
+warning. It hasn't been tried on a real bridge.
