@@ -1,5 +1,5 @@
 import ./crossings { Run }
-import ./test_bridge { Drive, bridge_length }
+import ./test_bridge { Drive, Hum, bridge_length }
 
 // The order in which the two are listed mustn't matter.
 fn is_repeat(one: Run, other: Run) -> Bool {
@@ -89,4 +89,9 @@ test "drives at one speed that differ only in their noise aren't repeats" (seed:
 test "drives without noise aren't repeats just because the empty bridge reads the same" {
   other = each(Drive { speed: 8.001 }, Drive { is_from_b: true })
   expect not is_repeat(Drive {}.run(), other.run())
+}
+
+test "two drives that pick up the same mains hum aren't repeats" {
+  drive = Drive { noise: 0.2, hum: Hum { amplitude: 3.0, hertz: 60.0 } }
+  expect not is_repeat(drive.run(), Drive { ..drive, speed: 8.01, seed: 1 }.run())
 }

@@ -1,4 +1,5 @@
 // A simulated bridge whose true influence line is known. It uses none of the program's arithmetic.
+import math { tau }
 import random
 import ./crossings { Run }
 import ./lines { BridgeLength }
@@ -42,8 +43,14 @@ pub data Drive {
   zero: F64 = 0.0,
   drift: F64 = 0.0,
   noise: F64 = 0.0,
+  hum: Hum = Hum {},
   seed: u64 = 0,
 }
+
+// Interference from the mains or an engine. The phase is in turns.
+pub data Hum { amplitude: F64 = 0.0, hertz: F64 = 50.0, phase: F64 = 0.0 }
+
+fn Hum.at(self, time: F64) -> F64 { @amplitude * (tau * (@hertz * time + @phase)).sin() }
 
 fn pulses(spots: [F64], detector: F64) -> F64 {
   spots.sum(spot => (-((spot - detector) / 0.25).powi(2)).exp())
@@ -60,7 +67,7 @@ pub fn Drive.run(self, name: Str = "run") -> Run {
     strain = @gain * true_strain(@truck, travel, @is_from_b)
     samples.push(Sample {
       time_s: time,
-      strain_ue: strain + @zero + @drift * time + @noise * rng.normal(),
+      strain_ue: strain + @zero + @drift * time + @noise * rng.normal() + @hum.at(time),
       detector_a: pulses(spots, 0.0),
       detector_b: pulses(spots, 12.0),
     })
