@@ -95,3 +95,16 @@ test "two drives that pick up the same mains hum aren't repeats" {
   drive = Drive { noise: 0.2, hum: Hum { amplitude: 3.0, hertz: 60.0 } }
   expect not is_repeat(drive.run(), Drive { ..drive, speed: 8.01, seed: 1 }.run())
 }
+
+type Hertz = Int where 10 <= it <= 120
+
+test "two drives aren't repeats, whatever steady interference they share" (
+  seed: u64,
+  hertz: Hertz,
+  phase: u8,
+) {
+  hum = Hum { amplitude: 5.0, hertz: F64(hertz) + 0.02, phase: F64(phase) / 256.0 }
+  drive = Drive { noise: each(0.05, 0.5), hum, seed }
+  other = Drive { ..drive, hum: Hum { ..hum, phase: each(hum.phase, 0.0) }, seed: seed +% 1 }
+  expect not is_repeat(drive.run(), other.run())
+}
