@@ -2,6 +2,7 @@
 import math
 import ./lines { BridgeLength, Direction }
 import ./motion { Fix, Motion }
+import ./noise { typical_step }
 import ./recordings { Sample, pulse_times }
 import ./vehicles { Vehicle, in_meters }
 
@@ -65,7 +66,7 @@ pub fn accept(take run: Run, length: BridgeLength) -> Crossing {
   if first >= end { fail Rejection.no_response }
 
   points = response(run.samples, first, end, fitted) else fail Rejection.no_response
-  noise = least_noise(run.samples, first, end)
+  noise = typical_step(run.samples.map(sample => sample.strain_ue), first, end)
   Crossing { run, first, end, direction, speed: fitted.mean_speed(), noise, points }
 }
 
@@ -125,22 +126,4 @@ fn Zero.mean_square(self, samples: [Sample]) -> F64 {
 fn mean(samples: [Sample], value: fn(Sample) -> F64) -> F64 {
   first = value(samples[0])
   first + math.sum_of(samples, sample => value(sample) - first) / F64(samples.size)
-}
-
-// The typical step that noise causes before, during or after the crossing, whichever is least. A
-// deck that rings after the truck has left would otherwise pass for noise.
-fn least_noise(samples: [Sample], first: Int, end: Int) -> F64 {
-  min(noise_in(samples[first..end]), min(noise_in(samples[..first]), noise_in(samples[end..])))
-}
-
-// Second differences leave out any smooth change, and in white noise they're sqrt(3) times the
-// steps. Their median is 0 on a logger that's too coarse to show its noise.
-fn noise_in(samples: [Sample]) -> F64 {
-  if samples.size < 3 { return 0.0 }
-  var bends = List.filled_by(samples.size - 2, row => {
-    (samples[row].strain_ue - 2.0 * samples[row + 1].strain_ue + samples[row + 2].strain_ue).abs()
-  })
-
-  bends.sort_by(bend => bend)
-  bends[bends.size / 2] / F64(3).sqrt()
 }
