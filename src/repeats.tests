@@ -1,5 +1,6 @@
 import ./crossings { Run }
-import ./test_bridge { Drive, Hum, bridge_length }
+import ./test_bridge { Drive, Hum, bridge_length, tipper }
+import ./vehicles { Vehicle }
 
 // The order in which the two are listed mustn't matter.
 fn is_repeat(one: Run, other: Run) -> Bool {
@@ -56,6 +57,46 @@ test "an edited copy is known by its noise" (seed: u64) {
   for change in Edit.all {
     expect is_repeat(original, trimmed(edited(original, change), 3, 7))
   }
+}
+
+fn thinned(run: Run, one_in: Int) -> Run {
+  Run { ..run, samples: run.samples.chunks(one_in).map(rows => rows[0]) }
+}
+
+fn remeasured(run: Run) -> Run {
+  Run { ..run, truck: Vehicle { ..tipper, axle_spacings_m: [3.7, 1.3] } }
+}
+
+// Each strain becomes the mean of those within `reach` rows of it.
+fn averaged(run: Run, reach: Int) -> Run {
+  samples = List.filled_by(run.samples.size, row => {
+    near = run.samples[max(row - reach, 0)..min(row + reach + 1, run.samples.size)]
+    Sample { ..run.samples[row], strain_ue: near.sum(sample => sample.strain_ue) / F64(near.size) }
+  })
+
+  Run { ..run, samples }
+}
+
+test "a thinned copy is a repeat, even if thinning moves its pulses" {
+  original = Drive { noise: 1.0, rate: 1000.0, detectors: :switches }.run()
+  expect is_repeat(original, thinned(original, 10))
+}
+
+test "a recalibrated copy is a repeat, even if its truck was measured again" {
+  original = Drive { noise: 1.0 }.run()
+  expect is_repeat(original, remeasured(edited(original, :recalibrated)))
+}
+
+test "a copy with one spike taken out is a repeat" {
+  cleaned = Drive { noise: 1.0 }.run()
+  var original = copy cleaned
+  original.samples[120].strain_ue += 200.0
+  expect is_repeat(original, cleaned)
+}
+
+test "a filtered copy is known by its detectors' noise" {
+  original = Drive { noise: 1.0, detectors: :noisy }.run()
+  expect is_repeat(original, averaged(original, 2))
 }
 
 test "drives at one speed aren't repeats on a coarse logger, even if its zero flickers" (

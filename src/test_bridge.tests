@@ -45,22 +45,32 @@ pub data Drive {
   noise: F64 = 0.0,
   hum: Hum = Hum {},
   seed: u64 = 0,
+  rate: F64 = 100.0,
+  detectors: Detectors = :perfect,
 }
+
+// A switch reads only 0 or 1, so it can't time an axle more finely than the sampling does.
+pub type Detectors = perfect | noisy | switches
 
 // Interference from the mains or an engine. The phase is in turns.
 pub data Hum { amplitude: F64 = 0.0, hertz: F64 = 50.0, phase: F64 = 0.0 }
 
 fn Hum.at(self, time: F64) -> F64 { @amplitude * (tau * (@hertz * time + @phase)).sin() }
 
-fn pulses(spots: [F64], detector: F64) -> F64 {
-  spots.sum(spot => (-((spot - detector) / 0.25).powi(2)).exp())
+fn Drive.detect(self, spots: [F64], detector: F64, edit rng: random.Rng) -> F64 {
+  level = spots.sum(spot => (-((spot - detector) / 0.25).powi(2)).exp())
+  match @detectors {
+    :perfect => level
+    :noisy => (100.0 * level + 1.5 * rng.normal()).round()
+    :switches => level.round()
+  }
 }
 
-// Records at 100 Hz, from 3 m before the bridge until the rear axle is 3 m beyond it.
+// Records from 3 m before the bridge until the rear axle is 3 m beyond it.
 pub fn Drive.run(self, name: Str = "run") -> Run {
   var rng = random.new(@seed), samples = List<Sample>()
   loop {
-    time = F64(samples.size) / 100.0
+    time = F64(samples.size) / @rate
     travel = -3.0 + time * (@speed + time * @acceleration / 2.0)
     if travel > 15.0 + F64(@truck.axle_spacings_m.sum().units) / 1000.0 { break }
     spots = spots_of(@truck, travel, @is_from_b)
@@ -68,8 +78,8 @@ pub fn Drive.run(self, name: Str = "run") -> Run {
     samples.push(Sample {
       time_s: time,
       strain_ue: strain + @zero + @drift * time + @noise * rng.normal() + @hum.at(time),
-      detector_a: pulses(spots, 0.0),
-      detector_b: pulses(spots, 12.0),
+      detector_a: @detect(spots, 0.0, edit rng),
+      detector_b: @detect(spots, 12.0, edit rng),
     })
   }
 
