@@ -1,5 +1,5 @@
 import ./crossings { Run }
-import ./test_bridge { Drive, Hum, bridge_length, tipper }
+import ./test_bridge { Detectors, Drive, Hum, bridge_length, tipper }
 import ./vehicles { Vehicle }
 
 // The order in which the two are listed mustn't matter.
@@ -97,6 +97,57 @@ test "a copy with one spike taken out is a repeat" {
 test "a filtered copy is known by its detectors' noise" {
   original = Drive { noise: 1.0, detectors: :noisy }.run()
   expect is_repeat(original, averaged(original, 2))
+}
+
+type Multiple = Int where 1 <= it <= 10
+
+// A logger runs at a multiple of 100 Hz, and a copy may be thinned as far as that.
+data Logger { multiple: Multiple, detectors: Detectors, seed: u64 }
+
+fn Logger.drive(self) -> Drive {
+  Drive { noise: 4.0, seed: @seed, rate: 100.0 * F64(@multiple), detectors: @detectors }
+}
+
+fn Logger.passed_on(self, run: Run, one_in: Multiple, clock: i32) -> Run {
+  var passed = thinned(trimmed(run, 3, 7), min(one_in, @multiple))
+  for edit sample in passed.samples { sample.time_s += F64(clock) }
+  passed
+}
+
+test "an edited copy is a repeat from any logger, however it's thinned, timed and declared" (
+  logger: Logger,
+  change: Edit,
+  one_in: Multiple,
+  clock: i32,
+  spike: i16,
+) {
+  cleaned = logger.drive().run()
+  var original = copy cleaned
+  original.samples[130 * logger.multiple].strain_ue += F64(spike) / 100.0
+  most = if change is :halved { Multiple(1) } else { one_in }  // At 50 Hz, it can lose no more.
+  expect is_repeat(original, remeasured(logger.passed_on(edited(cleaned, change), most, clock)))
+}
+
+test "whatever is done to the strain, noisy detectors give a copy away" (
+  drawn: Logger,
+  reach: Multiple,
+  one_in: Multiple,
+  clock: i32,
+) {
+  logger = Logger { ..drawn, detectors: :noisy }
+  original = logger.drive().run()
+  coarse = with_strains(original, sample => 20.0 * (sample.strain_ue / 20.0).round())
+  for changed in [averaged(original, reach), coarse] {
+    expect is_repeat(original, logger.passed_on(changed, one_in, clock))
+  }
+}
+
+test "another drive at the same speed is no repeat from any logger, even if it's thinned" (
+  logger: Logger,
+  one_in: Multiple,
+) {
+  other = Drive { ..logger.drive(), seed: logger.seed +% 1 }.run()
+  expect not is_repeat(logger.drive().run(), logger.passed_on(other, one_in, 0))
 }
 
 test "drives at one speed aren't repeats on a coarse logger, even if its zero flickers" (
