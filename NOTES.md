@@ -36,8 +36,9 @@
     as when the truck stopped, or its spacings or `length_m` are wrong
   - its RMS strain under the truck is no more than twice the empty bridge's, as with a dead gauge
   - it repeats an accepted crossing: the strain readings under the truck in either one appear in the
-    other, row for row, apart from a constant. Or either one, at any gain, predicts the other's steps
-    from reading to reading to within half of its noise, over at least 30 readings. Hum isn't noise.
+    other, row for row, apart from a constant. Or, lined up by time, either one predicts the other's
+    steps from reading to reading, over at least 30 readings: the strain's, at any gain, to within half
+    of its noise, or a detector's to within a twentieth of its noise. Hum isn't noise.
 - A file that's missing or malformed, or whose time doesn't increase, stops the command. It isn't just
   rejected. Unknown JSON fields are errors, and extra CSV columns are ignored.
 - Recordings have to be inside the survey's folder.

@@ -29,12 +29,31 @@ pub type Crossing {
   pub readonly first: Int,
   pub readonly end: Int,
   pub readonly direction: Direction,
-  pub readonly speed: F64,
-  pub readonly noise: F64,
+  pub readonly motion: Motion,
   pub readonly points: List<Point>,
+  zero: Zero,
+  noises: List<F64>,
 }
   claim has_declared_axle_count(@run)
   claim 0 <= @first < @end <= @run.samples.size
+
+pub type Channel = gauge | detector_a | detector_b
+
+// What a channel read in one of the recording's rows. The gauge's is above its zero.
+pub fn Crossing.level(self, channel: Channel, row: Int) -> F64 {
+  level_of(@run.samples[row], channel, @zero)
+}
+
+// The typical step from one row to the next that's due to the channel's noise.
+pub fn Crossing.noise(self, channel: Channel) -> F64 { @noises[Int(channel)] }
+
+fn level_of(sample: Sample, channel: Channel, zero: Zero) -> F64 {
+  match channel {
+    :gauge => zero.strain_above(sample)
+    :detector_a => sample.detector_a
+    :detector_b => sample.detector_b
+  }
+}
 
 pub spec fn has_declared_axle_count(run: Run) -> Bool {
   pulse_times(run.samples, :a).size == run.truck.axle_loads_kn.size
@@ -65,9 +84,12 @@ pub fn accept(take run: Run, length: BridgeLength) -> Crossing {
   end = run.samples.partition_point(sample => sample.time_s < fitted.end)
   if first >= end { fail Rejection.no_response }
 
-  points = response(run.samples, first, end, fitted) else fail Rejection.no_response
-  noise = typical_step(run.samples.map(sample => sample.strain_ue), first, end)
-  Crossing { run, first, end, direction, speed: fitted.mean_speed(), noise, points }
+  (zero, points) = response(run.samples, first, end, fitted) else fail Rejection.no_response
+  noises = Channel.all.map(channel => {
+    typical_step(run.samples.map(sample => level_of(sample, channel, zero)), first, end)
+  })
+
+  Crossing { run, first, end, direction, motion: fitted, points, zero, noises }
 }
 
 fn fixes_from(truck: Vehicle, entries: [F64], exits: [F64], length: BridgeLength) -> List<Fix> {
@@ -80,9 +102,10 @@ fn fixes_from(truck: Vehicle, entries: [F64], exits: [F64], length: BridgeLength
   fixes
 }
 
-// Returns the points at which the truck was on the bridge, or none if they don't stand out from the
-// gauge's noise. A dead gauge would otherwise pass for a very stiff bridge.
-fn response(samples: [Sample], first: Int, end: Int, fitted: Motion) -> List<Point>? {
+// Returns the gauge's zero and the points at which the truck was on the bridge, or none if they
+// don't stand out from the gauge's noise. A dead gauge would otherwise pass for a very stiff
+// bridge.
+fn response(samples: [Sample], first: Int, end: Int, fitted: Motion) -> (Zero, List<Point>)? {
   before = samples[..first].filter(s => s.time_s >= samples[first - 1].time_s - zero_window)
   after = samples[end..].filter(s => s.time_s <= samples[end].time_s + zero_window)
   zero = Zero.between(before, after)
@@ -100,7 +123,7 @@ fn response(samples: [Sample], first: Int, end: Int, fitted: Motion) -> List<Poi
     })
   }
 
-  points
+  (zero, points)
 }
 
 // What the gauge reads on the empty bridge. It drifts with temperature, by `drift` each second.

@@ -58,7 +58,7 @@ test "line prints the influence line, and names what it rejected" with scenarios
 test "one recording that's listed twice gives no line" with scenarios {
   with_survey([("1.csv", "tipper"), ("./1.csv", "tipper")], () => {
     expect run_command("line s") == failure(1, [
-      "./1.csv is rejected: it has the same strain readings as 1.csv",
+      "./1.csv is rejected: it records the same drive as 1.csv",
       "no result: it takes at least 2 accepted crossings, and this survey has 1",
     ])
   })
@@ -70,7 +70,7 @@ test "a trimmed or zeroed copy of the only recording gives no prediction" with s
     rows.remove(1)
     write_file("s/copy.csv", each(rows.join(""), csv_of(Drive { zero: -5.0 })))
     expect predict("10", "") == failure(1, [
-      "copy.csv is rejected: it has the same strain readings as 1.csv",
+      "copy.csv is rejected: it records the same drive as 1.csv",
       "no result: it takes at least 2 accepted crossings, and this survey has 1",
     ])
   })

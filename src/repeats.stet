@@ -1,18 +1,11 @@
 // Tells when two files hold one recording. A copy may have been trimmed, zeroed, recalibrated,
 // rounded or thinned, and may have another clock or another declared truck.
-import math
 import ./crossings { Crossing }
 import ./recordings { Sample }
+import ./shared_noise { predicts_noise }
 
 // In microstrain. This allows for floats' rounding, and is far below what a gauge can resolve.
 const rounding = 1e-6
-
-// With fewer points than this, two real crossings' noise might agree by chance.
-const fewest_noisy_points = 30
-
-// A copy predicts a recording to within this fraction of its noise. Another drive can't do better
-// than 1, and typically gets 1.7.
-const unexplained_noise = 0.5
 
 pub fn is_same_recording(one: Crossing, other: Crossing) -> Bool {
   claim if is_excerpt(one.run.samples, other.run.samples) { result }
@@ -63,36 +56,6 @@ fn matches_at(loaded: [Sample], samples: [Sample], start: Int) -> Bool {
   every row in 0..loaded.size {
     (loaded[row].strain_ue - samples[start + row].strain_ue - shift).abs() <= rounding
   }
-}
-
-// However alike two drives are, one can't predict the other's noise. This compares the steps from
-// each reading to the next, so that the gauge's zero and drift don't matter, and allows any gain.
-fn predicts_noise(source: Crossing, target: Crossing) -> Bool {
-  if target.points.size < fewest_noisy_points { return false }
-
-  given = steps(nearest_strains(source, target))
-  wanted = steps(target.points.map(point => point.strain))
-  gain = math.dot(given, wanted) / math.dot(given, given)
-  missed = math.sum_of_pairs(given, wanted, (from, to) => (to - gain * from).abs())
-  missed / F64(wanted.size) < unexplained_noise * target.noise
-}
-
-// The source's strain where the truck was nearest to each of the target's points.
-fn nearest_strains(source: Crossing, target: Crossing) -> List<F64> {
-  points = source.points
-  var nearest = 0
-  target.points.map(point => {
-    while nearest + 1 < points.size
-        and points[nearest + 1].travel - point.travel < point.travel - points[nearest].travel {
-      nearest += 1
-    }
-
-    points[nearest].strain
-  })
-}
-
-fn steps(values: [F64]) -> List<F64> {
-  List.filled_by(values.size - 1, index => values[index + 1] - values[index])
 }
 
 proof fn excerpt_matches(

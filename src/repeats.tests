@@ -99,6 +99,36 @@ test "a filtered copy is known by its detectors' noise" {
   expect is_repeat(original, averaged(original, 2))
 }
 
+test "a recalibrated copy is a repeat, even if its sampling rate was corrected" {
+  original = Drive { noise: 1.0 }.run()
+  var corrected = edited(original, :recalibrated)
+  for edit sample in corrected.samples { sample.time_s *= 1.024 }
+  expect is_repeat(original, corrected)
+}
+
+test "a copy that's interpolated between the rows is a repeat" {
+  original = Drive { noise: 1.0 }.run()
+  samples = List.filled_by(original.samples.size - 1, row => {
+    [one, next] = original.samples[row..row + 2] else panic("there are two rows")
+    Sample {
+      time_s: (one.time_s + next.time_s) / 2.0,
+      strain_ue: (one.strain_ue + next.strain_ue) / 2.0,
+      detector_a: (one.detector_a + next.detector_a) / 2.0,
+      detector_b: (one.detector_b + next.detector_b) / 2.0,
+    }
+  })
+
+  expect is_repeat(original, Run { ..original, samples })
+}
+
+test "noise is only compared over 30 readings or more" {
+  (speed, readings) = each((41.0, 29), (40.0, 30))
+  truck = Vehicle { axle_loads_kn: [10], axle_spacings_m: [] }
+  original = Drive { truck, speed, noise: 0.5 }.run()
+  expect crossings.accept(original, bridge_length).points.size == readings
+  expect is_repeat(original, edited(original, :recalibrated)) == (readings >= 30)
+}
+
 type Multiple = Int where 1 <= it <= 10
 
 // A logger runs at a multiple of 100 Hz, and a copy may be thinned as far as that.

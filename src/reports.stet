@@ -116,7 +116,7 @@ fn crossing_table(recovered: Recovery) -> Text {
       shown(crossing.run.name),
       crossing.direction.label,
       kilonewtons(crossing.run.truck.gross_weight()),
-      "{(crossing.speed * 3.6).to_fixed(1)} km/h",
+      "{(crossing.motion.mean_speed() * 3.6).to_fixed(1)} km/h",
       peak.strain.to_fixed(1),
       percent(fitting.misfit(recovered.line, crossing)),
     ])
@@ -153,7 +153,7 @@ fn explanation(reason: Reason) -> Text {
     :unusable(:unsteady_motion) =>
       "no steady drive puts the declared axles within {motion.fix_tolerance} m of their pulses"
     :unusable(:no_response) => "the strain doesn't stand out from the gauge's noise"
-    :repeat_of(original) => "it has the same strain readings as {shown(original)}"
+    :repeat_of(original) => "it records the same drive as {shown(original)}"
   }
 }
 

@@ -50,7 +50,7 @@ pub data Drive {
 }
 
 // A switch reads only 0 or 1, so it can't time an axle more finely than the sampling does.
-pub type Detectors = perfect | noisy | switches
+pub type Detectors = perfect | noisy | flickering | switches
 
 // Interference from the mains or an engine. The phase is in turns.
 pub data Hum { amplitude: F64 = 0.0, hertz: F64 = 50.0, phase: F64 = 0.0 }
@@ -62,6 +62,7 @@ fn Drive.detect(self, spots: [F64], detector: F64, edit rng: random.Rng) -> F64 
   match @detectors {
     :perfect => level
     :noisy => (100.0 * level + 1.5 * rng.normal()).round()
+    :flickering => (100.0 * level + 0.4 + 0.2 * rng.normal()).round()
     :switches => level.round()
   }
 }

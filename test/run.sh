@@ -42,8 +42,8 @@ sed '/run3/s/van/tipper/' "$project/example/survey.json" > copied/survey.json
 awk -F, -v OFS=, 'NR > 1 { $2 -= 5 } NR % 2' copied/run1.csv > copied/run2.csv
 awk -F, -v OFS=, 'NR > 1 { $2 = sprintf("%.0f", 1.02 * $2) } NR != 2' copied/run1.csv > copied/run3.csv
 expect_exit 1 "$PROGRAM" predict copied copied/trailer.json
-expect_text err 'run2.csv is rejected: it has the same strain readings as run1.csv'
-expect_text err 'run3.csv is rejected: it has the same strain readings as run1.csv'
+expect_text err 'run2.csv is rejected: it records the same drive as run1.csv'
+expect_text err 'run3.csv is rejected: it records the same drive as run1.csv'
 [ ! -s out ]
 
 if [ -w /dev/full ]; then
