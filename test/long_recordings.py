@@ -1,0 +1,35 @@
+#!/usr/bin/env python3
+"""Checks that a long recording takes no longer because its readings stay level."""
+import os
+import resource
+import subprocess
+
+from simulator import TIPPER, simple_span, write_clean_recording, write_survey
+
+LENGTH = 500
+DRIVES = [("tipper", TIPPER, 8, False), ("tipper", TIPPER, 4, False)]
+
+
+def cpu_seconds(name, line):
+    """Each survey has 190,000 rows."""
+    write_survey(name, line, LENGTH, DRIVES, 1000, write_clean_recording)
+    command = [os.environ["PROGRAM"], "line", name]
+    before = resource.getrusage(resource.RUSAGE_CHILDREN).ru_utime
+    result = subprocess.run(command, check=True, capture_output=True, text=True)
+    assert "rejected" not in result.stderr, result.stderr
+    return resource.getrusage(resource.RUSAGE_CHILDREN).ru_utime - before
+
+
+USUAL = cpu_seconds("never_level", simple_span(LENGTH))
+
+
+def check(name, line):
+    seconds = cpu_seconds(name, line)
+    assert seconds < 4 * USUAL + 0.2, f"{name} took {seconds:.2f} s, where {USUAL:.2f} s is usual"
+
+
+def span(middle):
+    return lambda x: 0.6 * max(0, 1 - abs(x - middle) / 20)
+
+
+check("last_span", span(480))
