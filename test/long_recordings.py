@@ -33,3 +33,8 @@ def span(middle):
 
 
 check("last_span", span(480))
+check("middle_span", span(250))
+check("first_span", span(20))
+check("level_after_a_blip", lambda x: (abs(x - 5) < 0.1) * 0.01 + span(480)(x))
+check("level_around_a_step", lambda x: (250 < x < 490) * 0.6)
+check("level_between_steps", lambda x: round(3 * max(0, 1 - abs(x - 350) / 150)) / 5)
