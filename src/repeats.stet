@@ -46,16 +46,36 @@ fn appears_in(crossing: Crossing, samples: [Sample]) -> Bool {
     excerpt_matches(crossing.run.samples, samples, skipped, constant, crossing.first, crossing.end)
   }
 
-  any start in 0..=samples.size - loaded.size { matches_at(loaded, samples, start) }
+  // Two quiet stretches match wherever they're lined up, so the first step is looked at before
+  // them.
+  step = first_step(loaded)
+  any start in 0..=samples.size - loaded.size {
+    row_matches(loaded, samples, start, step)
+      and row_matches(loaded, samples, start, max(step - 1, 0))
+      and matches_at(loaded, samples, start)
+  }
+}
+
+// The first row whose strain has changed, or the last if none has.
+fn first_step(loaded: [Sample]) -> Int {
+  require loaded.size > 0
+  claim 0 <= result < loaded.size
+
+  loaded.find_where(sample => (sample.strain_ue - loaded[0].strain_ue).abs() > 2.0 * rounding)
+    else (loaded.size - 1)
 }
 
 fn matches_at(loaded: [Sample], samples: [Sample], start: Int) -> Bool {
   require loaded.size > 0, 0 <= start <= samples.size - loaded.size
 
+  every row in 0..loaded.size { row_matches(loaded, samples, start, row) }
+}
+
+fn row_matches(loaded: [Sample], samples: [Sample], start: Int, row: Int) -> Bool {
+  require 0 <= row < loaded.size, 0 <= start <= samples.size - loaded.size
+
   shift = loaded[0].strain_ue - samples[start].strain_ue
-  every row in 0..loaded.size {
-    (loaded[row].strain_ue - samples[start + row].strain_ue - shift).abs() <= rounding
-  }
+  (loaded[row].strain_ue - samples[start + row].strain_ue - shift).abs() <= rounding
 }
 
 proof fn excerpt_matches(
