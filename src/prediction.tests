@@ -86,3 +86,17 @@ test "a damaged recording is rejected, or its error shows as disagreement" (
     expect screening.accepted.size == 1
   }
 }
+
+// The rows are lost while the front axle is from `from` to `to` meters past the end where it came
+// on.
+fn with_rows_lost(drive: Drive, from: F64, to: F64) -> Run {
+  run = drive.run()
+  kept = run.samples.filter(sample => not (from < drive.speed * sample.time_s - 3.0 < to))
+  Run { ..run, samples: kept }
+}
+
+test "there's no prediction from recordings that both lack the middle of the bridge" {
+  drive = Drive { truck: van, is_from_b: true }
+  runs = [drive, Drive { ..drive, speed: 8.1 }].map(each => with_rows_lost(each, 4.0, 11.4))
+  expect predicted(runs, low_loader) fails :too_few_crossings(0)
+}
