@@ -1,6 +1,7 @@
+import random
 import ./crossings { Run }
 import ./recordings { Reading }
-import ./test_bridge { Drive, bridge_length, tipper, van }
+import ./test_bridge { Drive, bridge_length, tipper, trailer_of, van }
 
 const low_loader = Vehicle {
   axle_loads_kn: [70, 110, 110, 120, 120, 120, 120],
@@ -97,6 +98,23 @@ fn with_rows_lost(drive: Drive, from: F64, to: F64) -> Run {
 
 test "there's no prediction from recordings that both lack the middle of the bridge" {
   drive = Drive { truck: van, is_from_b: true }
-  runs = [drive, Drive { ..drive, speed: 8.1 }].map(each => with_rows_lost(each, 4.0, 11.4))
+  runs = [drive, Drive { ..drive, speed: 8.1 }].map(one => with_rows_lost(one, 4.0, 11.4))
   expect predicted(runs, low_loader) fails :too_few_crossings(0)
+}
+
+// Both recordings have the same gap, so they can't be counted on to disagree.
+test "recordings with a gap are rejected, or give the same peak as without it to within 2.5%" (
+  seed: u64,
+  is_from_b: Bool,
+) {
+  var rng = random.new(seed)
+  from = 15.0 * rng.float()
+  to = from + each(1.0, 8.0) * rng.float()
+  drive = Drive { truck: each(van, trailer_of([90], [])), is_from_b }
+  drives = [drive, Drive { ..drive, speed: 8.1 }]
+  runs = drives.map(one => with_rows_lost(one, from, to))
+  if recovery.screen(runs, bridge_length).rejected.is_empty() {
+    whole = predicted(drives.map(one => one.run()), low_loader).peak.strain
+    expect predicted(runs, low_loader).peak.strain.is_near(whole, 0.025 * whole)
+  }
 }
