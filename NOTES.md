@@ -34,6 +34,8 @@
 - A crossing is also rejected if:
   - no forward motion with constant acceleration puts the declared axles within 0.3 m of their pulses,
     as when the truck stopped, or its spacings or `length_m` are wrong
+  - rows are missing: between two of them the truck went over a twentieth of the bridge's length, and
+    over three times as far as usual
   - its RMS strain under the truck is no more than twice the empty bridge's, as with a dead gauge
   - it repeats an accepted crossing: the strain readings under the truck in either one appear in the
     other, row for row, apart from a constant. Or, lined up by time, either one predicts the other's

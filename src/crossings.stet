@@ -12,10 +12,21 @@ const zero_window = 2.0
 // The strain under the truck has to be more than this many times that of the empty bridge, in RMS.
 const least_signal_to_noise = 2.0
 
+// Smoothing has to make up the line where rows are missing. Under a gauge at midspan, a gap of this
+// fraction of the bridge takes about 2.5% off the line's peak.
+const widest_gap = 0.05
+
+// Rows are only missing where they're over this many times as far apart as usual.
+const most_uneven = 3.0
+
 // One drive of a test truck over the bridge, as it was recorded.
 pub data Run { name: Text, truck: Vehicle, samples: List<Sample> }
 
-pub type Rejection = axle_count(declared: Int, at_a: Int, at_b: Int) | unsteady_motion | no_response
+pub type Rejection =
+  | axle_count(declared: Int, at_a: Int, at_b: Int)
+  | unsteady_motion
+  | rows_missing(meters: F64)
+  | no_response
 
 // A strain above the gauge's zero, when the front axle had gone `travel` meters. `stretch` is the
 // distance that this point stands for, so that a slow crossing doesn't count for more than a fast
@@ -84,6 +95,10 @@ pub fn accept(take run: Run, length: BridgeLength) -> Crossing {
   end = run.samples.partition_point(sample => sample.time_s < fitted.end)
   if first >= end { fail Rejection.no_response }
 
+  if find_gap(run.samples[first - 1..end + 1], fitted, length) is some(meters) {
+    fail Rejection.rows_missing(meters)
+  }
+
   (zero, points) = response(run.samples, first, end, fitted) else fail Rejection.no_response
   noises = Channel.all.map(channel => {
     typical_step(run.samples.map(sample => level_of(sample, channel, zero)), first, end)
@@ -100,6 +115,18 @@ fn fixes_from(truck: Vehicle, entries: [F64], exits: [F64], length: BridgeLength
   }
 
   fixes
+}
+
+// Returns about how far the truck went with nothing recorded, if that's too far. A gap that reaches
+// past the first or last pulse counts in full, since it has moved that pulse.
+fn find_gap(samples: [Sample], fitted: Motion, length: BridgeLength) -> F64? {
+  speed = fitted.mean_speed()
+  var strides =
+    List.filled_by(samples.size - 1, row => speed * (samples[row + 1].time_s - samples[row].time_s))
+  strides.sort_by(stride => stride)
+  longest = strides[strides.size - 1]
+  allowed = max(widest_gap * in_meters(length), most_uneven * strides[strides.size / 2])
+  if longest > allowed { longest } else { none }
 }
 
 // Returns the gauge's zero and the points at which the truck was on the bridge, or none if they

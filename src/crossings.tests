@@ -36,6 +36,36 @@ test "another truck with as many axles is rejected by its spacings" {
   expect accept(Run { ..Drive {}.run(), truck: declared }, bridge_length) fails :unsteady_motion
 }
 
+// A twentieth of the bridge is 0.6 m, and the rows are 0.08 m apart.
+test "rows may be missing for up to a twentieth of the bridge" {
+  var run = Drive {}.run()
+  run.samples.remove_range(140, 146)
+  expect accept(run, bridge_length) succeeds
+  run.samples.remove(140)
+  expect accept(run, bridge_length) fails :rows_missing(_)
+}
+
+// The rows are 0.32 m apart, so one that's lost leaves over a twentieth of the bridge.
+test "a slow logger's rows may be up to three times as far apart as usual" {
+  var run = Drive { rate: 25.0 }.run()
+  run.samples.remove(35)
+  expect accept(run, bridge_length) succeeds
+  run.samples.remove_range(35, 37)
+  expect accept(run, bridge_length) fails :rows_missing(_)
+}
+
+test "a gap that hides the last pulse is rejected" {
+  var run = Drive { truck: Vehicle { axle_loads_kn: [90], axle_spacings_m: [] } }.run()
+  run.samples.remove_range(170, 222)
+  expect accept(run, bridge_length) fails :rows_missing(_)
+}
+
+test "rows may be missing while the bridge is empty" {
+  var run = Drive {}.run()
+  run.samples.remove_range(1, 25)
+  expect accept(run, bridge_length) succeeds
+}
+
 test "a dead gauge is rejected" {
   drive = Drive { gain: 0.0, zero: 123.4, noise: each(0.0, 2.0) }
   expect accept(drive.run(), bridge_length) fails :no_response

@@ -160,6 +160,18 @@ test "a rejected crossing changes nothing in the report but its own line" with s
   })
 }
 
+test "a recording with a gap is rejected, with the gap's width" with scenarios {
+  with_survey([("1.csv", "tipper"), ("2.csv", "van")], () => {
+    var rows = csv_of(Drive {}).lines().map(row => "{row}\n")
+    rows.remove_range(130, 154)
+    write_file("s/1.csv", rows.join(""))
+    expect predict("10", "") == failure(1, [
+      "1.csv is rejected: nothing was recorded while the truck went 2.0 m",
+      "no result: it takes at least 2 accepted crossings, and this survey has 1",
+    ])
+  })
+}
+
 test "a trailer with a missing spacing is refused" with scenarios {
   with_survey([("1.csv", "tipper"), ("2.csv", "van")], () => {
     expect predict("10, 10", "") == failure(2, ["t.json: needs one more axle load than spacings"])

@@ -152,6 +152,8 @@ fn explanation(reason: Reason) -> Text {
       "{declared.with_noun("axle", "axles")} declared, but {at_a} detected at A and {at_b} at B"
     :unusable(:unsteady_motion) =>
       "no steady drive puts the declared axles within {motion.fix_tolerance} m of their pulses"
+    :unusable(:rows_missing(meters)) =>
+      "nothing was recorded while the truck went {meters.to_fixed(1)} m"
     :unusable(:no_response) => "the strain doesn't stand out from the gauge's noise"
     :repeat_of(original) => "it records the same drive as {shown(original)}"
   }
