@@ -8,11 +8,22 @@
   every tested truck, *or* an axle heavier than every tested axle. An equal weight isn't heavier.
 - **How is "the disagreement between crossings" measured?** Each crossing is also solved alone, and
   the disagreement is the widest gap between those lines' strains as the trailer passes.
-- **When are two files one crossing?** We catch a copy by its readings or by its noise (see below).
-  One that was filtered, resampled, coarsely rounded or heavily retouched can still pass for a second
-  crossing, as can a second logger's record of the same drive.
-- **Is a millimeter fine enough for rule 4?** The trailer slides a millimeter at a time. The line's
-  nodes needn't be at whole millimeters, so a position in between can give slightly more than the peak.
+- **When are two files one crossing?** We catch a copy by its readings or by its noise (see below). If
+  the detectors show no noise, as switches don't, a copy whose strain was filtered, rounded more
+  coarsely than its noise or heavily retouched still passes for a second crossing. So does a second
+  logger's record of the same drive. We could instead reject any crossing whose pulse times match an
+  earlier one's, but that would also reject real drives at the same speed.
+- **Should a clipped gauge be rejected?** It isn't, since a flat top can be real and we aren't told the
+  gauge's range. Readings cut off at 70% of their peak gave a peak that was 18% low, with no warning.
+  survey.json could give the range.
+- **Should a crossing that the line misses badly be rejected?** It only gets a warning. A dead gauge
+  that wanders or flickers can pass the test for a response, and beside one good crossing it halves
+  the peak, with a misfit of thousands of percent.
+- **How big a gap in a recording is too big?** The spec doesn't say, and we reject one of over a
+  twentieth of the bridge. A smaller one can still hide a narrow peak.
+- **Is a millimeter fine enough for rule 4?** The line's nodes needn't be at whole millimeters, so a
+  position in between can give more than the peak. We've seen 0.13% with the default smoothing, and
+  4.6% on a 0.7 m bridge with `--smoothing 0.001`. An exact peak would need a finer position printed.
 - **Is the default smoothing light enough?** It takes 3 to 11% off a trailer's peak on lines with a
   sharp corner (README.md has a table), which is the unsafe direction. Less of it lets noise through,
   so we kept it, and `predict` warns when a lighter fit gives a greater peak. `line` doesn't warn of it.
@@ -23,8 +34,8 @@
 2. I never get a prediction from a single crossing, even if I list the same recording twice.
 3. A load heavier than those tested is labeled an extrapolation, whatever its strain. A truck whose
    crossings were all rejected wasn't tested.
-4. There's no position, in either direction, where the trailer strains the recovered line more than
-   the reported peak, and the reported position gives that peak.
+4. There's no whole-millimeter position, in either direction, where the trailer strains the recovered
+   line more than the reported peak, and the reported position gives that peak.
 5. The recovered line is the smoothed least-squares fit, so good recordings give back the bridge's
    real line, whatever the truck's speed or direction.
 
@@ -33,7 +44,8 @@
   have to find the declared count.
 - A crossing is also rejected if:
   - no forward motion with constant acceleration puts the declared axles within 0.3 m of their pulses,
-    as when the truck stopped, or its spacings or `length_m` are wrong
+    as when the truck stopped, or its spacings or `length_m` are far off. A length that's 8% off can
+    pass, and a truck with one axle is always taken to be steady.
   - rows are missing: between two of them the truck went over a twentieth of the bridge's length, and
     over three times as far as usual
   - its RMS strain under the truck is no more than twice the empty bridge's, as with a dead gauge
@@ -42,7 +54,8 @@
     steps from reading to reading, over at least 30 readings: the strain's, at any gain, to within half
     of its noise, or a detector's to within a twentieth of its noise. Hum isn't noise.
 - A file that's missing or malformed, or whose time doesn't increase, stops the command. It isn't just
-  rejected. Unknown JSON fields are errors, and extra CSV columns are ignored.
+  rejected. But a recording with no rows is rejected for having no axles, whatever its header.
+- Unknown JSON fields are errors. Extra CSV columns are ignored, but no two may have the same name.
 - Recordings have to be inside the survey's folder.
 - The gauge's zero is a straight line between its means over up to 2 s before and after the crossing.
 - Each meter of a crossing counts equally in the fit, whatever the speed or sampling rate.

@@ -52,9 +52,9 @@ default takes this much off the peak under an 11-axle trailer:
 | The same, where a wheel within 0.15 m adds up to 100% | 11.4% | yes |
 
 A single axle can lose more: over a third in the last case. So `predict` fits the line again with a
-quarter of the smoothing, and warns if the peak grows by over 2%. That second figure can still be
-low, or high if the recordings are noisy. A spike that's narrower than the line's nodes are apart can
-be missed with no warning.
+quarter of the smoothing, and warns if the peak grows by over 2%. That second figure can still be low,
+or high if the recordings are noisy. A narrow spike can be missed with no warning, even if it's a
+few of the line's nodes wide.
 
 The exit code is 0 for a result (even an extrapolation), 1 if the crossings can't support one, 2 for
 bad input, and 3 if the output was lost.
@@ -69,7 +69,8 @@ detectors (`length_m`), the trucks, and each crossing's file and truck. A truck 
 [trailer](example/trailer.json) is its axle loads in kN and the spacings between them in meters, from
 front to rear. Include the tractor's axles in the trailer.
 
-A recording is a CSV file of one crossing, with a moment of empty bridge before and after. Time is in
+A recording is a CSV file of one crossing, with no gaps, and a moment of empty bridge before and after.
+Keep the gauge within its range, since clipped readings give a low peak with no warning. Time is in
 seconds, strain in microstrain, and the detectors in any unit:
 
     time_s,strain_ue,detector_a,detector_b
@@ -88,23 +89,26 @@ Proved, for every run that gives an answer:
   line's fit once, and nothing else does. It's only tested that a good recording is found usable, and
   isn't taken for a repeat.
 - **Two crossings.** No prediction is made unless at least two were accepted. No accepted recording has
-  the strains of another, whole or with rows cut off its ends, even with a constant added. Catching
-  other copies is only tested: two different trims, or one that's recalibrated, detrended, finely
-  rounded, thinned or lightly retouched. Those edits are caught by the gauge's noise, so the recording
-  has to show some. A filtered or resampled copy can pass for a second crossing.
+  the strains of another, to within 1e-7, whole or with rows cut off its ends, even with a constant
+  added. Catching other copies is only tested: two different trims, or one that's recalibrated,
+  detrended, finely rounded, thinned, interpolated, lightly retouched or declared as another truck.
+  Those edits are caught by the gauge's noise, so the recording has to show some, in at least 30
+  readings under the truck. A copy whose strain was filtered or coarsely rounded is only caught if a
+  detector shows noise.
 - **The label.** The report begins with EXTRAPOLATION exactly when the trailer's gross weight is above
   that of every accepted crossing's truck, or one of its axles is heavier than all of theirs.
 - **The peak.** It's the sum of each axle's load times the recovered line under it, at the position
   that's found. No whole-millimeter position, in either direction, gives a greater magnitude. That sum
   is defined apart from the code, in [src/statics.stet](src/statics.stet). Positions between two
-  millimeters are only tested, and can give slightly more.
+  millimeters are only tested, and can give more (NOTES.md says how much).
 - **The disagreement.** Each crossing's own line is fitted to that crossing alone. Two of those lines
   differ by the disagreement at some position, and no two differ by more at any whole millimeter.
 
 Checked as it runs: the input's ranges, and that every strain in the slide is finite.
 
-Only tested: reading the files, passing them to the code above, converting time to position, the
-arithmetic of the least-squares fit, the misfit, both warnings, and all that's printed after the label.
+Only tested: reading the files, passing them to the code above, converting time to position, finding
+gaps in a recording, the arithmetic of the least-squares fit, the misfit, both warnings, and all that's
+printed after the label.
 
 There's no general bound on the error. Four simulated surveys from 3 m to 2 km long, each with a gauge
 at the middle of a span, and with noise, drift, vibration and changing speed, give peaks within 2.5% of
