@@ -3,7 +3,7 @@ import math
 import ./lines { BridgeLength, Direction }
 import ./motion { Fix, Motion }
 import ./noise { typical_step }
-import ./recordings { Sample, pulse_times }
+import ./recordings { GaugeRange, Sample, pulse_times }
 import ./vehicles { Vehicle, in_meters }
 
 // The gauge's zero is taken from this many seconds on each side of the crossing.
@@ -19,8 +19,9 @@ const widest_gap = 0.05
 // Rows are only missing where they're over this many times as far apart as usual.
 const most_uneven = 3.0
 
-// One drive of a test truck over the bridge, as it was recorded.
-pub data Run { name: Text, truck: Vehicle, samples: List<Sample> }
+// One drive of a test truck over the bridge, as it was recorded. The survey needn't state the
+// gauge's range.
+pub data Run { name: Text, truck: Vehicle, gauge_range: GaugeRange?, samples: List<Sample> }
 
 pub type Rejection =
   | axle_count(declared: Int, at_a: Int, at_b: Int)

@@ -28,7 +28,11 @@ test "one detector's wrong count is enough" {
 }
 
 test "an empty recording has no axles" {
-  expect accept(Run { name: "", truck: van, samples: [] }, bridge_length) fails :axle_count(2, 0, 0)
+  expect accept(Run { ..Drive { truck: van }.run(), samples: [] }, bridge_length) fails :axle_count(
+    2,
+    0,
+    0,
+  )
 }
 
 test "another truck with as many axles is rejected by its spacings" {

@@ -1,6 +1,7 @@
 // These tests run the real main on a simulated machine.
 import json
 import server/scenarios { CommandResult, run_command, write_file }
+import ./short_span { Recording, lorry_from_a, lorry_from_b }
 import ./test_bridge { Drive, tipper, true_line, van }
 
 fn csv_of(drive: Drive) -> Text {
@@ -229,4 +230,54 @@ test "a file's name can't forge a line of the report" with scenarios {
     expect result.exit_code == 0 and result.stdout.contains("EXTRAPOLATION")
     expect not result.stdout.contains("\nEXTRAPOLATION")
   })
+}
+
+fn on_short_span(command: Str, listed: [(Str, Recording)], range: Str? = none) -> CommandResult {
+  var result = CommandResult {}
+  scenarios.run(main, autostart: false, () => {
+    short_span.write_survey(listed, range)
+    result = run_command(command)
+  })
+
+  result
+}
+
+// The readings are from 0 to 78.
+test "a range that no reading reaches changes nothing" with scenarios {
+  report = """
+    EXTRAPOLATION: the gross weight and an axle load are above any tested
+
+    Peak strain     130.1 microstrain
+    Position        driving A to B, front axle 6.200 m past end A
+    Disagreement    2.6 microstrain (2.0% of the peak), between b.csv and a.csv
+    Trailer         320 kN gross, heaviest axle 120 kN
+    Tested up to    150 kN gross, heaviest axle 100 kN
+    Influence line  peak 0.6061 microstrain/kN, 3.04 m from A (smoothing 0.08 m)
+
+    Crossing  Direction   Gross      Speed  Recorded peak  Misfit
+    a.csv     A to B     150 kN  18.0 km/h           78.0    1.0%
+    b.csv     B to A     150 kN  14.4 km/h           71.4    1.0%
+
+    """
+  range: Str? = each(none, "[-0.1, 78.1]", "[-1e12, 1e12]")
+  listed = [("a.csv", lorry_from_a), ("b.csv", lorry_from_b)]
+  expect on_short_span("predict s heavy.json", listed, range) == CommandResult { stdout: report }
+}
+
+test "a range is two numbers in order, or else the message names its field" with scenarios {
+  (range, problem) = each(
+    ("[100, 100]", `"gauge_range_ue": the low end must be less than the high end`),
+    ("[100, -100]", `"gauge_range_ue": the low end must be less than the high end`),
+    ("[-1000000000001, 0]", `"gauge_range_ue[0]": must be from -1e12 to 1e12`),
+    ("[0, 1000000000001]", `"gauge_range_ue[1]": must be from -1e12 to 1e12`),
+    (`["NaN", 100]`, `"gauge_range_ue[0]": must be from -1e12 to 1e12`),
+    (`[0, "100"]`, `"gauge_range_ue[1]": must be a number`),
+    ("[100]", `"gauge_range_ue": has the wrong number of items`),
+    ("[0, 100, 200]", `"gauge_range_ue[2]": has the wrong number of items`),
+    ("100", `"gauge_range_ue": must be a list`),
+    ("null", `"gauge_range_ue": is null`),
+  )
+  listed = [("a.csv", lorry_from_a), ("b.csv", lorry_from_b)]
+  expect on_short_span("predict s heavy.json", listed, range)
+    == failure(2, ["s/survey.json: {problem}"])
 }

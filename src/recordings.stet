@@ -4,6 +4,9 @@ import csv
 // This leaves room for Unix times and raw counts, and keeps sums of squares finite.
 pub type Reading = F64 where -1e12 <= it <= 1e12, "must be from -1e12 to 1e12"
 
+// The lowest and highest strains that a gauge can read. It clips any that are beyond them.
+pub type GaugeRange = [Reading; 2] where it[0] < it[1], "the low end must be less than the high end"
+
 pub data Sample { time_s: Reading, strain_ue: Reading, detector_a: Reading, detector_b: Reading }
 
 Sample is csv.Csv

@@ -3,14 +3,21 @@ import io
 import json { Json }
 import ./crossings { Run }
 import ./lines { BridgeLength }
-import ./recordings
+import ./recordings { GaugeRange }
 import ./vehicles { Vehicle }
 
 // The contents of survey.json.
-data Plan { length_m: BridgeLength, trucks: Map<Text, Vehicle>, crossings: List<Entry> }
+data Plan {
+  length_m: BridgeLength,
+  gauge_range_ue: GaugeRange?,
+  trucks: Map<Text, Vehicle>,
+  crossings: List<Entry>,
+}
+
 data Entry { file: Text, truck: Text }
 
-Plan is Json
+// A null range is bad input, since taking it for no range would let clipping go unnoticed.
+Plan is Json { null_is_none = false }
 
 pub data Survey { length: BridgeLength, runs: List<Run> }
 
@@ -30,7 +37,7 @@ pub fn read_survey(folder: Path) -> Survey {
 
     text = read_text(path)
     samples = recordings.parse(text) catch e { fail bad_input(path, "{e}") }
-    runs.push(Run { name: entry.file, truck, samples })
+    runs.push(Run { name: entry.file, truck, gauge_range: plan.gauge_range_ue, samples })
   }
 
   Survey { length: plan.length_m, runs }

@@ -84,5 +84,5 @@ pub fn Drive.run(self, name: Str = "run") -> Run {
     })
   }
 
-  Run { name, truck: @truck, samples }
+  Run { name, truck: @truck, gauge_range: none, samples }
 }
