@@ -1,7 +1,7 @@
 // These tests run the real main on a simulated machine.
 import json
 import server/scenarios { CommandResult, run_command, write_file }
-import ./short_span { Recording, lorry_from_a, lorry_from_b }
+import ./short_span { Recording, lorry_from_a, lorry_from_b, van_from_a, van_from_b }
 import ./test_bridge { Drive, tipper, true_line, van }
 
 fn csv_of(drive: Drive) -> Text {
@@ -280,4 +280,109 @@ test "a range is two numbers in order, or else the message names its field" with
   listed = [("a.csv", lorry_from_a), ("b.csv", lorry_from_b)]
   expect on_short_span("predict s heavy.json", listed, range)
     == failure(2, ["s/survey.json: {problem}"])
+}
+
+const clipped_lorry =
+  lorry_from_a.reading("0 0 0 0 5 10 15 20 35 50 57 62 62 62 62 60 51 42 33 24 18 12 6 0 0 0 0")
+
+test "clipped crossings give no result, but only if the range is stated" with scenarios {
+  listed = [
+    ("a.csv", clipped_lorry),
+    (
+      "b.csv",
+      lorry_from_b.reading("0 0 0 0 3 6 9 12 21 30 39 48 57 62 62 62 62 62 55 40 30 20 10 0 0 0 0"),
+    ),
+  ]
+  expect on_short_span("predict s heavy.json", listed).stdout.contains("Peak strain     119.6")
+  expect on_short_span(each("predict s heavy.json", "line s"), listed, "[-62, 62]") == failure(1, [
+    "a.csv is rejected: the gauge reached the end of its range",
+    "b.csv is rejected: the gauge reached the end of its range",
+    "no result: it takes at least 2 accepted crossings, and this survey has 0",
+  ])
+}
+
+test "a clipped crossing has no effect, and its truck wasn't tested" with scenarios {
+  rejection = "a.csv is rejected: the gauge reached the end of its range"
+  report = """
+    EXTRAPOLATION: the gross weight and an axle load are above any tested
+
+    Peak strain     59.6 microstrain
+    Position        driving A to B, front axle 5.960 m past end A
+    Disagreement    1.8 microstrain (3.0% of the peak), between c.csv and b.csv
+    Trailer         125 kN gross, heaviest axle 80 kN
+    Tested up to    75 kN gross, heaviest axle 45 kN
+    Influence line  peak 0.6092 microstrain/kN, 3.04 m from A (smoothing 0.08 m)
+
+    Crossing  Direction  Gross      Speed  Recorded peak  Misfit
+    b.csv     B to A     75 kN  14.4 km/h           31.5    1.5%
+    c.csv     A to B     75 kN  18.0 km/h           37.1    1.5%
+
+    {rejection}
+
+    """
+  listed = [("a.csv", clipped_lorry), ("b.csv", van_from_b), ("c.csv", van_from_a)]
+  expect on_short_span("predict s light.json", listed, "[-62, 62]")
+    == CommandResult { stdout: report }
+  expect on_short_span("line s", listed, "[-62, 62]") == CommandResult {
+    stdout: on_short_span("line s", listed[1..]).stdout,
+    stderr: "influence: {rejection}\n",
+  }
+}
+
+// The gauge's zero is -450, so it has only 50 microstrain of room. d.csv is clipped too.
+test "the range applies to readings as they stand, and comes after the axle count" with scenarios {
+  listed = [
+    (
+      "a.csv",
+      van_from_a.reading(
+        "-450 -450 -450 -450 -453 -456 -459 -462 -465 -472.5 -475.2 -477.9 -480.6 -483.3 -486 -481.5"
+          + " -477 -472.5 -468 -463.5 -460.8 -458.1 -455.4 -452.7 -450 -450 -450 -450"
+      ),
+    ),
+    (
+      "b.csv",
+      van_from_b.reading(
+        "-450 -450 -450 -450 -451.9 -453.7 -455.6 -457.4 -459.3 -463.9 -468.5 -473.2 -477.8 -482.4"
+          + " -482.1 -481.8 -481.5 -481.2 -480.9 -473.2 -468.5 -463.9 -459.3 -454.6 -450 -450 -450 -450"
+      ),
+    ),
+    (
+      "c.csv",
+      lorry_from_a.reading(
+        "-450 -450 -450 -450 -455 -460 -465 -470 -485 -500 -500 -500 -500 -500 -500 -500 -500 -492"
+          + " -483 -474 -468 -462 -456 -450 -450 -450 -450"
+      ),
+    ),
+    (
+      "d.csv",
+      Recording {
+        truck: "lorry",
+        rows_per_second: 8,
+        at_a: [3, 7, 10],
+        at_b: [19, 23, 26],
+        strains: "-450 -450 -450 -450 -455 -460 -465 -470 -484 -498 -500 -500 -500 -500 -500 -500"
+          + " -500 -500 -500 -500 -498.6 -487.8 -477 -466.2 -460.8 -455.4 -450 -450 -450 -450",
+      },
+    ),
+  ]
+  report = """
+    EXTRAPOLATION: the gross weight and an axle load are above any tested
+
+    Peak strain     -59.6 microstrain
+    Position        driving A to B, front axle 5.960 m past end A
+    Disagreement    1.8 microstrain (3.0% of the peak), between a.csv and b.csv
+    Trailer         125 kN gross, heaviest axle 80 kN
+    Tested up to    75 kN gross, heaviest axle 45 kN
+    Influence line  peak -0.6089 microstrain/kN, 3.04 m from A (smoothing 0.08 m)
+
+    Crossing  Direction  Gross      Speed  Recorded peak  Misfit
+    a.csv     A to B     75 kN  18.0 km/h          -36.0    1.5%
+    b.csv     B to A     75 kN  14.4 km/h          -32.4    1.4%
+
+    c.csv is rejected: the gauge reached the end of its range
+    d.csv is rejected: 2 axles declared, but 3 detected at A and 3 at B
+
+    """
+  expect on_short_span("predict s light.json", listed, "[-500, 500]")
+    == CommandResult { stdout: report }
 }

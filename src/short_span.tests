@@ -29,6 +29,27 @@ pub const lorry_from_b = Recording {
     + " 30.6 20.4 10.2 0 0 0 0",
 }
 
+pub const van_from_a = Recording {
+  truck: "van",
+  rows_per_second: 10,
+  at_a: [3, 8],
+  at_b: [19, 24],
+  strains: "0 0 0 0 3.1 6.2 9.3 12.4 15.5 23.2 26 28.7 31.5 34.3 37.1 32.4 27.8 23.2 18.5 13.9 11.1"
+    + " 8.3 5.6 2.8 0 0 0 0",
+}
+
+pub const van_from_b = Recording {
+  truck: "van",
+  rows_per_second: 8,
+  at_a: [19, 24],
+  at_b: [3, 8],
+  strains: "0 0 0 0 1.8 3.6 5.4 7.2 9 13.5 18 22.5 27 31.5 31.2 30.9 30.6 30.3 30 22.5 18 13.5 9"
+    + " 4.5 0 0 0 0",
+}
+
+// The same drive, with other readings from the gauge.
+pub fn Recording.reading(self, strains: Str) -> Recording { Recording { ..self, strains } }
+
 fn Recording.csv(self) -> Text {
   var text = "time_s,strain_ue,detector_a,detector_b\n"
   for row, strain in @strains.words().list() {
