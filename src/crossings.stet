@@ -46,7 +46,7 @@ pub type Crossing {
   zero: Zero,
   noises: List<F64>,
 }
-  claim has_declared_axle_count(@run)
+  claim has_declared_axle_count(@run) and stays_in_range(@run)
   claim 0 <= @first < @end <= @run.samples.size
 
 pub type Channel = gauge | detector_a | detector_b
@@ -70,6 +70,12 @@ fn level_of(sample: Sample, channel: Channel, zero: Zero) -> F64 {
 pub spec fn has_declared_axle_count(run: Run) -> Bool {
   pulse_times(run.samples, :a).size == run.truck.axle_loads_kn.size
     and pulse_times(run.samples, :b).size == run.truck.axle_loads_kn.size
+}
+
+// Every reading in the file is strictly inside the gauge's range, if the survey states one.
+pub spec fn stays_in_range(run: Run) -> Bool {
+  range = run.gauge_range else return true
+  every sample in run.samples { range[0] < sample.strain_ue < range[1] }
 }
 
 pub fn accept(take run: Run, length: BridgeLength) -> Crossing {

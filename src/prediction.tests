@@ -1,6 +1,6 @@
 import random
 import ./crossings { Run }
-import ./recordings { Reading }
+import ./recordings { GaugeRange, Reading, Sample }
 import ./test_bridge { Drive, bridge_length, tipper, trailer_of, van }
 
 const low_loader = Vehicle {
@@ -116,5 +116,33 @@ test "recordings with a gap are rejected, or give the same peak as without it to
   if recovery.screen(runs, bridge_length).rejected.is_empty() {
     whole = predicted(drives.map(one => one.run()), low_loader).peak.strain
     expect predicted(runs, low_loader).peak.strain.is_near(whole, 0.025 * whole)
+  }
+}
+
+fn clipped(run: Run, range: GaugeRange) -> Run {
+  samples = run.samples.map(s => Sample { ..s, strain_ue: s.strain_ue.clamp(range[0], range[1]) })
+  Run { ..run, gauge_range: range, samples }
+}
+
+// The van strains the gauge by up to 75 microstrain, and the tipper by up to 160. The gauge has
+// `room` above its zero and twice that below, and may be in tension or compression.
+test "a gauge with a stated range predicts just what an unlimited one would from the same drives" (
+  room: u8,
+  zero: i16,
+  is_in_compression: Bool,
+) {
+  range: GaugeRange = [F64(zero) - 2.0 * F64(room) - 1.0, F64(zero) + F64(room) + 1.0]
+  drive = Drive { truck: van, zero: F64(zero), gain: if is_in_compression { -1.0 } else { 1.0 } }
+  runs = [
+    Drive { ..drive, truck: tipper },
+    drive,
+    Drive { ..drive, speed: 10.0, is_from_b: true },
+  ].map(one => one.run())
+  unharmed = runs.filter(run => clipped(run, range).samples == run.samples)
+  limited = runs.map(run => clipped(run, range))
+  if unharmed.size < 2 {
+    expect predicted(limited, tipper) fails :too_few_crossings(_)
+  } else {
+    expect predicted(limited, tipper) == predicted(unharmed, tipper)
   }
 }

@@ -1,5 +1,5 @@
 // Decides which runs count, and recovers the influence line if there are enough of them.
-import ./crossings { Crossing, Rejection, Run, has_declared_axle_count }
+import ./crossings { Crossing, Rejection, Run, has_declared_axle_count, stays_in_range }
 import ./fitting { Smoothing }
 import ./lines { BridgeLength, Line }
 import ./repeats { is_excerpt, is_same_recording }
@@ -36,18 +36,19 @@ pub spec fn counted(runs: [Run], length: BridgeLength) -> [Crossing] {
   earlier
 }
 
-// Wherever a run with the wrong axle count is listed, the same crossings count as without it.
-pub proof fn miscounted_run_is_ignored(
+// Wherever a run is listed that has the wrong axle count or reached the end of the gauge's range,
+// the same crossings count as without it.
+pub proof fn faulty_run_is_ignored(
   before: [Run],
   run: Run,
   after: [Run],
   length: BridgeLength,
 ) {
-  require not has_declared_axle_count(run)
+  require not has_declared_axle_count(run) or not stays_in_range(run)
   claim identical(counted(before + [run] + after, length), counted(before + after, length))
 
   if after.size > 0 {
-    miscounted_run_is_ignored(before, run, after[..after.size - 1], length)
+    faulty_run_is_ignored(before, run, after[..after.size - 1], length)
   }
 }
 
@@ -55,7 +56,9 @@ pub fn screen(runs: [Run], length: BridgeLength) -> Screening {
   claim identical(result.accepted, counted(runs, length)) and result.length == length
   claim result.accepted.size + result.rejected.size == runs.size
   claim every run in runs {
-    if not has_declared_axle_count(run) { result.rejected.any(each => each.name == run.name) }
+    if not has_declared_axle_count(run) or not stays_in_range(run) {
+      result.rejected.any(each => each.name == run.name)
+    }
   }
 
   var accepted = List<Crossing>(), rejected = List<Rejected>()
