@@ -13,9 +13,6 @@
   coarsely than its noise or heavily retouched still passes for a second crossing. So does a second
   logger's record of the same drive. We could instead reject any crossing whose pulse times match an
   earlier one's, but that would also reject real drives at the same speed.
-- **Should a clipped gauge be rejected?** It isn't, since a flat top can be real and we aren't told the
-  gauge's range. Readings cut off at 70% of their peak gave a peak that was 18% low, with no warning.
-  survey.json could give the range.
 - **Should a crossing that the line misses badly be rejected?** It only gets a warning. A dead gauge
   that wanders or flickers can pass the test for a response, and beside one good crossing it halves
   the peak, with a misfit of thousands of percent.
@@ -38,11 +35,15 @@
    line more than the reported peak, and the reported position gives that peak.
 5. The recovered line is the smoothed least-squares fit, so good recordings give back the bridge's
    real line, whatever the truck's speed or direction.
+6. A crossing that reached the gauge's stated range has no effect on the answer, and doesn't make its
+   truck a tested one.
 
 ## Other rules
 - An axle is a pulse that rises and then falls by over a fifth of its channel's range. Both detectors
   have to find the declared count.
-- A crossing is also rejected if:
+- A crossing is also rejected for any of these. The reason given is a wrong axle count, or else the
+  first that applies:
+  - any strain in its file, even on the empty bridge, is at or beyond an end of `gauge_range_ue`
   - no forward motion with constant acceleration puts the declared axles within 0.3 m of their pulses,
     as when the truck stopped, or its spacings or `length_m` are far off. A length that's 8% off can
     pass, and a truck with one axle is always taken to be steady.
@@ -55,7 +56,8 @@
     of its noise, or a detector's to within a twentieth of its noise. Hum isn't noise.
 - A file that's missing or malformed, or whose time doesn't increase, stops the command. It isn't just
   rejected. But a recording with no rows is rejected for having no axles, whatever its header.
-- Unknown JSON fields are errors. Extra CSV columns are ignored, but no two may have the same name.
+- Unknown JSON fields are errors, and so is a `gauge_range_ue` of null. Extra CSV columns are ignored,
+  but no two may have the same name.
 - Recordings have to be inside the survey's folder.
 - The gauge's zero is a straight line between its means over up to 2 s before and after the crossing.
 - Each meter of a crossing counts equally in the fit, whatever the speed or sampling rate.

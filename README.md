@@ -70,12 +70,20 @@ detectors (`length_m`), the trucks, and each crossing's file and truck. A truck 
 front to rear. Include the tractor's axles in the trailer.
 
 A recording is a CSV file of one crossing, with no gaps, and a moment of empty bridge before and after.
-Keep the gauge within its range, since clipped readings give a low peak with no warning. Time is in
-seconds, strain in microstrain, and the detectors in any unit:
+Time is in seconds, strain in microstrain, and the detectors in any unit:
 
     time_s,strain_ue,detector_a,detector_b
     0.0000,0.5,2,0
     0.0100,-0.3,-1,-1
+
+State the gauge's range in survey.json too. **Without it, clipping goes unnoticed,** and gives a low
+peak with no warning.
+
+    "gauge_range_ue": [-500, 500],
+
+That's the low end and then the high end, each within 1e12 of zero. A crossing is rejected if any strain
+in its file is at or beyond either end, even while the bridge is empty. Readings are compared as they
+stand, before the gauge's zero is taken off, so don't zero or rescale a file unless the range moves too.
 
 [NOTES.md](NOTES.md) has the ranges, and every reason for which a crossing is rejected.
 

@@ -25,6 +25,7 @@ pub data Run { name: Text, truck: Vehicle, gauge_range: GaugeRange?, samples: Li
 
 pub type Rejection =
   | axle_count(declared: Int, at_a: Int, at_b: Int)
+  | clipped
   | unsteady_motion
   | rows_missing(meters: F64)
   | no_response
@@ -80,6 +81,8 @@ pub spec fn stays_in_range(run: Run) -> Bool {
 
 pub fn accept(take run: Run, length: BridgeLength) -> Crossing {
   claim (fails Rejection.axle_count(_, _, _)) == not has_declared_axle_count(old run)
+  claim (fails Rejection.clipped)
+    == (has_declared_axle_count(old run) and not stays_in_range(old run))
   claim if succeeds { identical(result.run, old run) }
 
   at_a = pulse_times(run.samples, :a)
@@ -87,6 +90,11 @@ pub fn accept(take run: Run, length: BridgeLength) -> Crossing {
   declared = run.truck.axle_count()
   if at_a.size != declared or at_b.size != declared {
     fail Rejection.axle_count(declared, at_a.size, at_b.size)
+  }
+
+  if run.gauge_range is some([low, high])
+      and run.samples.any(sample => sample.strain_ue <= low or sample.strain_ue >= high) {
+    fail Rejection.clipped
   }
 
   direction: Direction = if at_a[0] < at_b[0] { :a_to_b } else { :b_to_a }

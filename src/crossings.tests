@@ -70,6 +70,26 @@ test "rows may be missing while the bridge is empty" {
   expect accept(run, bridge_length) succeeds
 }
 
+// The bridge is empty in the first and last rows.
+test "one reading at or beyond either end of the range is enough, in any row" {
+  var run = Run { ..Drive {}.run(), gauge_range: [-200.0, 200.0] }
+  row = each(0, 140, run.samples.size - 1)
+  sign = each(-1.0, 1.0)
+  run.samples[row].strain_ue = sign * 199.999
+  expect accept(run, bridge_length) succeeds
+  run.samples[row].strain_ue = sign * each(200.0, 200.001)
+  expect accept(run, bridge_length) fails :clipped
+}
+
+test "clipping is the reason given for a run that's also unsteady, incomplete or dead" {
+  var with_gap = Drive {}.run()
+  with_gap.samples.remove_range(140, 160)
+  unsteady = Run { ..Drive {}.run(), truck: Vehicle { ..tipper, axle_spacings_m: [1.35, 3.8] } }
+  run = each(unsteady, with_gap, Drive { gain: 0.0 }.run())
+  expect accept(run, bridge_length) fails :unsteady_motion | :rows_missing(_) | :no_response
+  expect accept(Run { ..run, gauge_range: [0.0, 200.0] }, bridge_length) fails :clipped
+}
+
 test "a dead gauge is rejected" {
   drive = Drive { gain: 0.0, zero: 123.4, noise: each(0.0, 2.0) }
   expect accept(drive.run(), bridge_length) fails :no_response

@@ -38,12 +38,7 @@ pub spec fn counted(runs: [Run], length: BridgeLength) -> [Crossing] {
 
 // Wherever a run is listed that has the wrong axle count or reached the end of the gauge's range,
 // the same crossings count as without it.
-pub proof fn faulty_run_is_ignored(
-  before: [Run],
-  run: Run,
-  after: [Run],
-  length: BridgeLength,
-) {
+pub proof fn faulty_run_is_ignored(before: [Run], run: Run, after: [Run], length: BridgeLength) {
   require not has_declared_axle_count(run) or not stays_in_range(run)
   claim identical(counted(before + [run] + after, length), counted(before + after, length))
 

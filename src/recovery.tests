@@ -32,6 +32,14 @@ test "a recording that was rejected under the wrong truck still counts under the
   expect screen([Run { ..run, truck: van }, run], bridge_length).accepted.size == 1
 }
 
+test "a clipped copy is rejected as clipped, and doesn't make its original a repeat" {
+  original = Run { ..Drive {}.run("original"), gauge_range: [-200.0, 200.0] }
+  var spiked = Run { ..original, name: "spiked" }
+  spiked.samples[0].strain_ue = 200.0
+  expect screen(each([original, spiked], [spiked, original]), bridge_length).rejected
+    == [Rejected { name: "spiked", reason: :unusable(:clipped) }]
+}
+
 type Listed = light | usual | heavy | trimmed_heavy | miscounted | dead
 type Listing = List<Listed> where it.size <= 6
 

@@ -150,6 +150,7 @@ fn explanation(reason: Reason) -> Text {
   match reason {
     :unusable(:axle_count(declared, at_a, at_b)) =>
       "{declared.with_noun("axle", "axles")} declared, but {at_a} detected at A and {at_b} at B"
+    :unusable(:clipped) => "the gauge reached the end of its range"
     :unusable(:unsteady_motion) =>
       "no steady drive puts the declared axles within {motion.fix_tolerance} m of their pulses"
     :unusable(:rows_missing(meters)) =>
