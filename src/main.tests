@@ -386,3 +386,60 @@ test "the range applies to readings as they stand, and comes after the axle coun
   expect on_short_span("predict s light.json", listed, "[-500, 500]")
     == CommandResult { stdout: report }
 }
+
+fn refusal_for_missing(name: Str, misfit: Str) -> Text {
+  "no result: the line misses {name} by {misfit}."
+    + " Check that crossing, the smoothing and the declared loads."
+}
+
+test "a dead gauge that wanders gives no result, wherever it's listed" with scenarios {
+  dead = lorry_from_b.reading(
+    "0 0.1 0 0.1 0.4 0.9 0.7 1.3 1.8 1.6 2.2 2.6 2.1 2.4 1.9 2.3 1.7 1.2 1.4 0.8 0.9 0.5 0.2 0.1 0"
+      + " 0.1 0"
+  )
+  var listed = [("a.csv", lorry_from_a), ("dead.csv", dead)]
+  if each(false, true) { listed.reverse() }
+  expect on_short_span(each("predict s heavy.json", "line s"), listed)
+    == failure(1, [refusal_for_missing("dead.csv", "1404.0%")])
+}
+
+test "a misfit just under half gets only the warning" with scenarios {
+  weak = lorry_from_b.reading(
+    "0 0 0 0 1.5 3 4.5 6.1 10.6 15.2 19.7 24.2 28.8 33.3 33.8 34.3 34.8 35.4 27.8 20.2 15.2 10.1 5"
+      + " 0 0 0 0"
+  )
+  warning = "WARNING: the line misses b.csv by 49.0%. Check the smoothing and the declared loads."
+  report = """
+    EXTRAPOLATION: the gross weight and an axle load are above any tested
+    {warning}
+
+    Peak strain     97.0 microstrain
+    Position        driving A to B, front axle 6.200 m past end A
+    Disagreement    63.8 microstrain (65.7% of the peak), between a.csv and b.csv
+    Trailer         320 kN gross, heaviest axle 120 kN
+    Tested up to    150 kN gross, heaviest axle 100 kN
+    Influence line  peak 0.4517 microstrain/kN, 3.04 m from A (smoothing 0.08 m)
+
+    Crossing  Direction   Gross      Speed  Recorded peak  Misfit
+    a.csv     A to B     150 kN  18.0 km/h           78.0   24.8%
+    b.csv     B to A     150 kN  14.4 km/h           35.4   49.0%
+
+    """
+  listed = [("a.csv", lorry_from_a), ("b.csv", weak)]
+  expect on_short_span("predict s heavy.json", listed) == CommandResult { stdout: report }
+  line = on_short_span("line s", listed)
+  expect line.exit_code == 0 and line.stderr == "influence: {warning}\n"
+}
+
+test "a misfit just over half gives no result, after any rejections" with scenarios {
+  weak = lorry_from_b.reading(
+    "0 0 0 0 1.5 2.9 4.4 5.9 10.3 14.7 19.1 23.5 27.9 32.3 32.8 33.3 33.8 34.3 26.9 19.6 14.7 9.8"
+      + " 4.9 0 0 0 0"
+  )
+  command = each("predict s heavy.json", "line s")
+  listed = [("a.csv", lorry_from_a), ("b.csv", weak), ("c.csv", lorry_from_a)]
+  refusal = refusal_for_missing("b.csv", "52.1%")
+  expect on_short_span(command, listed[..2]) == failure(1, [refusal])
+  expect on_short_span(command, listed)
+    == failure(1, ["c.csv is rejected: it records the same drive as a.csv", refusal])
+}
