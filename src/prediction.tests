@@ -1,7 +1,7 @@
 import random
 import ./crossings { Run }
 import ./recordings { GaugeRange, Reading, Sample }
-import ./test_bridge { Drive, bridge_length, tipper, trailer_of, van }
+import ./test_bridge { Drive, Hum, bridge_length, tipper, trailer_of, van }
 
 const low_loader = Vehicle {
   axle_loads_kn: [70, 110, 110, 120, 120, 120, 120],
@@ -145,4 +145,23 @@ test "a gauge with a stated range predicts just what an unlimited one would from
   } else {
     expect predicted(limited, tipper) == predicted(unharmed, tipper)
   }
+}
+
+// The faulty gauge may be dead, weak, too strong or wired backward, and it wanders by up to 3
+// microstrain. At half the true gain it takes a quarter off the true peak of 294, and at twice that
+// gain it adds half. The smoothing and the wander move that by under 2%.
+test "a faulty gauge beside a good one gives no result, or takes at most a quarter off the peak" (
+  seed: u64,
+  is_from_b: Bool,
+) {
+  var rng = random.new(seed)
+  gain = each(0.0, -2.0, 1.0, 3.0) * rng.float()
+  wander = Hum { amplitude: 3.0 * rng.float(), hertz: 0.1 + 0.3 * rng.float(), phase: rng.float() }
+  runs = [Drive {}.run(), Drive { speed: 10.0, is_from_b, gain, hum: wander }.run()]
+  prediction = predicted(runs, low_loader) catch _ {
+    expect not (0.55 <= gain <= 1.9)
+    return
+  }
+
+  expect 0.73 * 294.0 <= prediction.peak.strain <= 1.52 * 294.0
 }

@@ -89,6 +89,7 @@ pub type Recovery {
   claim @crossings.size >= 2 and are_distinct(@crossings)
   claim @own_lines.size == @crossings.size
     and every own in @own_lines { own.length == @line.length }
+  claim every crossing in @crossings { fitting.misfit(@line, crossing) <= 0.5 }
 
 pub fn recover(screening: Screening, smoothing: Smoothing) -> Recovery {
   claim (fails Refusal.too_few_crossings(_)) == (screening.accepted.size < 2)
