@@ -13,9 +13,6 @@
   coarsely than its noise or heavily retouched still passes for a second crossing. So does a second
   logger's record of the same drive. We could instead reject any crossing whose pulse times match an
   earlier one's, but that would also reject real drives at the same speed.
-- **Should a crossing that the line misses badly be rejected?** It only gets a warning. A dead gauge
-  that wanders or flickers can pass the test for a response, and beside one good crossing it halves
-  the peak, with a misfit of thousands of percent.
 - **How big a gap in a recording is too big?** The spec doesn't say, and we reject one of over a
   twentieth of the bridge. A smaller one can still hide a narrow peak.
 - **Is a millimeter fine enough for rule 4?** The line's nodes needn't be at whole millimeters, so a
@@ -37,6 +34,8 @@
    real line, whatever the truck's speed or direction.
 6. A crossing that reached the gauge's stated range has no effect on the answer, and doesn't make its
    truck a tested one.
+7. I never get a prediction or a line that misses an accepted crossing by over 50%, at the smoothing
+   that's in use.
 
 ## Other rules
 - An axle is a pulse that rises and then falls by over a fifth of its channel's range. Both detectors
@@ -63,6 +62,8 @@
 - Each meter of a crossing counts equally in the fit, whatever the speed or sampling rate.
 - The line is zero at both detectors. Its nodes are about 0.1 m apart, but there are always from 200 to
   2,000 intervals.
+- A misfit over 50%, before rounding, refuses the whole survey. The message names the crossing with the
+  greatest misfit, or the first listed of a tie. Having too few crossings is refused first.
 - `line` needs two accepted crossings too. It prints rejections and the misfit's warning to standard
   error, as `predict` does with rejections when there's no result.
 - If positions tie exactly for the peak, the first is reported, and A to B comes before B to A.

@@ -33,6 +33,15 @@ The example is a simulated 18 m span. It prints:
   two crossings' own lines. It can't show an error that all the crossings share.
 - **Misfit** is the share of a recording (by RMS) that the line doesn't explain. Over 10% adds a warning.
 
+If any accepted crossing's misfit is over 50%, as with a dead gauge, neither command gives a result.
+The recordings can't always settle which crossing is at fault, so none is dropped:
+
+    influence: no result: the line misses dead.csv by 1404.0%. Check that crossing, the smoothing and the declared loads.
+
+**A lesser fault only gets the warning,** and the peak can still be far too low. Beside one good crossing,
+a gauge that read half of the strain gave 97.0 for a true 127.2, with a misfit of 49%. A fault that all
+the crossings share may not show in the misfit at all.
+
 To get the influence line itself, as CSV in microstrain per kN:
 
     tmp/influence line example --smoothing 0.3

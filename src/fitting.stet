@@ -91,3 +91,13 @@ pub fn misfit(line: Line, crossing: Crossing) -> F64 {
   recorded = math.sum_of(crossing.points, point => point.stretch * point.strain.powi(2))
   (unexplained / recorded).sqrt()
 }
+
+pub data Miss { name: Text, misfit: F64 }
+
+// The crossing with the greatest misfit, or the first of those that tie.
+pub fn worst_miss(line: Line, crossings: [Crossing]) -> Miss {
+  require crossings.size > 0
+
+  worst = crossings.max_by(crossing => misfit(line, crossing)) else panic("there's a crossing")
+  Miss { name: worst.run.name, misfit: misfit(line, worst) }
+}

@@ -66,6 +66,15 @@ test "misfit is the share of the strain that the line doesn't explain" {
   expect misfit(line, crossings_of([Drive { gain: 2.0 }])[0]).is_near(0.5, 0.001)
 }
 
+test "the worst miss is the greatest misfit, and the first listed of a tie" {
+  line = fitted([Drive {}])
+  given = [("good", 1.0), ("first", 0.5), ("second", 0.5), ("strong", 1.5)].map(((name, gain)) => {
+    crossings.accept(Drive { gain }.run(name), bridge_length)
+  })
+
+  expect worst_miss(line, given) == Miss { name: "first", misfit: misfit(line, given[2]) }
+}
+
 // What the fit should minimize, worked out directly.
 fn objective(line: Line, given: [Crossing], smoothing: F64) -> F64 {
   step = 12.0 / F64(line.ordinates.size - 1)

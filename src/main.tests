@@ -37,6 +37,11 @@ fn failure(exit_code: u8, messages: [Str]) -> CommandResult {
   CommandResult { exit_code, stderr: messages.map(message => "influence: {message}\n").join("") }
 }
 
+fn refusal_for_missing(name: Str, misfit: Str) -> Text {
+  "no result: the line misses {name} by {misfit}."
+    + " Check that crossing, the smoothing and the declared loads."
+}
+
 test "line prints the influence line, and names what it rejected" with scenarios {
   with_survey([("1.csv", "tipper"), ("2.csv", "van"), ("3.csv", "van")], () => {
     result = run_command("line s")
@@ -179,13 +184,17 @@ test "a trailer with a missing spacing is refused" with scenarios {
   })
 }
 
-test "a line that's smoothed flat comes with a warning" with scenarios {
+test "heavy smoothing comes with a warning, and a line that's smoothed flat is refused"
+    with scenarios {
   with_survey([("1.csv", "tipper"), ("3.csv", "tipper")], () => {
-    warning =
-      "WARNING: the line misses 3.csv by 100.0%. Check the smoothing and the declared loads."
+    warning = "WARNING: the line misses 3.csv by 31.0%. Check the smoothing and the declared loads."
     expect not predict("10", "").stdout.contains("WARNING")
-    expect run_command("predict s t.json --smoothing 100").stdout.lines()[1] == warning
-    expect run_command("line s --smoothing 100").stderr == "influence: {warning}\n"
+    expect run_command("predict s t.json --smoothing 3.5").stdout.lines()[1] == warning
+    expect run_command("line s --smoothing 3.5").stderr == "influence: {warning}\n"
+
+    refused = failure(1, [refusal_for_missing("3.csv", "100.0%")])
+    expect run_command("predict s t.json --smoothing 100") == refused
+    expect run_command("line s --smoothing 100") == refused
   })
 }
 
@@ -229,6 +238,16 @@ test "a file's name can't forge a line of the report" with scenarios {
     result = predict("10", "")
     expect result.exit_code == 0 and result.stdout.contains("EXTRAPOLATION")
     expect not result.stdout.contains("\nEXTRAPOLATION")
+  })
+}
+
+test "a file's name can't forge a line of the refusal" with scenarios {
+  name = "x\nPeak strain"
+  with_survey([("1.csv", "tipper"), (name, "tipper")], () => {
+    write_file("s/{name}", csv_of(Drive { speed: 6.0, gain: 0.1 }))
+    result = predict("10", "")
+    expect result.exit_code == 1 and result.stderr.contains("Peak strain by ")
+    expect result.stderr.lines().size == 1
   })
 }
 
@@ -385,11 +404,6 @@ test "the range applies to readings as they stand, and comes after the axle coun
     """
   expect on_short_span("predict s light.json", listed, "[-500, 500]")
     == CommandResult { stdout: report }
-}
-
-fn refusal_for_missing(name: Str, misfit: Str) -> Text {
-  "no result: the line misses {name} by {misfit}."
-    + " Check that crossing, the smoothing and the declared loads."
 }
 
 test "a dead gauge that wanders gives no result, wherever it's listed" with scenarios {

@@ -74,18 +74,30 @@ fn damage(edit run: Run, place: u16, kind: Damage) {
 }
 
 // Smoothing alone moves the true peak of 294 by less than 2.
-test "a damaged recording is rejected, or its error shows as disagreement" (
+test "a damaged recording is rejected or refused, or its error shows as disagreement" (
   damages: [(u16, Damage); 2],
 ) {
   var damaged = Drive { speed: 10.0, noise: 0.5 }.run()
   for (place, kind) in damages { damage(edit damaged, place, kind) }
   screening = recovery.screen([Drive {}.run(), damaged], bridge_length)
   if screening.rejected.is_empty() {
-    prediction = predict(recovery.recover(screening, 0.12), low_loader)
+    recovered = recovery.recover(screening, 0.12) catch :poor_fit(worst) {
+      expect worst.misfit > 0.5
+      return
+    }
+
+    prediction = predict(recovered, low_loader)
     expect (prediction.peak.strain - 294.0).abs() <= prediction.disagreement.strain + 2.0
   } else {
     expect screening.accepted.size == 1
   }
+}
+
+// The bridge is empty at that row, so the spike moves the gauge's zero.
+test "a spike that spoils the gauge's zero gives no result" {
+  var damaged = Drive { speed: 10.0, noise: 0.5 }.run()
+  damage(edit damaged, 263, :spike(693.0))
+  expect predicted([Drive {}.run(), damaged], low_loader) fails :poor_fit(_)
 }
 
 // The rows are lost while the front axle is from `from` to `to` meters past the end where it came
@@ -158,7 +170,7 @@ test "a faulty gauge beside a good one gives no result, or takes at most a quart
   gain = each(0.0, -2.0, 1.0, 3.0) * rng.float()
   wander = Hum { amplitude: 3.0 * rng.float(), hertz: 0.1 + 0.3 * rng.float(), phase: rng.float() }
   runs = [Drive {}.run(), Drive { speed: 10.0, is_from_b, gain, hum: wander }.run()]
-  prediction = predicted(runs, low_loader) catch _ {
+  prediction = predicted(runs, low_loader) catch :poor_fit(_) | :too_few_crossings(1) {
     expect not (0.55 <= gain <= 1.9)
     return
   }

@@ -1,6 +1,7 @@
-// Decides which runs count, and recovers the influence line if there are enough of them.
+// Decides which runs count, and recovers the influence line if there are enough of them and it
+// fits them all.
 import ./crossings { Crossing, Rejection, Run, has_declared_axle_count, stays_in_range }
-import ./fitting { Smoothing }
+import ./fitting { Miss, Smoothing }
 import ./lines { BridgeLength, Line }
 import ./repeats { is_excerpt, is_same_recording }
 
@@ -76,7 +77,11 @@ pub fn screen(runs: [Run], length: BridgeLength) -> Screening {
   Screening { length, accepted, rejected }
 }
 
-pub type Refusal = too_few_crossings(accepted: Int) | unsolvable
+// Beyond this there's no result. The recordings can't always settle which crossing is at fault, so
+// none is dropped to get one.
+const largest_misfit = 0.5
+
+pub type Refusal = too_few_crossings(accepted: Int) | unsolvable | poor_fit(Miss)
 
 // Only `recover` makes one of these, and every prediction needs one. `line` is fitted to all of the
 // crossings together, and each of `own_lines` to the crossing with the same index.
@@ -93,6 +98,10 @@ pub type Recovery {
 
 pub fn recover(screening: Screening, smoothing: Smoothing) -> Recovery {
   claim (fails Refusal.too_few_crossings(_)) == (screening.accepted.size < 2)
+  claim (fails Refusal.poor_fit(_))
+    == (screening.accepted.size >= 2
+      and fitting.fit(screening.accepted, screening.length, smoothing) is some(line)
+      and not every crossing in screening.accepted { fitting.misfit(line, crossing) <= 0.5 })
   claim if succeeds { identical(result.crossings, screening.accepted) }
   claim if succeeds {
     fitting.fit(screening.accepted, screening.length, smoothing) is some(line)
@@ -110,6 +119,10 @@ pub fn recover(screening: Screening, smoothing: Smoothing) -> Recovery {
   if accepted.size < 2 { fail Refusal.too_few_crossings(accepted.size) }
 
   line = fitting.fit(accepted, screening.length, smoothing) else fail Refusal.unsolvable
+  if not accepted.all(crossing => fitting.misfit(line, crossing) <= largest_misfit) {
+    fail Refusal.poor_fit(fitting.worst_miss(line, accepted))
+  }
+
   var own_lines = List<Line>()
   for index in 0..accepted.size {
     alone = accepted[index..index + 1]

@@ -40,6 +40,29 @@ test "a clipped copy is rejected as clipped, and doesn't make its original a rep
     == [Rejected { name: "spiked", reason: :unusable(:clipped) }]
 }
 
+// The line is midway between the two gains, so it misses the weaker by half of their difference.
+// Both misfits would be printed as 50.0%.
+test "the misfit is held to a half before it's rounded" {
+  weaker = Drive {}.run("weaker")
+  expect recovered([weaker, Drive { gain: 1.9996 }.run()]) succeeds
+  expect recovered([weaker, Drive { gain: 2.0008 }.run()]) fails :poor_fit(Miss {
+    name: "weaker",
+    ..,
+  })
+}
+
+test "a faulty crossing isn't dropped, however many good ones there are" {
+  good = [6.0, 7.0, 8.0, 9.0, 10.0].map(speed => Drive { speed }.run())
+  expect recovered(good + [Drive { gain: 0.1 }.run("weak")]) fails :poor_fit(Miss {
+    name: "weak",
+    ..,
+  })
+}
+
+test "too few crossings is the refusal, however badly the line would fit" {
+  expect recover(screen([Drive {}.run()], bridge_length), 100) fails :too_few_crossings(1)
+}
+
 type Listed = light | usual | heavy | trimmed_heavy | miscounted | dead
 type Listing = List<Listed> where it.size <= 6
 

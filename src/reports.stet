@@ -1,7 +1,7 @@
 // Words the results for the assessor.
 import printf
 import unicode
-import ./fitting
+import ./fitting { Miss }
 import ./lines { Line }
 import ./motion
 import ./prediction { Prediction, SharperPeak, is_heavier_than_tested }
@@ -51,11 +51,13 @@ fn details(
 // Too much smoothing flattens every crossing's line alike, so the peak and the disagreement would
 // both look reassuring. Only the misfit gives it away.
 pub fn poor_fit_warning(recovered: Recovery) -> Text? {
-  worst = try recovered.crossings.max_by(crossing => fitting.misfit(recovered.line, crossing))
-  misfit = fitting.misfit(recovered.line, worst)
-  if misfit <= largest_quiet_misfit { return none }
-  "WARNING: the line misses {shown(worst.run.name)} by {percent(misfit)}."
-    + " Check the smoothing and the declared loads."
+  worst = fitting.worst_miss(recovered.line, recovered.crossings)
+  if worst.misfit <= largest_quiet_misfit { return none }
+  "WARNING: {miss_text(worst)}. Check the smoothing and the declared loads."
+}
+
+fn miss_text(miss: Miss) -> Text {
+  "the line misses {shown(miss.name)} by {percent(miss.misfit)}"
 }
 
 fn rounded_peak_warning(sharper: SharperPeak) -> Text {
@@ -165,5 +167,7 @@ pub fn refusal(reason: Refusal) -> Text {
     :too_few_crossings(accepted) =>
       "no result: it takes at least 2 accepted crossings, and this survey has {accepted}"
     :unsolvable => "no result: the recordings don't determine a line with this --smoothing"
+    :poor_fit(worst) =>
+      "no result: {miss_text(worst)}. Check that crossing, the smoothing and the declared loads."
   }
 }
