@@ -1,26 +1,10 @@
 # Notes
 
 ## Open questions
-- **What are axles detected from?** The spec doesn't say. Axles overlap in the main gauge's signal, so
-  they can't be counted there reliably. A recording has two more channels instead, from an axle
-  detector at each end of the bridge. Those also give the truck's speed and direction.
-- **What is "heavier than those tested"?** We take the cautious reading: a greater gross weight than
-  every tested truck, *or* an axle heavier than every tested axle. An equal weight isn't heavier.
-- **How is "the disagreement between crossings" measured?** Each crossing is also solved alone, and
-  the disagreement is the widest gap between those lines' strains as the trailer passes.
-- **When are two files one crossing?** We catch a copy by its readings or by its noise (see below). If
-  the detectors show no noise, as switches don't, a copy whose strain was filtered, rounded more
-  coarsely than its noise or heavily retouched still passes for a second crossing. So does a second
-  logger's record of the same drive. We could instead reject any crossing whose pulse times match an
-  earlier one's, but that would also reject real drives at the same speed.
-- **How big a gap in a recording is too big?** The spec doesn't say, and we reject one of over a
-  twentieth of the bridge. A smaller one can still hide a narrow peak.
-- **Is a millimeter fine enough for rule 4?** The line's nodes needn't be at whole millimeters, so a
-  position in between can give more than the peak. We've seen 0.13% with the default smoothing, and
-  4.6% on a 0.7 m bridge with `--smoothing 0.001`. An exact peak would need a finer position printed.
-- **Is the default smoothing light enough?** It takes 3 to 11% off a trailer's peak on lines with a
-  sharp corner (README.md has a table), which is the unsafe direction. Less of it lets noise through,
-  so we kept it, and `predict` warns when a lighter fit gives a greater peak. `line` doesn't warn of it.
+- **Should the 50% limit cover the figure in the warning of a rounded peak?** It doesn't, since the limit
+  is on the misfit at the smoothing that's in use. A survey that misses by 52% by default can miss by
+  49.5% with `--smoothing 1`, and then gets a result with both warnings. The second quotes the greater
+  peak from a lighter fit, which would itself be refused. Dropping it would hide that the peak is low.
 
 ## Rules that must always hold
 1. A crossing whose detected axle count differs from its truck's declared count is rejected, and has
@@ -38,6 +22,22 @@
    that's in use.
 
 ## Other rules
+The owner has decided these:
+- **Axles come from a detector at each end.** They overlap in the main gauge's signal, so they can't be
+  counted there reliably. The detectors also give the truck's speed and direction.
+- **Heavier means in gross weight or on one axle:** a greater gross weight than every tested truck, or an
+  axle heavier than every tested axle. An equal weight isn't heavier.
+- **Disagreement is the widest gap between the crossings' own lines,** in strain, as the trailer passes.
+- **Matching pulse times alone don't make a repeat,** since real drives at one speed have them too.
+  README.md says which copies can pass.
+- **A gap of over a twentieth of the bridge rejects a crossing.** A smaller one can still hide a narrow
+  peak.
+- **Whole millimeters are fine enough for the peak.** A position in between can give more. We've seen
+  0.13% with the default smoothing, and 4.6% on a 0.7 m bridge with `--smoothing 0.001`.
+- **The default smoothing stays, and only `predict` warns of a rounded peak.** README.md has a table of
+  what it takes off.
+
+And the rest are:
 - An axle is a pulse that rises and then falls by over a fifth of its channel's range. Both detectors
   have to find the declared count.
 - A crossing is also rejected for any of these. The reason given is a wrong axle count, or else the

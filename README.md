@@ -101,17 +101,23 @@ Proved, for every run that gives an answer:
 - **Axle counts.** A line is fitted only to crossings in which both detectors found the declared number
   of axles. Any other is rejected, and a count that matches is never the reason for a rejection.
   Finding the axles in the signal is only tested.
+- **Clipping.** A run is rejected for clipping exactly when its axle count is right and one of its strains
+  is at or beyond an end of its gauge's range. So no such reading is in a crossing that's fitted, or
+  whose truck counts as tested. Giving each run the range from survey.json is only tested.
 - **Which crossings count.** They're exactly the usable runs that don't repeat an earlier accepted one,
-  so the same ones count with or without a miscounted run, wherever it's listed. Each goes into the
-  line's fit once, and nothing else does. It's only tested that a good recording is found usable, and
-  isn't taken for a repeat.
+  so the same ones count with or without a miscounted or clipped run, wherever it's listed. Each goes
+  into the line's fit once, and nothing else does. It's only tested that a good recording is found
+  usable, and isn't taken for a repeat.
 - **Two crossings.** No prediction is made unless at least two were accepted. No accepted recording has
   the strains of another, to within 1e-7, whole or with rows cut off its ends, even with a constant
   added. Catching other copies is only tested: two different trims, or one that's recalibrated,
   detrended, finely rounded, thinned, interpolated, lightly retouched or declared as another truck.
   Those edits are caught by the gauge's noise, so the recording has to show some, in at least 30
   readings under the truck. A copy whose strain was filtered or coarsely rounded is only caught if a
-  detector shows noise.
+  detector shows noise, and a second logger's record of the same drive passes for another crossing.
+- **The misfit's limit** is checked on every run. It's proved that the line behind a prediction, or from
+  `line`, has passed that check for every accepted crossing, and that no survey is refused for its misfit
+  if they're all within 50%. Working out the misfit, and naming the worst crossing, are only tested.
 - **The label.** The report begins with EXTRAPOLATION exactly when the trailer's gross weight is above
   that of every accepted crossing's truck, or one of its axles is heavier than all of theirs.
 - **The peak.** It's the sum of each axle's load times the recovered line under it, at the position
