@@ -114,7 +114,7 @@ Proved, for every run that gives an answer:
   detrended, finely rounded, thinned, interpolated, lightly retouched or declared as another truck.
   Those edits are caught by the gauge's noise, so the recording has to show some, in at least 30
   readings under the truck. A copy whose strain was filtered or coarsely rounded is only caught if a
-  detector shows noise, and a second logger's record of the same drive passes for another crossing.
+  detector shows noise, and a second logger's record of the same drive can pass for another crossing.
 - **The misfit's limit** is checked on every run. It's proved that the line behind a prediction, or from
   `line`, has passed that check for every accepted crossing, and that no survey is refused for its misfit
   if they're all within 50%. Working out the misfit, and naming the worst crossing, are only tested.
