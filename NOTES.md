@@ -1,17 +1,18 @@
 # Notes
 
 ## Open questions
-- **Should the 50% limit cover the figure in the warning of a rounded peak?** It doesn't, since the limit
-  is on the misfit at the smoothing that's in use. A survey that misses by 52% by default can miss by
-  49.5% with `--smoothing 1`, and then gets a result with both warnings. The second quotes the greater
-  peak from a lighter fit, which would itself be refused. Dropping it would hide that the peak is low.
+- **May a lane pass if the lighter fit can't be solved?** It may. With very little smoothing, a quarter
+  of it can leave the equations too nearly singular. `predict` then gives its result with no warning of
+  a rounded peak, so `check` takes "at worst" from the other lines, and doesn't say so.
 
 ## Rules that must always hold
+Rules 1 to 7 hold for each gauge in each lane.
+
 1. A crossing whose detected axle count differs from its truck's declared count is rejected, and has
    no effect on the answer.
 2. I never get a prediction from a single crossing, even if I list the same recording twice.
-3. A load heavier than those tested is labeled an extrapolation, whatever its strain. A truck whose
-   crossings were all rejected wasn't tested.
+3. A prediction for a load heavier than those tested is labeled an extrapolation, whatever its strain.
+   A truck whose crossings were all rejected wasn't tested.
 4. There's no whole-millimeter position, in either direction, where the trailer strains the recovered
    line more than the reported peak, and the reported position gives that peak.
 5. The recovered line is the smoothed least-squares fit, so good recordings give back the bridge's
@@ -20,6 +21,10 @@
    truck a tested one.
 7. I never get a prediction or a line that misses an accepted crossing by over 50%, at the smoothing
    that's in use.
+8. A lane passes only if every gauge has a result there, and no position takes any gauge past either
+   limit.
+9. A crossing is never fitted, or counted as tested, outside its own lane.
+10. A survey with no gauges or lanes gets the same answers as it did before there were any.
 
 ## Other rules
 The owner has decided these:
@@ -36,6 +41,9 @@ The owner has decided these:
   0.13% with the default smoothing, and 4.6% on a 0.7 m bridge with `--smoothing 0.001`.
 - **The default smoothing stays, and only `predict` warns of a rounded peak.** README.md has a table of
   what it takes off.
+- **The 50% limit doesn't cover the lighter fit,** in that warning or in `check`'s "at worst".
+- **Each gauge screens the crossings by its own column,** so one can reject what another accepts. A
+  repeat is rejected even if its original is in another lane.
 
 And the rest are:
 - An axle is a pulse that rises and then falls by over a fifth of its channel's range. Both detectors
@@ -55,18 +63,28 @@ And the rest are:
     of its noise, or a detector's to within a twentieth of its noise. Hum isn't noise.
 - A file that's missing or malformed, or whose time doesn't increase, stops the command. It isn't just
   rejected. But a recording with no rows is rejected for having no axles, whatever its header.
-- Unknown JSON fields are errors, and so is a `gauge_range_ue` of null. Extra CSV columns are ignored,
-  but no two may have the same name.
+- Unknown JSON fields are errors, and so is a `gauge_range_ue`, `gauges` or `lane` of null. Extra CSV
+  columns are ignored, but no two may have the same name. With `gauges`, an unlisted `strain_ue` is extra.
+- Every recording is read for every gauge, so a bad cell stops the command whichever gauge and lane
+  were chosen.
+- Names of gauges and lanes are compared exactly, so `North` and `north` are two lanes. A gauge's column
+  can't be the empty name. If `--gauge` and `--lane` are both wrong, the message is about `--gauge`.
+- Too few crossings are refused with "this lane has" if the crossings name their lanes, even if there's
+  only one, and otherwise with "this survey has".
 - Recordings have to be inside the survey's folder.
 - The gauge's zero is a straight line between its means over up to 2 s before and after the crossing.
 - Each meter of a crossing counts equally in the fit, whatever the speed or sampling rate.
 - The line is zero at both detectors. Its nodes are about 0.1 m apart, but there are always from 200 to
   2,000 intervals.
-- A misfit over 50%, before rounding, refuses the whole survey. The message names the crossing with the
-  greatest misfit, or the first listed of a tie. Having too few crossings is refused first.
+- A misfit over 50%, before rounding, refuses that gauge in that lane. The message names the crossing
+  with the greatest misfit, or the first listed of a tie. Having too few crossings is refused first.
 - `line` needs two accepted crossings too. It prints rejections and the misfit's warning to standard
   error, as `predict` does with rejections when there's no result.
-- If positions tie exactly for the peak, the first is reported, and A to B comes before B to A.
+- If positions tie exactly for the peak, the first is reported, and A to B comes before B to A. In
+  `check`, the high limit wins a tie of shares, and then positions tie in that way.
+- A strain that's exactly at a limit is within it. Verdicts come before rounding, so a share that's
+  printed as 100.0% can pass or fail. `check` prints a strain that rounds to zero as 0.0, never -0.0.
+- A gauge with no result has no label, so it never makes its lane an extrapolation.
 - Ranges: a bridge is 0.5 to 2,000 m long, an axle load is over 0 and at most 5,000 kN, a spacing or the
   smoothing is over 0 and at most 100 m, and a reading is within 1e12 of zero. Lengths have at most 3
   decimal places, and loads 6.
