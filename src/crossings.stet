@@ -1,5 +1,6 @@
 // Turns a recording into a crossing, which is strain against position, or else rejects it.
 import math
+import ./lanes { Lane }
 import ./lines { BridgeLength, Direction }
 import ./motion { Fix, Motion }
 import ./noise { typical_step }
@@ -21,7 +22,13 @@ const most_uneven = 3.0
 
 // One drive of a test truck over the bridge, as it was recorded. The survey needn't state the
 // gauge's range.
-pub data Run { name: Text, truck: Vehicle, gauge_range: GaugeRange?, samples: List<Sample> }
+pub data Run {
+  name: Text,
+  truck: Vehicle,
+  lane: Lane,
+  gauge_range: GaugeRange?,
+  samples: List<Sample>,
+}
 
 pub type Rejection =
   | axle_count(declared: Int, at_a: Int, at_b: Int)

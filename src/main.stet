@@ -1,8 +1,9 @@
 import cli
 import io
+import json
 import system
 import ./fitting { Smoothing }
-import ./recovery { Recovery, Refusal, Screening }
+import ./recovery { Recovery, Rejected }
 import ./reports
 import ./surveys { BadInput }
 
@@ -10,6 +11,7 @@ import ./surveys { BadInput }
 // SURVEY is a folder that holds survey.json and its recordings. TRAILER is a JSON file.
 data Options {
   smoothing: Smoothing?,  // smooth over this length (default: 1% of the bridge, at most 0.2 m)
+  lane: Text?,            // the lane to answer for, if the survey has several
   command: Command,
 }
 
@@ -17,39 +19,59 @@ type Command =
   | predict(survey: cli.File, trailer: cli.File)  // report the peak strain under a trailer
   | line(survey: cli.File)                        // print the influence line as CSV
 
-Options is cli.Cli { smoothing as "--smoothing METERS", command as "COMMAND" }
+Options is cli.Cli {
+  smoothing as "--smoothing METERS", lane as "--lane NAME", command as "COMMAND"
+}
 
 fn print_message(message: Str) { Log.line("influence: {system.unquoted_line(message)}") }
 
-fn print_rejections(screening: Screening) {
-  for rejected in screening.rejected { print_message(reports.rejection(rejected)) }
+fn print_rejections(rejected: [Rejected]) {
+  for each in rejected { print_message(reports.rejection(each)) }
 }
 
-fn screen(folder: Path) -> Screening {
-  survey = surveys.read_survey(folder)
-  recovery.screen(survey.runs, survey.length)
-}
-
-fn recover(screening: Screening, chosen: Smoothing?) -> Recovery {
-  smoothing = chosen else fitting.default_smoothing(screening.length)
-  recovery.recover(screening, smoothing) catch refusal {
-    print_rejections(screening)
-    fail refusal
+// Returns the index of the name that an option gave. It may be left out if there's only one choice.
+fn choose(option: Str, given: Text?, choices: [Text]) -> Int {
+  listed = choices.map(choice => json.quote(choice)).join(", ")
+  if given is some(name) {
+    return choices.find(name) else fail BadInput {
+      message: "{option} {json.quote(name)} is unknown. The choices are {listed}",
+    }
   }
+
+  if choices.size > 1 {
+    fail BadInput { message: "{option} is required. The choices are {listed}" }
+  }
+
+  0
+}
+
+data NoResult { message: Text }
+
+// Returns the line for the chosen lane, and that lane's rejections.
+fn recover(folder: Path, options: Options) -> (Recovery, List<Rejected>) {
+  survey = surveys.read_survey(folder)
+  lane = survey.lanes[choose("--lane", options.lane, survey.lanes.map(each => each.label()))]
+  screening = recovery.screen(survey.runs, survey.length)
+  rejected = screening.rejected_in(lane)
+  smoothing = options.smoothing else fitting.default_smoothing(survey.length)
+  recovered = recovery.recover(screening, lane, smoothing) catch refusal {
+    print_rejections(rejected)
+    fail NoResult { message: reports.refusal(refusal, lane) }
+  }
+
+  (recovered, rejected)
 }
 
 fn run(options: Options) {
   match options.command {
     :predict(folder, trailer_file) => {
       trailer = surveys.read_trailer(trailer_file.path())
-      screening = screen(folder.path())
-      recovered = recover(screening, options.smoothing)
-      io.write_stdout(reports.assessment(recovered, screening.rejected, trailer))
+      (recovered, rejected) = recover(folder.path(), options)
+      io.write_stdout(reports.assessment(recovered, rejected, trailer))
     }
     :line(folder) => {
-      screening = screen(folder.path())
-      recovered = recover(screening, options.smoothing)
-      print_rejections(screening)
+      (recovered, rejected) = recover(folder.path(), options)
+      print_rejections(rejected)
       if reports.poor_fit_warning(recovered) is some(warning) { print_message(warning) }
       io.write_stdout(reports.line_table(recovered.line))
     }
@@ -65,7 +87,7 @@ fn main() -> u8 {
   options = cli.read<Options>("influence") catch e { return cli.report(e) }
   run(options) catch failure {
     return match failure {
-      Refusal(reason) => report_failure(1, reports.refusal(reason))
+      NoResult(refused) => report_failure(1, refused.message)
       BadInput(bad) => report_failure(2, bad.message)
       io.Error(e) => report_failure(3, "the output is incomplete: {e}")
     }

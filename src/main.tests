@@ -457,3 +457,71 @@ test "a misfit just over half gives no result, after any rejections" with scenar
   expect on_short_span(command, listed)
     == failure(1, ["c.csv is rejected: it records the same drive as a.csv", refusal])
 }
+
+const two_lanes = [
+  ("a.csv", lorry_from_a.in_lane("north")),
+  ("b.csv", van_from_a.in_lane("south")),
+  ("c.csv", lorry_from_b.in_lane("north")),
+  ("d.csv", van_from_b.in_lane("south")),
+  ("e.csv", van_from_a.reading("0 0 0").in_lane("south")),
+]
+
+test "a lane gets the answer of a survey that has only its crossings" with scenarios {
+  command = each("predict s light.json", "line s")
+  lane = each("north", "south")
+  alone = two_lanes
+    .filter(((_, recording)) => recording.lane == lane)
+    .map(((file, recording)) => (file, Recording { ..recording, lane: none }))
+  expected = on_short_span(command, alone)
+  expect expected.exit_code == 0
+  expect on_short_span("{command} --lane {lane}", two_lanes) == expected
+}
+
+test "a truck that was only driven in another lane wasn't tested" with scenarios {
+  expect on_short_span("predict s light.json --lane north", two_lanes).stdout.starts_with("Within")
+  expect on_short_span("predict s light.json --lane south", two_lanes).stdout.starts_with("EXTRA")
+}
+
+test "each lane needs two crossings, and one file in two lanes is a repeat" with scenarios {
+  listed = two_lanes[..3] + [("a.csv", lorry_from_a.in_lane("south"))]
+  expect on_short_span("line s --lane north", listed).stderr == ""
+  expect on_short_span("line s --lane south", listed) == failure(1, [
+    "a.csv is rejected: it records the same drive as a.csv",
+    "no result: it takes at least 2 accepted crossings, and this lane has 1",
+  ])
+}
+
+test "the only lane needn't be chosen, and is main if it has no name" with scenarios {
+  option = each("", " --lane main")
+  too_few = "no result: it takes at least 2 accepted crossings, and this"
+  expect on_short_span("line s{option}", []) == failure(1, ["{too_few} survey has 0"])
+  expect on_short_span("line s{option}", [("a.csv", lorry_from_a)])
+    == failure(1, ["{too_few} survey has 1"])
+  expect on_short_span("line s{option}", [("a.csv", lorry_from_a.in_lane("main"))])
+    == failure(1, ["{too_few} lane has 1"])
+}
+
+test "a missing or unknown lane is bad input, with the choices" with scenarios {
+  command = each("predict s light.json", "line s")
+  expect on_short_span(command, two_lanes)
+    == failure(2, [`--lane is required. The choices are "north", "south"`])
+  expect on_short_span("{command} --lane main", two_lanes)
+    == failure(2, [`--lane "main" is unknown. The choices are "north", "south"`])
+  expect on_short_span("{command} --lane north", [("a.csv", lorry_from_a)])
+    == failure(2, [`--lane "north" is unknown. The choices are "main"`])
+}
+
+test "every crossing names a lane or none does, and a name isn't empty" with scenarios {
+  (first, second, problem) = each(
+    (`, "lane": "a"`, "", `"crossings": either all of them name a lane, or none does`),
+    ("", `, "lane": "a"`, `"crossings": either all of them name a lane, or none does`),
+    (`, "lane": "a"`, `, "lane": ""`, `"crossings[1].lane": can't be empty`),
+    (`, "lane": null`, "", `"crossings[0].lane": is null`),
+  )
+  with_survey([], () => {
+    entries =
+      [first, second].map(lane => `{"file": "1.csv", "truck": "van"` + lane + "}").join(", ")
+    write_file("s/survey.json", `{"length_m": 12, "trucks": {}, "crossings": [` + entries + "]}")
+    expect run_command("line s") == failure(2, ["s/survey.json: {problem}"])
+  })
+}

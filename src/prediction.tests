@@ -9,7 +9,7 @@ const low_loader = Vehicle {
 }
 
 fn predicted(runs: [Run], trailer: Vehicle) -> Prediction {
-  predict(recovery.recover(recovery.screen(runs, bridge_length), 0.12), trailer)
+  predict(recovery.recover(recovery.screen(runs, bridge_length), :unnamed, 0.12), trailer)
 }
 
 // With an inner axle over the gauge, the rear bogie gives 120 * (0.5 + 0.8 + 0.65 + 0.5) = 294.
@@ -81,7 +81,7 @@ test "a damaged recording is rejected or refused, or its error shows as disagree
   for (place, kind) in damages { damage(edit damaged, place, kind) }
   screening = recovery.screen([Drive {}.run(), damaged], bridge_length)
   if screening.rejected.is_empty() {
-    recovered = recovery.recover(screening, 0.12) catch :poor_fit(worst) {
+    recovered = recovery.recover(screening, :unnamed, 0.12) catch :poor_fit(worst) {
       expect worst.misfit > 0.5
       return
     }

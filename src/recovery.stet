@@ -1,19 +1,29 @@
-// Decides which runs count, and recovers the influence line if there are enough of them and it
-// fits them all.
+// Decides which runs count, and recovers a lane's influence line if there are enough of them in
+// that lane and it fits them all.
 import ./crossings { Crossing, Rejection, Run, has_declared_axle_count, stays_in_range }
 import ./fitting { Miss, Smoothing }
+import ./lanes { Lane }
 import ./lines { BridgeLength, Line }
 import ./repeats { is_excerpt, is_same_recording }
 
 pub type Reason = unusable(Rejection) | repeat_of(Text)
-pub data Rejected { name: Text, reason: Reason }
+pub data Rejected { name: Text, lane: Lane, reason: Reason }
 
+// This covers every lane, since a repeat is rejected even if its original is in another one.
 pub type Screening {
   pub readonly length: BridgeLength,
   pub readonly accepted: List<Crossing>,
   pub readonly rejected: List<Rejected>,
 }
   claim are_distinct(@accepted)
+
+pub fn Screening.accepted_in(self, lane: Lane) -> List<Crossing> {
+  @accepted.filter(crossing => crossing.run.lane == lane)
+}
+
+pub fn Screening.rejected_in(self, lane: Lane) -> List<Rejected> {
+  @rejected.filter(each => each.lane == lane)
+}
 
 // No recording is another one over again, whole or trimmed, even with a different zero.
 spec fn are_distinct(given: [Crossing]) -> Bool {
@@ -63,12 +73,12 @@ pub fn screen(runs: [Run], length: BridgeLength) -> Screening {
     invariant identical(accepted, counted(runs[..index], length))
 
     crossing = crossings.accept(run, length) catch rejection {
-      rejected.push(Rejected { name: run.name, reason: :unusable(rejection) })
+      rejected.push(Rejected { name: run.name, lane: run.lane, reason: :unusable(rejection) })
       continue
     }
 
     if accepted.first_where(earlier => is_same_recording(earlier, crossing)) is some(first) {
-      rejected.push(Rejected { name: run.name, reason: :repeat_of(first.run.name) })
+      rejected.push(Rejected { name: run.name, lane: run.lane, reason: :repeat_of(first.run.name) })
     } else {
       accepted.push(crossing)
     }
@@ -86,36 +96,42 @@ pub type Refusal = too_few_crossings(accepted: Int) | unsolvable | poor_fit(Miss
 // Only `recover` makes one of these, and every prediction needs one. `line` is fitted to all of the
 // crossings together, and each of `own_lines` to the crossing with the same index.
 pub type Recovery {
+  pub readonly lane: Lane,
   pub readonly crossings: List<Crossing>,
   pub readonly smoothing: Smoothing,
   pub readonly line: Line,
   pub readonly own_lines: List<Line>,
 }
   claim @crossings.size >= 2 and are_distinct(@crossings)
+  claim every crossing in @crossings { crossing.run.lane == @lane }
   claim @own_lines.size == @crossings.size
     and every own in @own_lines { own.length == @line.length }
   claim every crossing in @crossings { fitting.misfit(@line, crossing) <= 0.5 }
 
-pub fn recover(screening: Screening, smoothing: Smoothing) -> Recovery {
-  claim (fails Refusal.too_few_crossings(_)) == (screening.accepted.size < 2)
+pub fn recover(screening: Screening, lane: Lane, smoothing: Smoothing) -> Recovery {
+  spec own_lane = screening.accepted.filter(crossing => crossing.run.lane == lane)
+  claim (fails Refusal.too_few_crossings(_)) == (own_lane.size < 2)
   claim (fails Refusal.poor_fit(_))
-    == (screening.accepted.size >= 2
-      and fitting.fit(screening.accepted, screening.length, smoothing) is some(line)
-      and not every crossing in screening.accepted { fitting.misfit(line, crossing) <= 0.5 })
-  claim if succeeds { identical(result.crossings, screening.accepted) }
+    == (own_lane.size >= 2
+      and fitting.fit(own_lane, screening.length, smoothing) is some(line)
+      and not every crossing in own_lane { fitting.misfit(line, crossing) <= 0.5 })
   claim if succeeds {
-    fitting.fit(screening.accepted, screening.length, smoothing) is some(line)
+    result.lane == lane and identical(result.crossings, own_lane)
+  }
+
+  claim if succeeds {
+    fitting.fit(own_lane, screening.length, smoothing) is some(line)
       and identical(result.line, line)
   }
 
   claim if succeeds {
-    result.own_lines.size == screening.accepted.size and every index, own in result.own_lines {
-      fitting.fit(screening.accepted[index..index + 1], screening.length, smoothing) is some(line)
+    result.own_lines.size == own_lane.size and every index, own in result.own_lines {
+      fitting.fit(own_lane[index..index + 1], screening.length, smoothing) is some(line)
         and identical(own, line)
     }
   }
 
-  accepted = screening.accepted
+  accepted = screening.accepted_in(lane)
   if accepted.size < 2 { fail Refusal.too_few_crossings(accepted.size) }
 
   line = fitting.fit(accepted, screening.length, smoothing) else fail Refusal.unsolvable
@@ -129,5 +145,5 @@ pub fn recover(screening: Screening, smoothing: Smoothing) -> Recovery {
     own_lines.push(fitting.fit(alone, screening.length, smoothing) else fail Refusal.unsolvable)
   }
 
-  Recovery { crossings: accepted, smoothing, line, own_lines }
+  Recovery { lane, crossings: accepted, smoothing, line, own_lines }
 }

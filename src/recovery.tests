@@ -1,6 +1,8 @@
 import ./test_bridge { Drive, bridge_length, van }
 
-fn recovered(runs: [Run]) -> Recovery { recover(screen(runs, bridge_length), 0.12) }
+fn recovered(runs: [Run], lane: Lane = :unnamed) -> Recovery {
+  recover(screen(runs, bridge_length), lane, 0.12)
+}
 
 fn miscounted() -> Run { Run { ..Drive { gain: 5.0 }.run("miscounted"), truck: van } }
 
@@ -9,7 +11,7 @@ test "a rejected crossing has no effect on the line" {
   second = Drive { speed: 11.0 }.run()
   expect recovered([first, miscounted(), second]).line == recovered([first, second]).line
   expect screen([first, miscounted(), second], bridge_length).rejected
-    == [Rejected { name: "miscounted", reason: :unusable(:axle_count(2, 3, 3)) }]
+    == [Rejected { name: "miscounted", lane: :unnamed, reason: :unusable(:axle_count(2, 3, 3)) }]
 }
 
 test "one good crossing isn't enough" {
@@ -23,7 +25,7 @@ test "a copy of a recording isn't a second crossing, even on another clock" {
   for edit sample in again.samples { sample.time_s += 60.0 }
   runs = [Drive {}.run("original"), again]
   expect screen(runs, bridge_length).rejected
-    == [Rejected { name: "copy", reason: :repeat_of("original") }]
+    == [Rejected { name: "copy", lane: :unnamed, reason: :repeat_of("original") }]
   expect recovered(runs) fails :too_few_crossings(1)
 }
 
@@ -37,7 +39,7 @@ test "a clipped copy is rejected as clipped, and doesn't make its original a rep
   var spiked = Run { ..original, name: "spiked" }
   spiked.samples[0].strain_ue = 200.0
   expect screen(each([original, spiked], [spiked, original]), bridge_length).rejected
-    == [Rejected { name: "spiked", reason: :unusable(:clipped) }]
+    == [Rejected { name: "spiked", lane: :unnamed, reason: :unusable(:clipped) }]
 }
 
 // The line is midway between the two gains, so it misses the weaker by half of their difference.
@@ -60,7 +62,7 @@ test "a faulty crossing isn't dropped, however many good ones there are" {
 }
 
 test "too few crossings is the refusal, however badly the line would fit" {
-  expect recover(screen([Drive {}.run()], bridge_length), 100) fails :too_few_crossings(1)
+  expect recover(screen([Drive {}.run()], bridge_length), :unnamed, 100) fails :too_few_crossings(1)
 }
 
 type Listed = light | usual | heavy | trimmed_heavy | miscounted | dead
@@ -107,4 +109,38 @@ test "the line comes from each good drive once, in whatever order they're listed
   expect recovery.crossings.map(crossing => crossing.run.name) == names
   expect recovery.line.at(8.0).is_near(0.4 * gains.sum(gain => gain) / F64(gains.size), 0.002)
   for index, own in recovery.own_lines { expect own.at(8.0).is_near(0.4 * gains[index], 0.002) }
+}
+
+const north: Lane = :named("north")
+const south: Lane = :named("south")
+
+// Each drive has its own speed, so none is a repeat. The south lane reads a third of the north's.
+test "a lane's line is the one that it would have if there were no other lane" (
+  is_north: [Bool; 5],
+) {
+  runs = List.filled_by(
+    5,
+    index => Drive {
+      lane: if is_north[index] { north } else { south },
+      gain: if is_north[index] { 1.0 } else { 0.33 },
+      speed: 12.0 + F64(index),
+    }.run("{index}"),
+  )
+
+  for lane in [north, south] {
+    own = runs.filter(run => run.lane == lane)
+    if own.size < 2 {
+      expect recovered(runs, lane) fails :too_few_crossings(count) and count == own.size
+    } else {
+      expect recovered(runs, lane) == recovered(own, lane)
+    }
+  }
+}
+
+test "a repeat is rejected in its own lane, though its original is in another" {
+  screening =
+    screen([Drive { lane: north }.run("a"), Drive { lane: south }.run("b")], bridge_length)
+  expect screening.rejected_in(north) == [] and screening.accepted_in(south) == []
+  expect screening.rejected_in(south)
+    == [Rejected { name: "b", lane: south, reason: :repeat_of("a") }]
 }

@@ -2,6 +2,7 @@
 import printf
 import unicode
 import ./fitting { Miss }
+import ./lanes { Lane }
 import ./lines { Line }
 import ./motion
 import ./prediction { Prediction, SharperPeak, is_heavier_than_tested }
@@ -162,10 +163,15 @@ fn explanation(reason: Reason) -> Text {
   }
 }
 
-pub fn refusal(reason: Refusal) -> Text {
+pub fn refusal(reason: Refusal, lane: Lane) -> Text {
+  place = match lane {
+    :unnamed => "survey"
+    :named(_) => "lane"
+  }
+
   match reason {
     :too_few_crossings(accepted) =>
-      "no result: it takes at least 2 accepted crossings, and this survey has {accepted}"
+      "no result: it takes at least 2 accepted crossings, and this {place} has {accepted}"
     :unsolvable => "no result: the recordings don't determine a line with this --smoothing"
     :poor_fit(worst) =>
       "no result: {miss_text(worst)}. Check that crossing, the smoothing and the declared loads."

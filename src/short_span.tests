@@ -10,6 +10,7 @@ pub data Recording {
   at_a: List<Int>,
   at_b: List<Int>,
   strains: Text,
+  lane: Text? = none,
 }
 
 pub const lorry_from_a = Recording {
@@ -50,6 +51,8 @@ pub const van_from_b = Recording {
 // The same drive, with other readings from the gauge.
 pub fn Recording.reading(self, strains: Str) -> Recording { Recording { ..self, strains } }
 
+pub fn Recording.in_lane(self, lane: Str) -> Recording { Recording { ..self, lane } }
+
 fn Recording.csv(self) -> Text {
   var text = "time_s,strain_ue,detector_a,detector_b\n"
   for row, strain in @strains.words().list() {
@@ -60,6 +63,8 @@ fn Recording.csv(self) -> Text {
   text
 }
 
+data Entry is json.Json { file: Text, truck: Text, lane: Text? }
+
 const trucks = `{"lorry": {"axle_loads_kn": [50, 100], "axle_spacings_m": [2]},`
   + ` "van": {"axle_loads_kn": [30, 45], "axle_spacings_m": [2.5]}}`
 
@@ -67,7 +72,7 @@ const trucks = `{"lorry": {"axle_loads_kn": [50, 100], "axle_spacings_m": [2]},`
 pub fn write_survey(listed: [(Str, Recording)], range: Str? = none) {
   for (file, recording) in listed { write_file("s/{file}", recording.csv()) }
   entries = listed.map(((file, recording)) => {
-    json.object().put("file", file).put("truck", recording.truck).finish()
+    json.encode(Entry { file, truck: recording.truck, lane: recording.lane })
   })
 
   stated = if range is some(ends) { "\"gauge_range_ue\": {ends}, " } else { "" }

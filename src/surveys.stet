@@ -2,6 +2,7 @@
 import io
 import json { Json }
 import ./crossings { Run }
+import ./lanes { Lane, LaneName }
 import ./lines { BridgeLength }
 import ./recordings { GaugeRange }
 import ./vehicles { Vehicle }
@@ -11,23 +12,29 @@ data Plan {
   length_m: BridgeLength,
   gauge_range_ue: GaugeRange?,
   trucks: Map<Text, Vehicle>,
-  crossings: List<Entry>,
+  crossings: Entries,
 }
 
-data Entry { file: Text, truck: Text }
+data Entry { file: Text, truck: Text, lane: LaneName? }
+
+type Entries = List<Entry>
+  where it.all(entry => entry.lane is none) or it.all(entry => entry.lane is not none),
+    "either all of them name a lane, or none does"
 
 // A null range is bad input, since taking it for no range would let clipping go unnoticed.
 Plan is Json { null_is_none = false }
+Entry is Json { null_is_none = false }
 
-pub data Survey { length: BridgeLength, runs: List<Run> }
+// The lanes are in the order that they were first listed.
+pub data Survey { length: BridgeLength, lanes: List<Lane>, runs: List<Run> }
 
-// The message names the file, and says what's wrong with it.
+// The message names the file or the option, and says what's wrong with it.
 pub data BadInput { message: Text }
 
 pub fn read_survey(folder: Path) -> Survey {
   plan_path: Path = "{folder}/survey.json"
   plan = read_json<Plan>(plan_path)
-  var runs = List<Run>()
+  var runs = List<Run>(), lanes = List<Lane>()
   for entry in plan.crossings {
     truck = plan.trucks.get(entry.truck)
       else fail bad_input(plan_path, "no truck is named {json.quote(entry.truck)}")
@@ -37,10 +44,13 @@ pub fn read_survey(folder: Path) -> Survey {
 
     text = read_text(path)
     samples = recordings.parse(text) catch e { fail bad_input(path, "{e}") }
-    runs.push(Run { name: entry.file, truck, gauge_range: plan.gauge_range_ue, samples })
+    lane: Lane = if entry.lane is some(name) { :named(name) } else { :unnamed }
+    lanes.push_unique(lane)
+    runs.push(Run { name: entry.file, truck, lane, gauge_range: plan.gauge_range_ue, samples })
   }
 
-  Survey { length: plan.length_m, runs }
+  if lanes.is_empty() { lanes.push(:unnamed) }
+  Survey { length: plan.length_m, lanes, runs }
 }
 
 pub fn read_trailer(path: Path) -> Vehicle { read_json<Vehicle>(path) }

@@ -2,6 +2,7 @@
 import math { tau }
 import random
 import ./crossings { Run }
+import ./lanes { Lane }
 import ./lines { BridgeLength }
 import ./recordings { Sample }
 import ./vehicles { AxleLoad, Spacing, Vehicle }
@@ -36,6 +37,7 @@ pub fn true_strain(truck: Vehicle, travel: F64, is_from_b: Bool = false) -> F64 
 
 pub data Drive {
   truck: Vehicle = tipper,
+  lane: Lane = :unnamed,
   speed: F64 = 8.0,
   acceleration: F64 = 0.0,
   is_from_b: Bool = false,
@@ -84,5 +86,5 @@ pub fn Drive.run(self, name: Str = "run") -> Run {
     })
   }
 
-  Run { name, truck: @truck, gauge_range: none, samples }
+  Run { name, truck: @truck, lane: @lane, gauge_range: none, samples }
 }
