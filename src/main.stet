@@ -11,6 +11,7 @@ import ./surveys { BadInput }
 // SURVEY is a folder that holds survey.json and its recordings. TRAILER is a JSON file.
 data Options {
   smoothing: Smoothing?,  // smooth over this length (default: 1% of the bridge, at most 0.2 m)
+  gauge: Text?,           // the gauge to answer for, if the survey has several
   lane: Text?,            // the lane to answer for, if the survey has several
   command: Command,
 }
@@ -20,7 +21,10 @@ type Command =
   | line(survey: cli.File)                        // print the influence line as CSV
 
 Options is cli.Cli {
-  smoothing as "--smoothing METERS", lane as "--lane NAME", command as "COMMAND"
+  smoothing as "--smoothing METERS",
+  gauge as "--gauge NAME",
+  lane as "--lane NAME",
+  command as "COMMAND"
 }
 
 fn print_message(message: Str) { Log.line("influence: {system.unquoted_line(message)}") }
@@ -47,11 +51,12 @@ fn choose(option: Str, given: Text?, choices: [Text]) -> Int {
 
 data NoResult { message: Text }
 
-// Returns the line for the chosen lane, and that lane's rejections.
+// Returns the line for the chosen gauge and lane, and that gauge's rejections in that lane.
 fn recover(folder: Path, options: Options) -> (Recovery, List<Rejected>) {
   survey = surveys.read_survey(folder)
+  gauge = survey.gauges[choose("--gauge", options.gauge, survey.gauges.map(each => each.column))]
   lane = survey.lanes[choose("--lane", options.lane, survey.lanes.map(each => each.label()))]
-  screening = recovery.screen(survey.runs, survey.length)
+  screening = recovery.screen(gauge.runs, survey.length)
   rejected = screening.rejected_in(lane)
   smoothing = options.smoothing else fitting.default_smoothing(survey.length)
   recovered = recovery.recover(screening, lane, smoothing) catch refusal {

@@ -1,7 +1,10 @@
 // These tests run the real main on a simulated machine.
 import json
 import server/scenarios { CommandResult, run_command, write_file }
-import ./short_span { Recording, lorry_from_a, lorry_from_b, van_from_a, van_from_b }
+import ./short_span {
+  Gauge, Recording, lorry_from_a, lorry_from_b, north_from_a, north_from_b, south_from_a,
+  south_from_b, van_from_a, van_from_b, west_and_east,
+}
 import ./test_bridge { Drive, tipper, true_line, van }
 
 fn csv_of(drive: Drive) -> Text {
@@ -251,10 +254,15 @@ test "a file's name can't forge a line of the refusal" with scenarios {
   })
 }
 
-fn on_short_span(command: Str, listed: [(Str, Recording)], range: Str? = none) -> CommandResult {
+fn on_short_span(
+  command: Str,
+  listed: [(Str, Recording)],
+  range: Str? = none,
+  gauges: [Gauge] = [],
+) -> CommandResult {
   var result = CommandResult {}
   scenarios.run(main, autostart: false, () => {
-    short_span.write_survey(listed, range)
+    short_span.write_survey(listed, range, gauges)
     result = run_command(command)
   })
 
@@ -524,4 +532,130 @@ test "every crossing names a lane or none does, and a name isn't empty" with sce
     write_file("s/survey.json", `{"length_m": 12, "trucks": {}, "crossings": [` + entries + "]}")
     expect run_command("line s") == failure(2, ["s/survey.json: {problem}"])
   })
+}
+
+const two_girders = [
+  ("a.csv", south_from_a),
+  ("b.csv", north_from_a),
+  ("c.csv", south_from_b),
+  ("d.csv", north_from_b),
+]
+
+test "predict answers for one gauge in one lane, with only its rejections" with scenarios {
+  miscounted = Recording { ..north_from_a, at_a: [3, 7, 10], at_b: [19, 23, 26] }.reading(
+    "0 0 0 0 5 10 15 20 34 48 54 69 84 99 99.6 100.2 100.8 87 73.2 59.4 48.6 37.8 27 16.2 10.8 5.4"
+      + " 0 0 0 0",
+    "0 0 0 0 1.5 3 4.5 6 10.2 14.4 16.2 20.7 25.2 29.7 29.9 30.1 30.2 26.1 22 17.8 14.6 11.3 8.1"
+      + " 4.9 3.2 1.6 0 0 0 0",
+  )
+  dead_in_the_east = Recording { ..south_from_a, rows_per_second: 8, east: "0 ".repeat(27) }
+  listed = two_girders[..] + [("e.csv", miscounted), ("f.csv", dead_in_the_east)]
+  report = """
+    EXTRAPOLATION: the gross weight and an axle load are above any tested
+
+    Peak strain     109.0 microstrain
+    Position        driving A to B, front axle 7.340 m past end A
+    Disagreement    2.7 microstrain (2.5% of the peak), between c.csv and a.csv
+    Trailer         330 kN gross, heaviest axle 130 kN
+    Tested up to    150 kN gross, heaviest axle 100 kN
+    Influence line  peak 0.4860 microstrain/kN, 3.04 m from A (smoothing 0.08 m)
+
+    Crossing  Direction   Gross      Speed  Recorded peak  Misfit
+    a.csv     A to B     150 kN  18.0 km/h           62.4    1.2%
+    c.csv     B to A     150 kN  14.4 km/h           57.4    1.2%
+
+    f.csv is rejected: the strain doesn't stand out from the gauge's noise
+
+    """
+  expect on_short_span(
+    "predict s heavier.json --gauge east --lane south",
+    listed,
+    gauges: west_and_east,
+  ) == CommandResult { stdout: report }
+}
+
+test "a gauge gets the answer of a survey that has only its column" with scenarios {
+  command = each("predict s heavy.json --lane north", "line s --lane south")
+  gauge = each("west", "east")
+  alone = two_girders.map(((file, recording)) => {
+    east = recording.east else panic("there are two gauges")
+    (file, recording.reading(if gauge == "west" { recording.strains } else { east }))
+  })
+
+  expected = on_short_span(command, alone)
+  expect expected.exit_code == 0
+  expect on_short_span("{command} --gauge {gauge}", two_girders, gauges: west_and_east) == expected
+  expect on_short_span("{command} --gauge strain_ue", alone) == expected
+  expect on_short_span(command, alone, gauges: [Gauge { column: gauge }]) == expected
+}
+
+test "a missing or unknown gauge is bad input, with the choices" with scenarios {
+  (options, problem) = each(
+    ("--lane south", `--gauge is required. The choices are "west", "east"`),
+    (
+      "--lane south --gauge strain_ue",
+      `--gauge "strain_ue" is unknown. The choices are "west", "east"`,
+    ),
+    ("--gauge west", `--lane is required. The choices are "south", "north"`),
+  )
+  expect on_short_span("line s {options}", two_girders, gauges: west_and_east)
+    == failure(2, [problem])
+}
+
+test "every recording needs every gauge's column, whichever is chosen" with scenarios {
+  scenarios.run(main, autostart: false, () => {
+    short_span.write_survey(two_girders, gauges: west_and_east)
+    write_file("s/d.csv", "time_s,west,strain_ue,detector_a,detector_b\n0,0,0,0,0\n")
+    expect run_command("line s --gauge west --lane south")
+      == failure(2, ["s/d.csv: east: there's no column with this name, on line 2"])
+  })
+}
+
+fn line_with_gauges(gauges: Str) -> CommandResult {
+  var result = CommandResult {}
+  scenarios.run(main, autostart: false, () => {
+    write_file(
+      "s/survey.json",
+      `{"length_m": 8, "trucks": {}, "crossings": [], "gauges": ` + gauges + "}",
+    )
+    result = run_command("line s")
+  })
+
+  result
+}
+
+test "the gauges are one or more different columns, and not time's or a detector's" with scenarios {
+  reserved = `"gauges[0].column": can't be empty, or time's or a detector's`
+  (columns, problem) = each(
+    ("", `"gauges": can't be empty`),
+    (`"a" "b" "a"`, `"gauges": a column is repeated`),
+    (`"time_s"`, reserved),
+    (`"detector_a"`, reserved),
+    (`"detector_b"`, reserved),
+    (`""`, reserved),
+  )
+  gauges = columns.words().map(column => `{"limits_ue": [-1, 1], "column": ` + column + "}")
+  expect line_with_gauges("[{gauges.join(", ")}]") == failure(2, ["s/survey.json: {problem}"])
+  expect line_with_gauges("null") == failure(2, [`s/survey.json: "gauges": is null`])
+}
+
+test "a gauge's limits are from 1 to 1,000,000 on each side of zero" with scenarios {
+  (limits, problem) = each(
+    ("[-0.999, 1]", `[0]": must be from -1,000,000 to -1`),
+    ("[-1000000.1, 1]", `[0]": must be from -1,000,000 to -1`),
+    ("[400, -150]", `[0]": must be from -1,000,000 to -1`),
+    ("[-1, 0.999]", `[1]": must be from 1 to 1,000,000`),
+    ("[-1, 1000000.1]", `[1]": must be from 1 to 1,000,000`),
+    (`[-1, "NaN"]`, `[1]": must be from 1 to 1,000,000`),
+    ("[-1]", `": has the wrong number of items`),
+    ("[-1, 1, 2]", `[2]": has the wrong number of items`),
+  )
+  expect line_with_gauges(`[{"column": "a", "limits_ue": ` + limits + "}]")
+    == failure(2, [`s/survey.json: "gauges[0].limits_ue` + problem])
+}
+
+test "limits may be at the ends of their ranges, and needn't be whole" with scenarios {
+  limits = each("[-1, 1]", "[-1000000, 1000000]", "[-1.5, 2.25]")
+  expect line_with_gauges(`[{"column": "strain_ue", "limits_ue": ` + limits + "}]")
+    == failure(1, ["no result: it takes at least 2 accepted crossings, and this survey has 0"])
 }

@@ -11,12 +11,32 @@ pub data Sample { time_s: Reading, strain_ue: Reading, detector_a: Reading, dete
 
 Sample is csv.Csv
 
-// Reads a CSV file with a header row. The samples that it returns are in order of time.
-pub fn parse(text: Str) -> List<Sample> {
+// The name of a column that holds a gauge's strains.
+pub type GaugeColumn = Text
+  where it is not "" | "time_s" | "detector_a" | "detector_b",
+    "can't be empty, or time's or a detector's"
+
+pub const default_column: GaugeColumn = "strain_ue"
+
+// Reads one gauge's samples from a CSV file with a header row. They're in order of time.
+pub fn parse(text: Str, column: GaugeColumn = default_column) -> List<Sample> {
   var reader = csv.named_reader(text, ','), samples = List<Sample>()
   reader.rename_columns(name => name.trim())
+
+  // A Sample is read from the default column, so the gauge's own takes its place.
+  reader.rename_columns(name => {
+    if name == column { default_column } else if name == default_column { "" } else { name }
+  })
+
   while reader.next() {
-    sample = reader.decode<Sample>(csv.RecordOptions { trim_cells: true })
+    sample = reader.decode<Sample>(csv.RecordOptions { trim_cells: true }) catch e {
+      if column == default_column { fail e }
+
+      // The message has to use the file's names, and the hint would list the renamed ones.
+      at_fault = if e.column == default_column { column } else { e.column }
+      fail csv.RecordError { ..e, column: at_fault, hint: "" }
+    }
+
     if samples.last() is some(previous) and sample.time_s <= previous.time_s {
       fail TimeOutOfOrder { line: reader.line }
     }

@@ -46,3 +46,15 @@ test "pulses come in order and inside the recording" (levels: List<i8>) {
     if index > 0 { expect times[index - 1] < time }
   }
 }
+
+test "a gauge is read from its own column, whatever is in the default one" {
+  text = "time_s,strain_ue, west ,east,detector_a,detector_b\n1,broken,2,3,4,5\n"
+  (column, strain_ue) = each(("west", 2.0), ("east", 3.0))
+  expect parse(text, column)
+    == [Sample { time_s: 1.0, strain_ue, detector_a: 4.0, detector_b: 5.0 }]
+}
+
+test "a fault in a gauge's column is reported by that column's name" {
+  text = each("{header}0,0,0,0\n", "time_s,west,detector_a,detector_b\n0,x,0,0\n")
+  expect parse(text, "west") fails csv.RecordError { column: "west", line: 2, .. }
+}

@@ -3,17 +3,25 @@ import io
 import json { Json }
 import ./crossings { Run }
 import ./lanes { Lane, LaneName }
+import ./limits { HighLimit, Limits, LowLimit }
 import ./lines { BridgeLength }
-import ./recordings { GaugeRange }
+import ./recordings { GaugeColumn, GaugeRange }
 import ./vehicles { Vehicle }
 
 // The contents of survey.json.
 data Plan {
   length_m: BridgeLength,
   gauge_range_ue: GaugeRange?,
+  gauges: GaugeEntries?,
   trucks: Map<Text, Vehicle>,
   crossings: Entries,
 }
+
+data GaugeEntry { column: GaugeColumn, limits_ue: (LowLimit, HighLimit) }
+
+type GaugeEntries = List<GaugeEntry>
+  where not it.is_empty(), "can't be empty",
+    Set.of(it.map(entry => entry.column)).size == it.size, "a column is repeated"
 
 data Entry { file: Text, truck: Text, lane: LaneName? }
 
@@ -25,8 +33,12 @@ type Entries = List<Entry>
 Plan is Json { null_is_none = false }
 Entry is Json { null_is_none = false }
 
-// The lanes are in the order that they were first listed.
-pub data Survey { length: BridgeLength, lanes: List<Lane>, runs: List<Run> }
+// `runs` has every crossing, as this gauge recorded it. A survey that lists no gauges has just one,
+// with no limits.
+pub data Gauge { column: GaugeColumn, limits: Limits?, runs: List<Run> = [] }
+
+// The lanes and gauges are in the order that they were first listed.
+pub data Survey { length: BridgeLength, lanes: List<Lane>, gauges: List<Gauge> }
 
 // The message names the file or the option, and says what's wrong with it.
 pub data BadInput { message: Text }
@@ -34,7 +46,7 @@ pub data BadInput { message: Text }
 pub fn read_survey(folder: Path) -> Survey {
   plan_path: Path = "{folder}/survey.json"
   plan = read_json<Plan>(plan_path)
-  var runs = List<Run>(), lanes = List<Lane>()
+  var gauges = gauges_of(plan), lanes = List<Lane>()
   for entry in plan.crossings {
     truck = plan.trucks.get(entry.truck)
       else fail bad_input(plan_path, "no truck is named {json.quote(entry.truck)}")
@@ -43,14 +55,30 @@ pub fn read_survey(folder: Path) -> Survey {
     }
 
     text = read_text(path)
-    samples = recordings.parse(text) catch e { fail bad_input(path, "{e}") }
     lane: Lane = if entry.lane is some(name) { :named(name) } else { :unnamed }
     lanes.push_unique(lane)
-    runs.push(Run { name: entry.file, truck, lane, gauge_range: plan.gauge_range_ue, samples })
+    for edit gauge in gauges {
+      samples = recordings.parse(text, gauge.column) catch e { fail bad_input(path, "{e}") }
+      gauge.runs.push(Run {
+        name: entry.file,
+        truck,
+        lane,
+        gauge_range: plan.gauge_range_ue,
+        samples,
+      })
+    }
   }
 
   if lanes.is_empty() { lanes.push(:unnamed) }
-  Survey { length: plan.length_m, lanes, runs }
+  Survey { length: plan.length_m, lanes, gauges }
+}
+
+fn gauges_of(plan: Plan) -> List<Gauge> {
+  listed = plan.gauges else return [Gauge { column: recordings.default_column, limits: none }]
+  listed.map(entry => {
+    (low, high) = entry.limits_ue
+    Gauge { column: entry.column, limits: Limits { low, high } }
+  })
 }
 
 pub fn read_trailer(path: Path) -> Vehicle { read_json<Vehicle>(path) }
