@@ -109,3 +109,83 @@ fn find_peak_one_way(line: Line, trailer: Vehicle, direction: Direction) -> Peak
 
   peak
 }
+
+// The least and greatest strains in a trailer's passage, each with the position that gives it.
+pub data Envelope { least: Peak, greatest: Peak }
+
+// The passage starts with the bridge empty, so zero is always inside the envelope. Positions tie as
+// they do for the peak.
+pub fn find_envelope(line: Line, trailer: Vehicle) -> Envelope {
+  claim is_envelope(result, line, trailer)
+
+  forward = find_envelope_one_way(line, trailer, :a_to_b)
+  backward = find_envelope_one_way(line, trailer, :b_to_a)
+  forward.widened(backward)
+}
+
+// A strain that only ties doesn't replace this envelope's.
+fn Envelope.widened(self, other: Envelope) -> Envelope {
+  Envelope {
+    least: if other.least.strain < @least.strain { other.least } else { @least },
+    greatest: if other.greatest.strain > @greatest.strain { other.greatest } else { @greatest },
+  }
+}
+
+// Each end's position gives its strain, and no position gives one that's outside them.
+pub spec fn is_envelope(envelope: Envelope, line: Line, trailer: Vehicle) -> Bool {
+  are_reached(envelope, line, trailer)
+    and stays_between(line, trailer, :a_to_b, envelope.least.strain, envelope.greatest.strain)
+    and stays_between(line, trailer, :b_to_a, envelope.least.strain, envelope.greatest.strain)
+}
+
+spec fn are_reached(envelope: Envelope, line: Line, trailer: Vehicle) -> Bool {
+  identical(envelope.least.strain, defined_strain(line, trailer, envelope.least.position))
+    and identical(
+      envelope.greatest.strain,
+      defined_strain(line, trailer, envelope.greatest.position),
+    )
+}
+
+pub spec fn stays_between(
+  line: Line,
+  trailer: Vehicle,
+  direction: Direction,
+  low: F64,
+  high: F64,
+) -> Bool {
+  every travel_mm: Int {
+    low <= statics.strain(line, trailer, direction, travel_mm) <= high
+  }
+}
+
+fn find_envelope_one_way(line: Line, trailer: Vehicle, direction: Direction) -> Envelope {
+  claim are_reached(result, line, trailer)
+  claim stays_between(line, trailer, direction, result.least.strain, result.greatest.strain)
+
+  end_mm = passage_mm(line, trailer)
+  empty = Peak { strain: 0.0, position: Position { direction, travel_mm: 0 } }
+  var envelope = Envelope { least: empty, greatest: empty }
+  proof statics.none_off_the_bridge(line, trailer, direction, 0, trailer.axle_loads_kn.size)
+  for travel_mm in 0..end_mm {
+    invariant envelope.least.strain <= 0.0 <= envelope.greatest.strain
+    invariant are_reached(envelope, line, trailer)
+    invariant every done in 0..travel_mm {
+      envelope.least.strain
+        <= statics.strain(line, trailer, direction, done)
+        <= envelope.greatest.strain
+    }
+
+    position = Position { direction, travel_mm }
+    here = Peak { strain: strain_at(line, trailer, position), position }
+    envelope = envelope.widened(Envelope { least: here, greatest: here })
+  }
+
+  // The positions that weren't tried have no axle on the bridge.
+  prove every other: Int {
+    if not (0 <= other < end_mm) { statics.strain(line, trailer, direction, other) == 0.0 }
+  } by {
+    statics.none_off_the_bridge(line, trailer, direction, other, trailer.axle_loads_kn.size)
+  }
+
+  envelope
+}

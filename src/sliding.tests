@@ -35,11 +35,32 @@ test "one axle ties in the two directions, and A to B is reported" (inner: [i8; 
   expect find_peak(line, trailer_of([95.5], [])).position.direction == :a_to_b
 }
 
+test "the ends of the envelope can come from different directions" {
+  line = Line { length: 8, ordinates: [0.0, -1.0, -0.25, 0.0, 0.0, 0.0, 0.25, 1.0, 0.0] }
+  expect find_envelope(line, trailer_of([40, 100], [1])) == Envelope {
+    least: Peak { strain: -110.0, position: Position { direction: :a_to_b, travel_mm: 2000 } },
+    greatest: Peak { strain: 110.0, position: Position { direction: :b_to_a, travel_mm: 2000 } },
+  }
+}
+
+test "the envelope counts the empty bridge, even if the line is nowhere zero" {
+  envelope = find_envelope(Line { length: 4, ordinates: [1.0, 1.0] }, trailer_of([10], []))
+  expect envelope.least
+    == Peak { strain: 0.0, position: Position { direction: :a_to_b, travel_mm: 0 } }
+}
+
+test "of the positions that tie for an end of the envelope, the first from A is reported" {
+  line = Line { length: 5, ordinates: [0.0, 1.0, -1.0, -1.0, 1.0, 0.0] }
+  envelope = find_envelope(line, trailer_of([10], []))
+  expect envelope.greatest.position == Position { direction: :a_to_b, travel_mm: 1000 }
+  expect envelope.least.position == Position { direction: :a_to_b, travel_mm: 2000 }
+}
+
 type Small = Int where 1 <= it <= 30
 
 // A sum of straight pieces peaks at a corner, where some axle is over some node. So this model
 // tries only those positions, in whole numbers. Nodes and axles are on a grid of 0.1 m.
-test "the peak matches a search of the corners" (
+test "the peak and the envelope match a search of the corners" (
   inner: [i8; 6],
   front_load: Small,
   rear: [(Small, Small); 3],
@@ -48,11 +69,12 @@ test "the peak matches a search of the corners" (
   var axles: List<(Int, Int)> = [(front_load, 0)]
   for (load, gap) in rear { axles.push((load, axles[axles.size - 1].1 + gap)) }
 
-  var greatest = 0
+  var least = 0, greatest = 0
   for front in -100..110 {
     for sign in [-1, 1] {
       strain = axles.sum(((load, offset)) => load * (heights.get(front + sign * offset) else 0))
-      greatest = max(greatest, strain.abs())
+      least = min(least, strain)
+      greatest = max(greatest, strain)
     }
   }
 
@@ -62,5 +84,8 @@ test "the peak matches a search of the corners" (
     axle_spacings_m: rear.map(((_, gap)) => Spacing.units(gap * 100)),
   }
 
-  expect find_peak(line, trailer).strain.abs().is_near(F64(greatest), 1e-6)
+  expect find_peak(line, trailer).strain.abs().is_near(F64(max(greatest, -least)), 1e-6)
+  envelope = find_envelope(line, trailer)
+  expect envelope.least.strain.is_near(F64(least), 1e-6)
+  expect envelope.greatest.strain.is_near(F64(greatest), 1e-6)
 }
