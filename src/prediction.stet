@@ -56,9 +56,7 @@ pub data SharperPeak { smoothing: Smoothing, strain: F64 }
 // Smoothing rounds off every crossing's line alike, and a narrow corner adds little to the misfit,
 // so neither that nor the disagreement shows the loss. Fitting again with a quarter of it does.
 pub fn sharper_peak(recovered: Recovery, trailer: Vehicle, peak: Peak) -> SharperPeak? {
-  smoothing: Smoothing = recovered.smoothing.div(4, :up)
-  line = try fitting.fit(recovered.crossings, recovered.line.length, smoothing)
-  strain = sliding.find_peak(line, trailer).strain
+  strain = sliding.find_peak(try recovered.lighter_line(), trailer).strain
   if strain.abs() <= (1.0 + largest_quiet_growth) * peak.strain.abs() { return none }
-  SharperPeak { smoothing, strain }
+  SharperPeak { smoothing: recovered.lighter_smoothing(), strain }
 }

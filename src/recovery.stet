@@ -147,3 +147,11 @@ pub fn recover(screening: Screening, lane: Lane, smoothing: Smoothing) -> Recove
 
   Recovery { lane, crossings: accepted, smoothing, line, own_lines }
 }
+
+pub fn Recovery.lighter_smoothing(self) -> Smoothing { @smoothing.div(4, :up) }
+
+// The same crossings fitted again, to show what smoothing has rounded off. The limit on the misfit
+// doesn't cover this line. Returns none if it can't be solved.
+pub fn Recovery.lighter_line(self) -> Line? {
+  fitting.fit(@crossings, @line.length, @lighter_smoothing())
+}

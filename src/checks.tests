@@ -1,0 +1,79 @@
+import ./limits { HighLimit }
+import ./test_bridge { Drive, bridge_length, tipper, trailer_of, van }
+
+const north: Lane = :named("north")
+const south: Lane = :named("south")
+
+// Its true peak is 80 microstrain, of which this smoothing takes off about 1.3.
+const one_axle = trailer_of([100], [])
+const smoothing: Smoothing = 0.12
+
+fn gauge_of(drives: [Drive], high: HighLimit) -> ScreenedGauge {
+  ScreenedGauge {
+    column: "gauge",
+    limits: Limits { low: -high, high },
+    screening: recovery.screen(drives.map(drive => drive.run()), bridge_length),
+  }
+}
+
+fn driven_twice(gain: F64, second_gain: F64) -> List<Drive> {
+  [Drive { speed: 14.0, gain }, Drive { speed: 16.0, gain: second_gain }]
+}
+
+// The gains average 1, so the line peaks at about 79, and the stronger crossing's own at about 87.
+fn gauge_that_gives(verdict: Verdict, sign: F64 = 1.0) -> ScreenedGauge {
+  drives = driven_twice(0.9 * sign, 1.1 * sign)
+  match verdict {
+    :failed => gauge_of(drives, 75.0)
+    :unknown => gauge_of(drives[..1], 1000.0)
+    :marginal => gauge_of(drives, 83.0)
+    :passed => gauge_of(drives, 90.0)
+  }
+}
+
+test "a lane has the gravest of its gauges' verdicts, in tension or compression" {
+  verdicts = [each(Verdict.all), each(Verdict.all)]
+  gauges = [gauge_that_gives(verdicts[0]), gauge_that_gives(verdicts[1], -1.0)]
+  gravest_first: List<Verdict> = [:failed, :unknown, :marginal, :passed]
+  expect check_lane(gauges, :unnamed, smoothing, one_axle).verdict
+    == gravest_first.first_where(verdict => verdicts.has(verdict))
+}
+
+// The crossings agree. A quarter of the smoothing gives 79.7, which is too little growth to warn
+// of.
+test "the lighter fit makes a lane marginal, even where predict wouldn't warn of it" {
+  gauge = gauge_of(driven_twice(1.0, 1.0), 79.3)
+  recovered = recovery.recover(gauge.screening, :unnamed, smoothing)
+  peak = prediction.predict(recovered, one_axle).peak
+  expect prediction.sharper_peak(recovered, one_axle, peak) is none
+  expect recovered.own_lines.all(own => gauge.limits.allow(find_envelope(own, one_axle)))
+  expect check_lane([gauge], :unnamed, smoothing, one_axle).verdict == :marginal
+}
+
+// Averaged with the south lane, the north's 79 would be 73.
+test "a lane isn't helped by another that strains the gauge less" {
+  gauge = gauge_of(
+    [
+      Drive { lane: north, speed: 13.0 },
+      Drive { lane: south, speed: 14.0, gain: 0.85 },
+      Drive { lane: north, speed: 15.0 },
+      Drive { lane: south, speed: 16.0, gain: 0.85 },
+    ],
+    76.0,
+  )
+  expect check_lane([gauge], north, smoothing, one_axle).verdict == :failed
+  expect check_lane([gauge], south, smoothing, one_axle).verdict == :passed
+}
+
+test "any gauge with a result can make its lane an extrapolation" {
+  tested = gauge_of(driven_twice(1.0, 1.0), 1000.0)
+  vans = [Drive { truck: van, speed: 14.0 }, Drive { truck: van, speed: 16.0 }]
+  lighter = gauge_of(vans, 1000.0)
+  (gauges, expected) = each(
+    ([tested, tested], false),
+    ([tested, lighter], true),
+    ([lighter, tested], true),
+    ([tested, gauge_of(vans[..1], 1000.0)], false),
+  )
+  expect check_lane(gauges, :unnamed, smoothing, tipper).is_extrapolation == expected
+}
