@@ -2,23 +2,26 @@ import cli
 import io
 import json
 import system
+import ./checks { LaneCheck, ScreenedGauge }
 import ./fitting { Smoothing }
 import ./recovery { Recovery, Rejected }
 import ./reports
 import ./surveys { BadInput }
+import ./vehicles { Vehicle }
 
 // Recovers a bridge's influence line from test truck crossings, and predicts a trailer's strain.
 // SURVEY is a folder that holds survey.json and its recordings. TRAILER is a JSON file.
 data Options {
   smoothing: Smoothing?,  // smooth over this length (default: 1% of the bridge, at most 0.2 m)
-  gauge: Text?,           // the gauge to answer for, if the survey has several
-  lane: Text?,            // the lane to answer for, if the survey has several
+  gauge: Text?,           // the gauge for predict or line, if the survey has several
+  lane: Text?,            // the lane for predict or line, if the survey has several
   command: Command,
 }
 
 type Command =
   | predict(survey: cli.File, trailer: cli.File)  // report the peak strain under a trailer
-  | line(survey: cli.File)                        // print the influence line as CSV
+  | line(survey: cli.File)  // print the influence line as CSV
+  | check(survey: cli.File, trailer: cli.File)  // check a trailer against every gauge, in each lane
 
 Options is cli.Cli {
   smoothing as "--smoothing METERS",
@@ -67,7 +70,24 @@ fn recover(folder: Path, options: Options) -> (Recovery, List<Rejected>) {
   (recovered, rejected)
 }
 
-fn run(options: Options) {
+fn check_lanes(folder: Path, chosen: Smoothing?, trailer: Vehicle) -> List<LaneCheck> {
+  survey = surveys.read_survey(folder)
+  var gauges = List<ScreenedGauge>()
+  for gauge in take survey.gauges {
+    limits = gauge.limits else fail BadInput {
+      message: "{folder}/survey.json: check needs \"gauges\", with their limits",
+    }
+
+    screening = recovery.screen(gauge.runs, survey.length)
+    gauges.push(ScreenedGauge { column: gauge.column, limits, screening })
+  }
+
+  smoothing = chosen else fitting.default_smoothing(survey.length)
+  survey.lanes.map(lane => checks.check_lane(gauges, lane, smoothing, trailer))
+}
+
+// Returns the exit code.
+fn run(options: Options) -> u8 {
   match options.command {
     :predict(folder, trailer_file) => {
       trailer = surveys.read_trailer(trailer_file.path())
@@ -80,7 +100,21 @@ fn run(options: Options) {
       if reports.poor_fit_warning(recovered) is some(warning) { print_message(warning) }
       io.write_stdout(reports.line_table(recovered.line))
     }
+    :check(folder, trailer_file) => {
+      if options.gauge is not none or options.lane is not none {
+        fail BadInput {
+          message: "check covers every gauge and lane, so it takes no --gauge or --lane",
+        }
+      }
+
+      trailer = surveys.read_trailer(trailer_file.path())
+      checked = check_lanes(folder.path(), options.smoothing, trailer)
+      io.write_stdout(reports.verdicts(checked))
+      if not checked.any(lane => lane.verdict is :passed) { return 4 }
+    }
   }
+
+  0
 }
 
 fn report_failure(exit_code: u8, message: Str) -> u8 {
@@ -91,12 +125,10 @@ fn report_failure(exit_code: u8, message: Str) -> u8 {
 fn main() -> u8 {
   options = cli.read<Options>("influence") catch e { return cli.report(e) }
   run(options) catch failure {
-    return match failure {
+    match failure {
       NoResult(refused) => report_failure(1, refused.message)
       BadInput(bad) => report_failure(2, bad.message)
       io.Error(e) => report_failure(3, "the output is incomplete: {e}")
     }
   }
-
-  0
 }

@@ -659,3 +659,186 @@ test "limits may be at the ends of their ranges, and needn't be whole" with scen
   expect line_with_gauges(`[{"column": "strain_ue", "limits_ue": ` + limits + "}]")
     == failure(1, ["no result: it takes at least 2 accepted crossings, and this survey has 0"])
 }
+
+fn verdicts(exit_code: u8, report: Str) -> CommandResult {
+  CommandResult { exit_code, stdout: "{report}\n" }
+}
+
+test "check gives each lane's verdict in the order listed, and exits with 0 if one passes"
+    with scenarios {
+  report = """
+    Lane south: PASS, EXTRAPOLATION
+      west: 0.0 to 54.5 microstrain, 45.4% of limit (at worst 46.0%), driving A to B, front axle 7.340 m past end A
+      east: 0.0 to 109.0 microstrain, 90.8% of limit (at worst 92.0%), driving A to B, front axle 7.340 m past end A
+
+    Lane north: FAIL, EXTRAPOLATION
+      west: 0.0 to 135.9 microstrain, 113.3% of limit (at worst 114.4%), driving A to B, front axle 7.340 m past end A
+      east: 0.0 to 41.1 microstrain, 34.2% of limit (at worst 34.8%), driving A to B, front axle 7.340 m past end A
+    """
+  expect on_short_span("check s heavier.json", two_girders, gauges: west_and_east)
+    == verdicts(0, report)
+}
+
+test "the smaller strain can fail a lane" with scenarios {
+  listed = [
+    (
+      "a.csv",
+      lorry_from_a.reading(
+        "0 0 0 0 7.1 14.4 22.1 30.5 35.1 41.3 49.7 60.9 38.1 19 3.9 -7 -13.7 -16.7 -16.6 -14.1 -12.1"
+          + " -8.8 -4.6 0 0 0 0"
+      ),
+    ),
+    (
+      "b.csv",
+      lorry_from_b.reading(
+        "0 0 0 0 -2.4 -4.5 -6.2 -7.2 -12 -15.2 -16.2 -14.3 -8.9 0.3 13.6 31.1 33.8 40.3 50 62.2 45"
+          + " 29.3 14.4 0 0 0 0"
+      ),
+    ),
+  ]
+  report = """
+    Lane main: FAIL
+      deck: -11.7 to 49.1 microstrain, 106.1% of limit (at worst 106.9%), driving A to B, front axle 8.720 m past end A
+    """
+  gauges = [Gauge { column: "deck", limits_ue: [-11, 200] }]
+  expect on_short_span("check s light.json", listed, gauges: gauges) == verdicts(4, report)
+}
+
+test "a crossing's own line can make a lane marginal" with scenarios {
+  weak = lorry_from_b.reading(
+    "0 0 0 0 2.3 4.7 7 9.4 16.4 23.4 30.4 37.4 44.5 51.5 52.3 53 53.8 54.6 42.9 31.2 23.4 15.6 7.8"
+      + " 0 0 0 0"
+  )
+  listed = [("a.csv", lorry_from_a.in_lane("north")), ("b.csv", weak.in_lane("north"))]
+  report = """
+    Lane north: MARGINAL, EXTRAPOLATION
+      west: 0.0 to 119.8 microstrain, 99.8% of limit (at worst 112.2%), driving A to B, front axle 7.340 m past end A
+        WARNING: the line misses b.csv by 14.1%. Check the smoothing and the declared loads.
+    """
+  expect on_short_span("check s heavier.json", listed, gauges: [Gauge {}]) == verdicts(4, report)
+}
+
+test "the lighter fit can make a lane marginal, with no warning of a rounded peak" with scenarios {
+  listed = [
+    (
+      "a.csv",
+      lorry_from_a.reading(
+        "0 0 0 0 -5 -10 -15 -20 -35 -50 -57 -64 -71 -78 -69 -60 -51 -42 -33 -24 -18 -12 -6 0 0 0 0"
+      ),
+    ),
+    (
+      "b.csv",
+      lorry_from_b.reading(
+        "0 0 0 0 -3 -6.1 -9.1 -12.1 -21.2 -30.3 -39.4 -48.5 -57.6 -66.7 -67.7 -68.7 -69.7 -70.7 -55.5"
+          + " -40.4 -30.3 -20.2 -10.1 0 0 0 0"
+      ),
+    ),
+  ]
+  report = """
+    Lane main: MARGINAL
+      west: -50.1 to 0.0 microstrain, 96.3% of limit (at worst 106.2%), driving A to B, front axle 3.200 m past end A
+    """
+  gauges = [Gauge { limits_ue: [-52, 60] }]
+  expect on_short_span("check s axle.json --smoothing 0.5", listed, gauges: gauges)
+    == verdicts(4, report)
+}
+
+test "a truck that one gauge clipped is an extrapolation in that lane alone" with scenarios {
+  listed = [
+    (
+      "a.csv",
+      van_from_a.in_lane("north").reading(
+        "0 0 0 0 3 6 9 12 15 22.5 25.2 27.9 30.6 33.3 36 31.5 27 22.5 18 13.5 10.8 8.1 5.4 2.7 0 0 0 0",
+        "0 0 0 0 0.9 1.8 2.7 3.6 4.5 6.8 7.6 8.4 9.2 10 10.8 9.4 8.1 6.8 5.4 4 3.2 2.4 1.6 0.8 0 0 0 0",
+      ),
+    ),
+    (
+      "b.csv",
+      van_from_b.in_lane("north").reading(
+        "0 0 0 0 1.8 3.7 5.5 7.3 9.2 13.8 18.4 22.9 27.5 32.1 31.8 31.5 31.2 30.9 30.6 22.9 18.4 13.8"
+          + " 9.2 4.6 0 0 0 0",
+        "0 0 0 0 0.6 1.1 1.7 2.2 2.8 4.2 5.6 7 8.4 9.8 9.7 9.6 9.5 9.4 9.3 7 5.6 4.2 2.8 1.4 0 0 0 0",
+      ),
+    ),
+    ("c.csv", Recording { ..north_from_a, strains: clipped_lorry.strains }),
+    (
+      "d.csv",
+      south_from_a.reading(
+        south_from_a.strains,
+        "0 0 0 0 3.5 7 10.5 14 24.5 35 39.9 44.8 49.7 54.6 48.3 42 35.7 29.4 23.1 16.8 12.6 8.4 4.2"
+          + " 0 0 0 0",
+      ),
+    ),
+    (
+      "e.csv",
+      van_from_b.in_lane("south").reading(
+        "0 0 0 0 0.7 1.5 2.2 3 3.7 5.5 7.4 9.2 11.1 12.9 12.8 12.7 12.5 12.4 12.3 9.2 7.4 5.5 3.7 1.8"
+          + " 0 0 0 0",
+        "0 0 0 0 1.3 2.6 3.9 5.2 6.5 9.7 13 16.2 19.4 22.7 22.5 22.2 22 21.8 21.6 16.2 13 9.7 6.5 3.2"
+          + " 0 0 0 0",
+      ),
+    ),
+  ]
+  report = """
+    Lane north: PASS, EXTRAPOLATION
+      west: 0.0 to 59.3 microstrain, 49.4% of limit (at worst 49.9%), driving A to B, front axle 5.960 m past end A
+        c.csv is rejected: the gauge reached the end of its range
+      east: 0.0 to 17.7 microstrain, 14.8% of limit (at worst 15.2%), driving A to B, front axle 5.960 m past end A
+
+    Lane south: PASS
+      west: 0.0 to 23.6 microstrain, 19.7% of limit (at worst 20.1%), driving A to B, front axle 5.960 m past end A
+      east: 0.0 to 41.4 microstrain, 34.5% of limit (at worst 35.3%), driving A to B, front axle 5.960 m past end A
+    """
+  expect on_short_span("check s light.json", listed, "[-62, 62]", west_and_east)
+    == verdicts(0, report)
+}
+
+test "a gauge with no result leaves its lane unknown, unless another fails it" with scenarios {
+  weak_in_the_east = north_from_b.reading(
+    north_from_b.strains,
+    "0 0 0 0 0.3 0.6 0.9 1.2 2.1 3 3.9 4.8 5.7 6.6 6.7 6.8 6.9 7 5.5 4 3 2 1 0 0 0 0",
+  )
+  listed = [
+    ("a.csv", north_from_a),
+    ("b.csv", weak_in_the_east),
+    ("c.csv", south_from_a),
+    ("d.csv", weak_in_the_east.in_lane("south")),
+  ]
+  report = """
+    Lane north: FAIL, EXTRAPOLATION
+      west: 0.0 to 135.9 microstrain, 113.3% of limit (at worst 114.4%), driving A to B, front axle 7.340 m past end A
+      east: no result: the line misses b.csv by 100.0%. Check that crossing, the smoothing and the declared loads.
+
+    Lane south: UNKNOWN
+      west: no result: it takes at least 2 accepted crossings, and this lane has 1
+        d.csv is rejected: it records the same drive as b.csv
+      east: no result: it takes at least 2 accepted crossings, and this lane has 1
+        d.csv is rejected: it records the same drive as b.csv
+    """
+  expect on_short_span("check s heavier.json", listed, gauges: west_and_east) == verdicts(4, report)
+}
+
+test "a survey with no crossings doesn't pass" with scenarios {
+  report = """
+    Lane main: UNKNOWN
+      west: no result: it takes at least 2 accepted crossings, and this survey has 0
+    """
+  expect on_short_span("check s light.json", [], gauges: [Gauge {}]) == verdicts(4, report)
+}
+
+test "check needs gauges, and takes no choice of gauge or lane" with scenarios {
+  expect on_short_span("check s light.json", two_lanes)
+    == failure(2, [`s/survey.json: check needs "gauges", with their limits`])
+  option = each("--gauge west", "--lane north")
+  expect on_short_span("check s light.json {option}", two_girders, gauges: west_and_east)
+    == failure(2, ["check covers every gauge and lane, so it takes no --gauge or --lane"])
+}
+
+test "a lane's or a gauge's name can't forge a line of the verdicts" with scenarios {
+  name = "x\nLane y: PASS"
+  listed = [("a.csv", Recording { ..lorry_from_a, lane: name })]
+  expect on_short_span("check s light.json", listed, gauges: [Gauge {}]).stdout.lines().size == 2
+  expect on_short_span("check s light.json", [], gauges: [Gauge { column: name }]).stdout
+      .lines().size
+    == 2
+}

@@ -1,8 +1,10 @@
 // Words the results for the assessor.
 import printf
 import unicode
+import ./checks { Finding, LaneCheck, Strains }
 import ./fitting { Miss }
 import ./lanes { Lane }
+import ./limits { Limits }
 import ./lines { Line }
 import ./motion
 import ./prediction { Prediction, SharperPeak, is_heavier_than_tested }
@@ -52,7 +54,10 @@ fn details(
 // Too much smoothing flattens every crossing's line alike, so the peak and the disagreement would
 // both look reassuring. Only the misfit gives it away.
 pub fn poor_fit_warning(recovered: Recovery) -> Text? {
-  worst = fitting.worst_miss(recovered.line, recovered.crossings)
+  miss_warning(fitting.worst_miss(recovered.line, recovered.crossings))
+}
+
+fn miss_warning(worst: Miss) -> Text? {
   if worst.misfit <= largest_quiet_misfit { return none }
   "WARNING: {miss_text(worst)}. Check the smoothing and the declared loads."
 }
@@ -131,6 +136,41 @@ fn crossing_table(recovered: Recovery) -> Text {
 fn kilonewtons(weight: Kilonewtons) -> Text { "{weight.text().without_trailing_zeros()} kN" }
 
 fn percent(fraction: F64) -> Text { "{(100.0 * fraction).to_fixed(1)}%" }
+
+pub fn verdicts(checked: [LaneCheck]) -> Text { checked.map(lane => lane_text(lane)).join("\n") }
+
+fn lane_text(checked: LaneCheck) -> Text {
+  extrapolation = if checked.is_extrapolation { ", EXTRAPOLATION" } else { "" }
+  "Lane {shown(checked.lane.label())}: {checked.verdict.label}{extrapolation}\n"
+    + checked.findings.map(finding => finding_text(finding, checked.lane)).join("")
+}
+
+fn finding_text(finding: Finding, lane: Lane) -> Text {
+  var text = "  {shown(finding.column)}: "
+  match finding.outcome {
+    :predicted(strains) => {
+      text.add("{strains_text(strains, finding.limits)}\n")
+      if miss_warning(strains.worst_miss) is some(warning) { text.add("    {warning}\n") }
+    }
+    :refused(reason) => text.add("{refusal(reason, lane)}\n")
+  }
+
+  for each in finding.rejected { text.add("    {rejection(each)}\n") }
+  text
+}
+
+fn strains_text(strains: Strains, limits: Limits) -> Text {
+  envelope = strains.envelope
+  share = limits.share(envelope)
+  "{strain_text(envelope.least.strain)} to {strain_text(envelope.greatest.strain)} microstrain,"
+    + " {percent(share.fraction)} of limit (at worst {percent(strains.worst_share(limits))}),"
+    + " {position_text(share.position)}"
+}
+
+fn strain_text(strain: F64) -> Text {
+  rounded = strain.to_fixed(1)
+  if rounded == "-0.0" { "0.0" } else { rounded }
+}
 
 // The line as CSV.
 pub fn line_table(line: Line) -> Text {

@@ -1,0 +1,37 @@
+import ./checks { Outcome }
+import ./sliding { Envelope, Peak }
+
+fn strains_between(least: F64, greatest: F64) -> Strains {
+  position = Position { direction: :b_to_a, travel_mm: 1500 }
+  Strains {
+    envelope: Envelope {
+      least: Peak { strain: least, position },
+      greatest: Peak { strain: greatest, position },
+    },
+    rivals: [],
+    worst_miss: Miss { name: "a.csv", misfit: 0.2 },
+    is_extrapolation: false,
+  }
+}
+
+const hundred_each_way = Limits { low: -100.0, high: 100.0 }
+
+test "a strain or a share that rounds to zero has no sign" {
+  expect strains_text(strains_between(each(0.0, -0.049), 0.0), hundred_each_way)
+    .starts_with("0.0 to 0.0 microstrain, 0.0% of limit (at worst 0.0%), ")
+  expect strains_text(strains_between(-0.051, 0.0), hundred_each_way).starts_with("-0.1 to 0.0 ")
+}
+
+test "under a gauge come its warning and then its rejections" {
+  finding = Finding {
+    column: "west",
+    limits: hundred_each_way,
+    outcome: Outcome.predicted(strains_between(-1.0, 2.0)),
+    rejected: [Rejected { name: "b.csv", lane: :unnamed, reason: :unusable(:clipped) }],
+  }
+
+  expect finding_text(finding, :unnamed).lines()[1..] == [
+    "    WARNING: the line misses a.csv by 20.0%. Check the smoothing and the declared loads.",
+    "    b.csv is rejected: the gauge reached the end of its range",
+  ]
+}
