@@ -97,3 +97,30 @@ def write_survey(folder, line, length, drives, rate=100, record=write_recording)
     plan = {"length_m": length, "trucks": {"van": VAN, "tipper": TIPPER}, "crossings": crossings}
     with open(f"{folder}/survey.json", "w") as out:
         json.dump(plan, out)
+
+
+def write_girders(folder, lanes, limits, length, drives, rate=100):
+    """`lanes[lane][gauge]` is a true line, and `limits[gauge]` a pair. Each lane gets all the drives."""
+    os.makedirs(folder, exist_ok=True)
+    crossings = []
+    for lane, lines in lanes.items():
+        for number, (declared, truck, speed, from_b) in enumerate(drives, 1):
+            name = f"{lane}{number}.csv"
+            tables = []
+            for gauge in limits:  # The file's name decides the motion, so the gauges share it.
+                write_recording(f"{folder}/{name}", lines[gauge], length, truck, speed, from_b, rate)
+                with open(f"{folder}/{name}") as written:
+                    tables.append([row.split(",") for row in written][1:])
+            with open(f"{folder}/{name}", "w") as out:
+                out.write(",".join(["time_s", *limits, "detector_a", "detector_b\n"]))
+                for rows in zip(*tables):
+                    out.write(",".join([rows[0][0], *(row[1] for row in rows), *rows[0][2:]]))
+            crossings.append({"file": name, "truck": declared, "lane": lane})
+    plan = {
+        "length_m": length,
+        "gauges": [{"column": gauge, "limits_ue": pair} for gauge, pair in limits.items()],
+        "trucks": {"van": VAN, "tipper": TIPPER},
+        "crossings": crossings,
+    }
+    with open(f"{folder}/survey.json", "w") as out:
+        json.dump(plan, out)
