@@ -4,7 +4,8 @@ import json
 import system
 import ./checks { LaneCheck, ScreenedGauge }
 import ./fitting { Smoothing }
-import ./recovery { Recovery, Rejected }
+import ./lanes { Lane }
+import ./recovery { Recovery, Rejected, Screening }
 import ./reports
 import ./surveys { BadInput }
 import ./vehicles { Vehicle }
@@ -52,16 +53,22 @@ fn choose(option: Str, given: Text?, choices: [Text]) -> Int {
   0
 }
 
+// Returns the chosen gauge's screening, and the chosen lane. The survey's memory is freed here,
+// before any line is fitted.
+fn screen(folder: Path, options: Options) -> (Screening, Lane) {
+  survey = surveys.read_survey(folder)
+  gauge = survey.gauges[choose("--gauge", options.gauge, survey.gauges.map(each => each.column))]
+  lane = survey.lanes[choose("--lane", options.lane, survey.lanes.map(each => each.label()))]
+  (recovery.screen(gauge.runs, survey.length), lane)
+}
+
 data NoResult { message: Text }
 
 // Returns the line for the chosen gauge and lane, and that gauge's rejections in that lane.
 fn recover(folder: Path, options: Options) -> (Recovery, List<Rejected>) {
-  survey = surveys.read_survey(folder)
-  gauge = survey.gauges[choose("--gauge", options.gauge, survey.gauges.map(each => each.column))]
-  lane = survey.lanes[choose("--lane", options.lane, survey.lanes.map(each => each.label()))]
-  screening = recovery.screen(gauge.runs, survey.length)
+  (screening, lane) = screen(folder, options)
   rejected = screening.rejected_in(lane)
-  smoothing = options.smoothing else fitting.default_smoothing(survey.length)
+  smoothing = options.smoothing else fitting.default_smoothing(screening.length)
   recovered = recovery.recover(screening, lane, smoothing) catch refusal {
     print_rejections(rejected)
     fail NoResult { message: reports.refusal(refusal, lane) }
