@@ -1,10 +1,10 @@
 // Checks a trailer against every gauge's limits in a lane, and gives the lane its verdict.
 import ./fitting { Miss, Smoothing }
 import ./lanes { Lane }
-import ./limits { Limits }
-import ./prediction
+import ./limits { Limits, is_within }
+import ./prediction { is_heavier_than_tested }
 import ./recovery { Recovery, Refusal, Rejected, Screening }
-import ./sliding { Envelope, find_envelope }
+import ./sliding { Envelope, find_envelope, is_envelope }
 import ./vehicles { Vehicle }
 
 pub data ScreenedGauge { column: Text, limits: Limits, screening: Screening }
@@ -38,6 +38,52 @@ pub type LaneCheck {
   pub readonly findings: List<Finding>,
 }
 
+// The verdict that a lane would get from this gauge alone.
+spec fn earned(
+  gauge: ScreenedGauge,
+  lane: Lane,
+  smoothing: Smoothing,
+  trailer: Vehicle,
+) -> Verdict {
+  if recovery.recover(gauge.screening, lane, smoothing) returns recovered {
+    if not is_within(gauge.limits, recovered.line, trailer) { return :failed }
+    return if rivals_are_within(gauge.limits, recovered, trailer) { :passed } else { :marginal }
+  }
+
+  :unknown
+}
+
+spec fn rivals_are_within(limits: Limits, recovered: Recovery, trailer: Vehicle) -> Bool {
+  (every own in recovered.own_lines { is_within(limits, own, trailer) })
+    and if recovered.lighter_line() is some(lighter) { is_within(limits, lighter, trailer) }
+}
+
+spec fn is_untested(
+  gauge: ScreenedGauge,
+  lane: Lane,
+  smoothing: Smoothing,
+  trailer: Vehicle,
+) -> Bool {
+  recovery.recover(gauge.screening, lane, smoothing) returns recovered
+    and is_heavier_than_tested(trailer, recovered)
+}
+
+// The finding has this gauge's name and limits, and the envelope of its line in this lane.
+spec fn is_finding_of(
+  finding: Finding,
+  gauge: ScreenedGauge,
+  lane: Lane,
+  smoothing: Smoothing,
+  trailer: Vehicle,
+) -> Bool {
+  finding.column == gauge.column
+    and identical(finding.limits, gauge.limits)
+    and if finding.outcome is :predicted(strains) {
+      recovery.recover(gauge.screening, lane, smoothing) returns recovered
+        and is_envelope(strains.envelope, recovered.line, trailer)
+    }
+}
+
 pub fn check_lane(
   gauges: [ScreenedGauge],
   lane: Lane,
@@ -45,6 +91,33 @@ pub fn check_lane(
   trailer: Vehicle,
 ) -> LaneCheck {
   require gauges.size > 0
+
+  // The harm: a trailer is never passed in a lane where some gauge is unknown or overstrained.
+  claim if result.verdict is :passed {
+    every gauge in gauges {
+      recovery.recover(gauge.screening, lane, smoothing) returns recovered
+        and is_within(gauge.limits, recovered.line, trailer)
+    }
+  }
+
+  claim result.findings.size == gauges.size and every index, gauge in gauges {
+    is_finding_of(result.findings[index], gauge, lane, smoothing, trailer)
+  }
+
+  claim result.lane == lane
+    and result.verdict
+      == if any gauge in gauges { earned(gauge, lane, smoothing, trailer) is :failed } {
+        Verdict.failed
+      } else if any gauge in gauges { earned(gauge, lane, smoothing, trailer) is :unknown } {
+        Verdict.unknown
+      } else if any gauge in gauges { earned(gauge, lane, smoothing, trailer) is :marginal } {
+        Verdict.marginal
+      } else {
+        Verdict.passed
+      }
+
+  claim result.is_extrapolation
+    == any gauge in gauges { is_untested(gauge, lane, smoothing, trailer) }
 
   findings = gauges.map(gauge => check_gauge(gauge, lane, smoothing, trailer))
   LaneCheck {
@@ -78,6 +151,10 @@ fn check_gauge(
   smoothing: Smoothing,
   trailer: Vehicle,
 ) -> Finding {
+  claim is_finding_of(result, gauge, lane, smoothing, trailer)
+  claim result.verdict() == earned(gauge, lane, smoothing, trailer)
+  claim result.is_extrapolation() == is_untested(gauge, lane, smoothing, trailer)
+
   outcome = Outcome.predicted(
     strains_of(recovery.recover(gauge.screening, lane, smoothing), trailer)
   ) catch refusal {
@@ -93,6 +170,17 @@ fn check_gauge(
 }
 
 fn strains_of(recovered: Recovery, trailer: Vehicle) -> Strains {
+  claim is_envelope(result.envelope, recovered.line, trailer)
+  claim every limits: Limits {
+    limits.allow(result.envelope) == is_within(limits, recovered.line, trailer)
+  }
+
+  claim every limits: Limits {
+    result.rivals.all(rival => limits.allow(rival)) == rivals_are_within(limits, recovered, trailer)
+  }
+
+  claim result.is_extrapolation == is_heavier_than_tested(trailer, recovered)
+
   var rivals = recovered.own_lines.map(own => find_envelope(own, trailer))
   if recovered.lighter_line() is some(lighter) { rivals.push(find_envelope(lighter, trailer)) }
   Strains {

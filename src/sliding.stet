@@ -163,7 +163,8 @@ fn find_envelope_one_way(line: Line, trailer: Vehicle, direction: Direction) -> 
   claim stays_between(line, trailer, direction, result.least.strain, result.greatest.strain)
 
   end_mm = passage_mm(line, trailer)
-  empty = Peak { strain: 0.0, position: Position { direction, travel_mm: 0 } }
+  start = Position { direction, travel_mm: 0 }
+  empty = Peak { strain: strain_at(line, trailer, start), position: start }
   var envelope = Envelope { least: empty, greatest: empty }
   proof statics.none_off_the_bridge(line, trailer, direction, 0, trailer.axle_loads_kn.size)
   for travel_mm in 0..end_mm {
