@@ -2,8 +2,9 @@
 
 ## Open questions
 - **May a lane pass if the lighter fit can't be solved?** It may. With very little smoothing, a quarter
-  of it can leave the equations too nearly singular. `predict` then gives its result with no warning of
-  a rounded peak, so `check` takes "at worst" from the other lines, and doesn't say so.
+  of it could leave the equations too nearly singular. `predict` then gives its result with no warning of
+  a rounded peak, so `check` takes "at worst" from the other lines, and doesn't say so. We haven't found
+  a survey on which this happens.
 
 ## Rules that must always hold
 Rules 1 to 7 hold for each gauge in each lane.

@@ -2,7 +2,8 @@
 
 `influence` recovers a bridge's response to a single axle from test truck crossings, and predicts the
 strain under a long heavy trailer. It converts time to position, untangles the overlapping axles by
-smoothed least squares, and slides the trailer along the resulting line in both directions.
+smoothed least squares, and slides the trailer along the resulting line in both directions. With a gauge on
+each girder, it also [checks the trailer against their limits](#checking-a-trailer-lane-by-lane), lane by lane.
 
     stet build -o tmp/influence
     tmp/influence predict example example/trailer.json
@@ -33,7 +34,7 @@ The example is a simulated 18 m span. It prints:
   two crossings' own lines. It can't show an error that all the crossings share.
 - **Misfit** is the share of a recording (by RMS) that the line doesn't explain. Over 10% adds a warning.
 
-If any accepted crossing's misfit is over 50%, as with a dead gauge, neither command gives a result.
+If any accepted crossing's misfit is over 50%, as with a dead gauge, there's no result.
 The recordings can't always settle which crossing is at fault, so none is dropped:
 
     influence: no result: the line misses dead.csv by 1404.0%. Check that crossing, the smoothing and the declared loads.
@@ -46,7 +47,7 @@ To get the influence line itself, as CSV in microstrain per kN:
 
     tmp/influence line example --smoothing 0.3
 
-`--smoothing` is a length in meters, and works with both commands. It defaults to 1% of the bridge's
+`--smoothing` is a length in meters, and works with every command. It defaults to 1% of the bridge's
 length, up to 0.2 m. More of it calms a noisy line, but rounds off a sharp peak, and so tends to
 understate the strain. How much depends on the line's shape. On clean simulated recordings, the
 default takes this much off the peak under an 11-axle trailer:
@@ -66,7 +67,48 @@ or high if the recordings are noisy. A narrow spike can be missed with no warnin
 few of the line's nodes wide.
 
 The exit code is 0 for a result (even an extrapolation), 1 if the crossings can't support one, 2 for
-bad input, and 3 if the output was lost.
+bad input, and 3 if the output was lost. `check` exits with 0 if some lane passes, and 4 if none does.
+
+## Checking a trailer, lane by lane
+    tmp/influence check example/two_lanes example/trailer.json
+
+This [survey](example/two_lanes/survey.json) is a simulated 18 m span with two gauges and two lanes. It prints:
+
+    Lane north: FAIL, EXTRAPOLATION
+      west: 0.0 to 328.0 microstrain, 105.8% of limit (at worst 106.8%), driving A to B, front axle 26.960 m past end A
+      east: 0.0 to 163.8 microstrain, 52.8% of limit (at worst 53.4%), driving A to B, front axle 26.930 m past end A
+
+    Lane south: PASS, EXTRAPOLATION
+      west: 0.0 to 196.2 microstrain, 63.3% of limit (at worst 63.9%), driving A to B, front axle 26.360 m past end A
+      east: 0.0 to 278.0 microstrain, 89.7% of limit (at worst 90.4%), driving A to B, front axle 26.360 m past end A
+
+**PASS covers only static strain at these gauges.** It says nothing about impact, other traffic or any
+part of the bridge that has no gauge, so put your allowances in the limits.
+
+- **The strains** are the least and greatest in either direction, counting the empty bridge.
+- **The share** is the greater of the least over the low limit and the greatest over the high limit, so
+  the smaller strain can govern. The position is the one that gives it.
+- **At worst** is the greatest share from that line, from each crossing's own line, and from the fit with
+  a quarter of the smoothing.
+- Under each gauge come any warning of its misfit, and its rejected crossings.
+
+A lane's verdict is the first of these that applies, before rounding:
+
+| Verdict | When |
+|-|-|
+| `FAIL` | A share is over 100%. |
+| `UNKNOWN` | A gauge has no result, and its row says why. |
+| `MARGINAL` | An "at worst" is over 100%. |
+| `PASS` | Otherwise. |
+
+`EXTRAPOLATION` follows if `predict` gives that label for any gauge in the lane. It doesn't change the
+verdict or the exit code.
+
+Each gauge in each lane has its own line, misfits, tested weights and need for two crossings. So a gauge
+that's too far from a lane to feel its trucks keeps that lane from passing. To look at one pair, give
+`predict` or `line` each of `--gauge` and `--lane` for which the survey has several:
+
+    tmp/influence predict example/two_lanes example/trailer.json --gauge east --lane south
 
 ## Input
 Put an axle detector at each end of the bridge, A and B, so that the bridge carries no load before
@@ -94,10 +136,22 @@ That's the low end and then the high end, each within 1e12 of zero. A crossing i
 in its file is at or beyond either end, even while the bridge is empty. Readings are compared as they
 stand, before the gauge's zero is taken off, so don't zero or rescale a file unless the range moves too.
 
+For `check`, list the gauges in survey.json. Every recording then needs their columns in place of
+`strain_ue`:
+
+    "gauges": [{"column": "west", "limits_ue": [-150, 400]}, {"column": "east", "limits_ue": [-150, 400]}],
+
+The limits are the strains that the trailer may add: from -1,000,000 to -1, and from 1 to 1,000,000. Each
+gauge screens the crossings by its own column, and `gauge_range_ue` applies to them all. Without `gauges`,
+the one gauge is `strain_ue`.
+
+Give every crossing a lane, as in `"lane": "north"`, or else none. **Without lanes, all the crossings are
+averaged** into one called `main`, which understates the worse lane.
+
 [NOTES.md](NOTES.md) has the ranges, and every reason for which a crossing is rejected.
 
 ## What's proved, and what's tested
-Proved, for every run that gives an answer:
+Proved, for every run that gives an answer, and for each gauge:
 - **Axle counts.** A line is fitted only to crossings in which both detectors found the declared number
   of axles. Any other is rejected, and a count that matches is never the reason for a rejection.
   Finding the axles in the signal is only tested.
@@ -106,32 +160,41 @@ Proved, for every run that gives an answer:
   whose truck counts as tested. Giving each run the range from survey.json is only tested.
 - **Which crossings count.** They're exactly the usable runs that don't repeat an earlier accepted one,
   so the same ones count with or without a miscounted or clipped run, wherever it's listed. Each goes
-  into the line's fit once, and nothing else does. It's only tested that a good recording is found
+  into its lane's fit once, and nothing else does. It's only tested that a good recording is found
   usable, and isn't taken for a repeat.
-- **Two crossings.** No prediction is made unless at least two were accepted. No accepted recording has
-  the strains of another, to within 1e-7, whole or with rows cut off its ends, even with a constant
+- **Lanes.** A crossing is never fitted, or counted as tested, outside its own lane. Giving each run its
+  lane and its gauge's column from the files, and listing a rejection under its lane, are only tested.
+- **Two crossings.** No prediction is made unless at least two were accepted in the lane. No accepted
+  recording in any lane has the strains of another, to within 1e-7, whole or with rows cut off its ends, even with a constant
   added. Catching other copies is only tested: two different trims, or one that's recalibrated,
   detrended, finely rounded, thinned, interpolated, lightly retouched or declared as another truck.
   Those edits are caught by the gauge's noise, so the recording has to show some, in at least 30
   readings under the truck. A copy whose strain was filtered or coarsely rounded is only caught if a
   detector shows noise, and a second logger's record of the same drive can pass for another crossing.
 - **The misfit's limit** is checked on every run. It's proved that the line behind a prediction, or from
-  `line`, has passed that check for every accepted crossing, and that no survey is refused for its misfit
-  if they're all within 50%. Working out the misfit, and naming the worst crossing, are only tested.
-- **The label.** The report begins with EXTRAPOLATION exactly when the trailer's gross weight is above
-  that of every accepted crossing's truck, or one of its axles is heavier than all of theirs.
+  `line`, has passed that check for every accepted crossing in its lane, and that no lane is refused for
+  its misfit if they're all within 50%. Working out the misfit, and naming the worst crossing, are only tested.
+- **The label.** `predict` begins with EXTRAPOLATION exactly when the trailer's gross weight is above
+  that of every accepted crossing's truck in the lane, or one of its axles is heavier than all of theirs.
 - **The peak.** It's the sum of each axle's load times the recovered line under it, at the position
   that's found. No whole-millimeter position, in either direction, gives a greater magnitude. That sum
   is defined apart from the code, in [src/statics.stet](src/statics.stet). Positions between two
   millimeters are only tested, and can give more (NOTES.md says how much).
 - **The disagreement.** Each crossing's own line is fitted to that crossing alone. Two of those lines
   differ by the disagreement at some position, and no two differ by more at any whole millimeter.
+- **The verdict.** A lane passes only if every gauge has a result there, and no whole-millimeter position,
+  in either direction, takes any gauge's recovered line past either limit. Each of the four verdicts is
+  given exactly when the table says, taking "over 100%" to mean that some such position is past a limit.
+  A lane is marked as an extrapolation exactly when the label's rule holds for a gauge with a result.
+  The least and greatest strains are each reached at some position, and none goes beyond them. Reading
+  the limits, how light the lighter fit is, the printed shares, which position is printed, the report's
+  words and the exit code are only tested.
 
 Checked as it runs: the input's ranges, and that every strain in the slide is finite.
 
 Only tested: reading the files, passing them to the code above, converting time to position, finding
-gaps in a recording, the arithmetic of the least-squares fit, the misfit, both warnings, and all that's
-printed after the label.
+gaps in a recording, the arithmetic of the least-squares fit, the misfit, both warnings, all that's
+printed after `predict`'s label, and that a survey with no gauges or lanes gets the answers it always did.
 
 There's no general bound on the error. Four simulated surveys from 3 m to 2 km long, each with a gauge
 at the middle of a span, and with noise, drift, vibration and changing speed, give peaks within 2.5% of

@@ -20,10 +20,18 @@ expect_text() {
 
 project=$(dirname "$0")/..
 
-# The report in README.md is the one that the program prints.
+# The reports in README.md are the ones that the program prints.
 sed -n '/^    EXTRAPOLATION/,/^    run4.csv/s/^\(    \)\{0,1\}//p' "$project/README.md" > expected
 expect_exit 0 "$PROGRAM" predict "$project/example" "$project/example/trailer.json"
 diff expected out
+
+sed -n '/^    Lane north/,/^\*\*PASS/s/^    //p' "$project/README.md" > expected
+expect_exit 0 "$PROGRAM" check "$project/example/two_lanes" "$project/example/trailer.json"
+sed '/^$/d' out | diff expected -
+
+expect_exit 0 "$PROGRAM" predict "$project/example/two_lanes" "$project/example/trailer.json" \
+  --gauge east --lane south
+expect_text out 'Peak strain     278.0'
 
 expect_exit 0 "$PROGRAM" line "$project/example"
 expect_text out '18.0000,0.000000'
@@ -48,6 +56,7 @@ expect_text err 'run3.csv is rejected: it records the same drive as run1.csv'
 
 if [ -w /dev/full ]; then
   expect_exit 3 sh -c '"$PROGRAM" line "$1" > /dev/full' sh "$project/example"
+  expect_exit 3 sh -c '"$PROGRAM" check "$1/two_lanes" "$1/trailer.json" > /dev/full' sh "$project/example"
 fi
 
 expect_exit 2 "$PROGRAM" line missing
