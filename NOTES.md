@@ -1,10 +1,10 @@
 # Notes
 
 ## Open questions
-- **May a lane pass if the lighter fit can't be solved?** It may. With very little smoothing, a quarter
-  of it could leave the equations too nearly singular. `predict` then gives its result with no warning of
-  a rounded peak, so `check` takes "at worst" from the other lines, and doesn't say so. We haven't found
-  a survey on which this happens.
+- **Does an overload count toward the EXTRAPOLATION label?** It does. The ticket doesn't mention the label,
+  but each axle is taken to carry more, and rule 3 covers any load that's predicted for. So after tests
+  with 150 kN, a declared 125 kN is within the tested weights at `--overload 20`, and an extrapolation at
+  20.1. Going by the declared weights would call an untested load tested.
 
 ## Rules that must always hold
 Rules 1 to 7 hold for each gauge in each lane.
@@ -13,9 +13,9 @@ Rules 1 to 7 hold for each gauge in each lane.
    no effect on the answer.
 2. I never get a prediction from a single crossing, even if I list the same recording twice.
 3. A prediction for a load heavier than those tested is labeled an extrapolation, whatever its strain.
-   A truck whose crossings were all rejected wasn't tested.
+   The load includes any overload. A truck whose crossings were all rejected wasn't tested.
 4. There's no whole-millimeter position, in either direction, where the trailer strains the recovered
-   line more than the reported peak, and the reported position gives that peak.
+   line more than the reported peak, and the reported position gives that peak. Both include any overload.
 5. The recovered line is the smoothed least-squares fit, so good recordings give back the bridge's
    real line, whatever the truck's speed or direction.
 6. A crossing that reached the gauge's stated range has no effect on the answer, and doesn't make its
@@ -23,9 +23,10 @@ Rules 1 to 7 hold for each gauge in each lane.
 7. I never get a prediction or a line that misses an accepted crossing by over 50%, at the smoothing
    that's in use.
 8. A lane passes only if every gauge has a result there, and no position takes any gauge past either
-   limit.
+   limit. With an overload, it's the raised strains that have to stay within them.
 9. A crossing is never fitted, or counted as tested, outside its own lane.
 10. A survey with no gauges or lanes gets the same answers as it did before there were any.
+11. Without `--overload`, or with 0, every answer is as it was before there was that option.
 
 ## Other rules
 The owner has decided these:
@@ -43,6 +44,9 @@ The owner has decided these:
 - **The default smoothing stays, and only `predict` warns of a rounded peak.** README.md has a table of
   what it takes off.
 - **The 50% limit doesn't cover the lighter fit,** in that warning or in `check`'s "at worst".
+- **A lighter fit that can't be solved is left out of "at worst",** so the lane can still pass.
+- **An overload raises the trailer's strains, whatever their sign, before any rounding.** Positions don't
+  move, and nor does anything about the test trucks. The 5,000 kN limit is on the declared loads.
 - **Each gauge screens the crossings by its own column,** so one can reject what another accepts. A
   repeat is rejected even if its original is in another lane.
 
@@ -86,6 +90,8 @@ And the rest are:
 - A strain that's exactly at a limit is within it. Verdicts come before rounding, so a share that's
   printed as 100.0% can pass or fail. `check` prints a strain that rounds to zero as 0.0, never -0.0.
 - A gauge with no result has no label, so it never makes its lane an extrapolation.
+- `line` refuses even `--overload 0`. As with other numbers, zeros at the end don't count as decimal
+  places, so `--overload 7.50` is 7.5.
 - Ranges: a bridge is 0.5 to 2,000 m long, an axle load is over 0 and at most 5,000 kN, a spacing or the
   smoothing is over 0 and at most 100 m, and a reading is within 1e12 of zero. Lengths have at most 3
   decimal places, and loads 6.
