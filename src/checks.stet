@@ -187,7 +187,8 @@ fn strains_of(recovered: Recovery, trailer: Vehicle) -> Strains {
     envelope: find_envelope(recovered.line, trailer),
     rivals,
     worst_miss: fitting.worst_miss(recovered.line, recovered.crossings),
-    is_extrapolation: trailer.excess_over(prediction.tested_trucks(recovered)).is_extrapolation(),
+    is_extrapolation: trailer.excess_over(prediction.tested_trucks(recovered), 0)
+      .is_extrapolation(),
   }
 }
 

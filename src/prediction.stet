@@ -43,7 +43,7 @@ pub fn predict(recovered: Recovery, trailer: Vehicle) -> Prediction {
   Prediction {
     peak: sliding.find_peak(recovered.line, trailer),
     disagreement: find_widest_gap(recovered.own_lines, trailer),
-    excess: trailer.excess_over(tested_trucks(recovered)),
+    excess: trailer.excess_over(tested_trucks(recovered), 0),
   }
 }
 

@@ -1,7 +1,7 @@
-// What the claims mean by a trailer's strain at a position. This is never built. It calls none of
-// the program's own functions, so that a slip in those can't change it too.
+// What the claims mean by a trailer's strain at a position, and by an overload. This is never
+// built. It calls none of the program's own functions, so that a slip in those can't change it too.
 import ./lines { Direction, Line }
-import ./vehicles { Vehicle }
+import ./vehicles { Overload, Vehicle }
 
 // The sum of each axle's load times the line under it, when the front axle is `travel_mm` past the
 // end where it came on. A load's units are millionths of a kN.
@@ -35,6 +35,12 @@ pub spec fn height(line: Line, spot_mm: Int) -> F64 {
   left = spot_mm * intervals / length_mm
   fraction = F64(spot_mm * intervals % length_mm) / F64(length_mm)
   line.ordinates[left] * (1.0 - fraction) + line.ordinates[left + 1] * fraction
+}
+
+// Whether a declared weight plus its overload is above a tested weight. An overload's units are
+// thousandths of the weight.
+pub spec fn outweighs(declared: Int, overload: Overload, tested: Int) -> Bool {
+  declared * overload.units > 1000 * (tested - declared)
 }
 
 // There's no strain before the front axle comes on, or after the rear one leaves.

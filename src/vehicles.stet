@@ -1,6 +1,7 @@
 // Test trucks and proposed trailers. Weights are exact decimals, so that rounding can never decide
 // whether one vehicle is heavier than another.
 import json { Json }
+import ./statics
 
 pub type Kilonewtons = Decimal(6)
 pub type Meters = Decimal(3)
@@ -8,6 +9,9 @@ pub type Meters = Decimal(3)
 // These ranges are far beyond any road vehicle, but catch newtons or millimeters given by mistake.
 pub type AxleLoad = Kilonewtons where 0 < it <= 5000
 pub type Spacing = Meters where 0 < it <= 100
+
+// The percentage by which each of a trailer's axles is taken to be over its declared load.
+pub type Overload = Decimal(1) where 0 <= it <= 100
 
 // Both lists run from front to rear. Each spacing is the distance from one axle to the next.
 pub data Vehicle { axle_loads_kn: List<AxleLoad>, axle_spacings_m: List<Spacing> }
@@ -49,19 +53,26 @@ pub data Excess { in_gross_weight: Bool, in_axle_load: Bool }
 
 pub fn Excess.is_extrapolation(self) -> Bool { @in_gross_weight or @in_axle_load }
 
-pub fn Vehicle.excess_over(self, tested: [Vehicle]) -> Excess {
-  claim result.in_gross_weight
-    == every truck in tested { truck.axle_loads_kn.sum() < @axle_loads_kn.sum() }
+pub fn Vehicle.excess_over(self, tested: [Vehicle], overload: Overload) -> Excess {
+  claim result.in_gross_weight == every truck in tested {
+    statics.outweighs(@axle_loads_kn.sum().units, overload, truck.axle_loads_kn.sum().units)
+  }
+
   claim result.in_axle_load == any proposed in @axle_loads_kn {
     every truck in tested {
-      every load in truck.axle_loads_kn { load < proposed }
+      every load in truck.axle_loads_kn { statics.outweighs(proposed.units, overload, load.units) }
     }
   }
 
-  gross_weight = @gross_weight()
-  heaviest_axle = @heaviest_axle()
+  gross_weight = with_overload(@gross_weight(), overload)
+  heaviest_axle = with_overload(@heaviest_axle(), overload)
   Excess {
-    in_gross_weight: tested.all(truck => truck.gross_weight() < gross_weight),
-    in_axle_load: tested.all(truck => truck.heaviest_axle() < heaviest_axle),
+    in_gross_weight: tested.all(truck => with_overload(truck.gross_weight(), 0) < gross_weight),
+    in_axle_load: tested.all(truck => with_overload(truck.heaviest_axle(), 0) < heaviest_axle),
   }
+}
+
+// In billionths of a kN, so that nothing is rounded.
+fn with_overload(weight: Kilonewtons, overload: Overload) -> i128 {
+  i128(weight.units) * (1000 + overload.units)
 }
