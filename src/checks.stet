@@ -65,7 +65,7 @@ spec fn is_untested(
   trailer: Vehicle,
 ) -> Bool {
   recovery.recover(gauge.screening, lane, smoothing) returns recovered
-    and is_heavier_than_tested(trailer, recovered)
+    and is_heavier_than_tested(trailer, 0, recovered)
 }
 
 // The finding has this gauge's name and limits, and the envelope of its line in this lane.
@@ -179,7 +179,7 @@ fn strains_of(recovered: Recovery, trailer: Vehicle) -> Strains {
     result.rivals.all(rival => limits.allow(rival)) == rivals_are_within(limits, recovered, trailer)
   }
 
-  claim result.is_extrapolation == is_heavier_than_tested(trailer, recovered)
+  claim result.is_extrapolation == is_heavier_than_tested(trailer, 0, recovered)
 
   var rivals = recovered.own_lines.map(own => find_envelope(own, trailer))
   if recovered.lighter_line() is some(lighter) { rivals.push(find_envelope(lighter, trailer)) }

@@ -44,8 +44,8 @@ test "a lane has the gravest of its gauges' verdicts, in tension or compression"
 test "the lighter fit makes a lane marginal, even where predict wouldn't warn of it" {
   gauge = gauge_of(driven_twice(1.0, 1.0), 79.3)
   recovered = recovery.recover(gauge.screening, :unnamed, smoothing)
-  peak = prediction.predict(recovered, one_axle).peak
-  expect prediction.sharper_peak(recovered, one_axle, peak) is none
+  peak = prediction.predict(recovered, one_axle, 0).peak
+  expect prediction.sharper_peak(recovered, one_axle, 0, peak) is none
   expect recovered.own_lines.all(own => gauge.limits.allow(find_envelope(own, one_axle)))
   expect check_lane([gauge], :unnamed, smoothing, one_axle).verdict == :marginal
 }

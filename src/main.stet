@@ -8,7 +8,7 @@ import ./lanes { Lane }
 import ./recovery { Recovery, Rejected, Screening }
 import ./reports
 import ./surveys { BadInput }
-import ./vehicles { Vehicle }
+import ./vehicles { Overload, Vehicle }
 
 // Recovers a bridge's influence line from test truck crossings, and predicts a trailer's strain.
 // SURVEY is a folder that holds survey.json and its recordings. TRAILER is a JSON file.
@@ -16,6 +16,7 @@ data Options {
   smoothing: Smoothing?,  // smooth over this length (default: 1% of the bridge, at most 0.2 m)
   gauge: Text?,           // the gauge for predict or line, if the survey has several
   lane: Text?,            // the lane for predict or line, if the survey has several
+  overload: Overload?,    // for predict, take each axle to carry this much more
   command: Command,
 }
 
@@ -28,6 +29,7 @@ Options is cli.Cli {
   smoothing as "--smoothing METERS",
   gauge as "--gauge NAME",
   lane as "--lane NAME",
+  overload as "--overload PERCENT",
   command as "COMMAND"
 }
 
@@ -95,11 +97,16 @@ fn check_lanes(folder: Path, chosen: Smoothing?, trailer: Vehicle) -> List<LaneC
 
 // Returns the exit code.
 fn run(options: Options) -> u8 {
+  if options.overload is not none and options.command is not :predict(_, _) {
+    fail BadInput { message: "only predict takes --overload" }
+  }
+
+  overload = options.overload else 0
   match options.command {
     :predict(folder, trailer_file) => {
       trailer = surveys.read_trailer(trailer_file.path())
       (recovered, rejected) = recover(folder.path(), options)
-      io.write_stdout(reports.assessment(recovered, rejected, trailer))
+      io.write_stdout(reports.assessment(recovered, rejected, trailer, overload))
     }
     :line(folder) => {
       (recovered, rejected) = recover(folder.path(), options)

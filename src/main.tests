@@ -718,28 +718,29 @@ test "a crossing's own line can make a lane marginal" with scenarios {
   expect on_short_span("check s heavier.json", listed, gauges: [Gauge {}]) == verdicts(4, report)
 }
 
+const in_compression = [
+  (
+    "a.csv",
+    lorry_from_a.reading(
+      "0 0 0 0 -5 -10 -15 -20 -35 -50 -57 -64 -71 -78 -69 -60 -51 -42 -33 -24 -18 -12 -6 0 0 0 0"
+    ),
+  ),
+  (
+    "b.csv",
+    lorry_from_b.reading(
+      "0 0 0 0 -3 -6.1 -9.1 -12.1 -21.2 -30.3 -39.4 -48.5 -57.6 -66.7 -67.7 -68.7 -69.7 -70.7 -55.5"
+        + " -40.4 -30.3 -20.2 -10.1 0 0 0 0"
+    ),
+  ),
+]
+
 test "the lighter fit can make a lane marginal, with no warning of a rounded peak" with scenarios {
-  listed = [
-    (
-      "a.csv",
-      lorry_from_a.reading(
-        "0 0 0 0 -5 -10 -15 -20 -35 -50 -57 -64 -71 -78 -69 -60 -51 -42 -33 -24 -18 -12 -6 0 0 0 0"
-      ),
-    ),
-    (
-      "b.csv",
-      lorry_from_b.reading(
-        "0 0 0 0 -3 -6.1 -9.1 -12.1 -21.2 -30.3 -39.4 -48.5 -57.6 -66.7 -67.7 -68.7 -69.7 -70.7 -55.5"
-          + " -40.4 -30.3 -20.2 -10.1 0 0 0 0"
-      ),
-    ),
-  ]
   report = """
     Lane main: MARGINAL
       west: -50.1 to 0.0 microstrain, 96.3% of limit (at worst 106.2%), driving A to B, front axle 3.200 m past end A
     """
   gauges = [Gauge { limits_ue: [-52, 60] }]
-  expect on_short_span("check s axle.json --smoothing 0.5", listed, gauges: gauges)
+  expect on_short_span("check s axle.json --smoothing 0.5", in_compression, gauges: gauges)
     == verdicts(4, report)
 }
 
@@ -841,4 +842,90 @@ test "a lane's or a gauge's name can't forge a line of the verdicts" with scenar
   expect on_short_span("check s light.json", [], gauges: [Gauge { column: name }]).stdout
       .lines().size
     == 2
+}
+
+test "an overload raises the peak and the disagreement, and follows the declared weights"
+    with scenarios {
+  report = """
+    Within the tested weights
+
+    Peak strain     63.8 microstrain
+    Position        driving A to B, front axle 5.960 m past end A
+    Disagreement    1.3 microstrain (2.0% of the peak), between d.csv and b.csv
+    Trailer         125 kN gross, heaviest axle 80 kN, plus 7.5% overload
+    Tested up to    150 kN gross, heaviest axle 100 kN
+    Influence line  peak 0.6061 microstrain/kN, 3.04 m from A (smoothing 0.08 m)
+
+    Crossing  Direction   Gross      Speed  Recorded peak  Misfit
+    b.csv     A to B     150 kN  18.0 km/h           78.0    1.0%
+    d.csv     B to A     150 kN  14.4 km/h           71.4    1.0%
+
+    """
+  command = "predict s light.json --gauge west --lane north --overload 7.5"
+  expect on_two_girders(command) == CommandResult { stdout: report }
+}
+
+fn on_two_girders(command: Str) -> CommandResult {
+  on_short_span(command, two_girders, gauges: west_and_east)
+}
+
+test "the heaviest axle can be doubled, and so is the figure in the smoothing warning"
+    with scenarios {
+  report = """
+    EXTRAPOLATION: the gross weight and an axle load are above any tested
+    WARNING: smoothing may understate the peak. With --smoothing 0.125 it's -6003.7 microstrain.
+
+    Peak strain     -5443.0 microstrain
+    Position        driving A to B, front axle 3.200 m past end A
+    Disagreement    54.8 microstrain (1.0% of the peak), between a.csv and b.csv
+    Trailer         5000 kN gross, heaviest axle 5000 kN, plus 100% overload
+    Tested up to    150 kN gross, heaviest axle 100 kN
+    Influence line  peak -0.5443 microstrain/kN, 3.20 m from A (smoothing 0.5 m)
+
+    Crossing  Direction   Gross      Speed  Recorded peak  Misfit
+    a.csv     A to B     150 kN  18.0 km/h          -78.0    3.4%
+    b.csv     B to A     150 kN  14.4 km/h          -70.7    3.5%
+
+    """
+  command = "predict s heaviest.json --overload 100 --smoothing 0.5"
+  expect on_short_span(command, in_compression, gauges: [Gauge {}])
+    == CommandResult { stdout: report }
+}
+
+// The trailer declares 125 kN, with 80 on one axle. The lorry has 150, with 100 on one.
+test "an overload can make a trailer an extrapolation" with scenarios {
+  (overload, label) = each(
+    ("20", "Within the tested weights"),
+    ("20.1", "EXTRAPOLATION: the gross weight is above any tested"),
+    ("25", "EXTRAPOLATION: the gross weight is above any tested"),
+    ("25.1", "EXTRAPOLATION: the gross weight and an axle load are above any tested"),
+  )
+  result = on_two_girders("predict s light.json --gauge west --lane north --overload {overload}")
+  expect result.stdout.lines()[0] == label
+}
+
+test "an overload is shown without trailing zeros, and 0 is the same as none" with scenarios {
+  command = "predict s light.json --gauge west --lane north"
+  (given, shown) = each(("10.0", "10"), ("0.1", "0.1"), ("7.50", "7.5"))
+  expect on_two_girders("{command} --overload {given}").stdout.contains(" {shown}% overload\n")
+  expect on_two_girders("{command} --overload {each("0", "0.0")}") == on_two_girders(command)
+}
+
+test "an overload is from 0 to 100, with at most one decimal place" with scenarios {
+  command = "predict s light.json --gauge west --lane north"
+  out_of_range = "--overload must be 0 to 100 (see --help)"
+  malformed = "--overload has to be a number with at most 1 decimal places (see --help)"
+  (given, problem) = each(
+    ("100.1", out_of_range),
+    ("-0.1", out_of_range),
+    ("7.55", malformed),
+    ("7.5%", malformed),
+    ("NaN", malformed),
+  )
+  expect on_two_girders("{command} --overload {given}") == failure(2, [problem])
+}
+
+test "line takes no overload, even of 0" with scenarios {
+  expect on_two_girders("line s --gauge west --lane north --overload {each(5, 0)}")
+    == failure(2, ["only predict takes --overload"])
 }

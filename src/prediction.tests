@@ -2,14 +2,15 @@ import random
 import ./crossings { Run }
 import ./recordings { GaugeRange, Reading, Sample }
 import ./test_bridge { Drive, Hum, bridge_length, tipper, trailer_of, van }
+import ./vehicles { AxleLoad }
 
 const low_loader = Vehicle {
   axle_loads_kn: [70, 110, 110, 120, 120, 120, 120],
   axle_spacings_m: [3.6, 1.4, 8, 1.5, 1.5, 1.5],
 }
 
-fn predicted(runs: [Run], trailer: Vehicle) -> Prediction {
-  predict(recovery.recover(recovery.screen(runs, bridge_length), :unnamed, 0.12), trailer)
+fn predicted(runs: [Run], trailer: Vehicle, overload: Overload = 0) -> Prediction {
+  predict(recovery.recover(recovery.screen(runs, bridge_length), :unnamed, 0.12), trailer, overload)
 }
 
 // With an inner axle over the gauge, the rear bogie gives 120 * (0.5 + 0.8 + 0.65 + 0.5) = 294.
@@ -41,6 +42,23 @@ test "a heavier load is an extrapolation even if it strains the bridge less" {
   tested = predicted(runs, tipper)
   expect heavier.peak.strain < tested.peak.strain / 2.0
   expect heavier.excess.is_extrapolation() and not tested.excess.is_extrapolation()
+}
+
+// The loads are whole kN, so the overloaded ones can be declared exactly.
+test "an overload predicts what declaring the heavier axles would" (
+  loads: [u8; 2],
+  overload: Overload,
+) {
+  gain = each(1.0, -1.0)
+  runs = [Drive { gain }.run(), Drive { gain: 1.1 * gain, speed: 10.0 }.run()]
+  declared = trailer_of(loads.map(load => AxleLoad.units((1 + Int(load) / 2) * 1_000_000)), [2])
+  heavier =
+    declared.axle_loads_kn.map(load => AxleLoad.units(load.units * (1000 + overload.units) / 1000))
+  expected = predicted(runs, trailer_of(heavier, [2]))
+  raised = predicted(runs, declared, overload)
+  expect raised.peak.strain.is_near(expected.peak.strain, 1e-9)
+  expect raised.disagreement.strain.is_near(expected.disagreement.strain, 1e-9)
+  expect raised.excess == expected.excess
 }
 
 test "a truck whose crossing was rejected wasn't tested" {
@@ -86,7 +104,7 @@ test "a damaged recording is rejected or refused, or its error shows as disagree
       return
     }
 
-    prediction = predict(recovered, low_loader)
+    prediction = predict(recovered, low_loader, 0)
     expect (prediction.peak.strain - 294.0).abs() <= prediction.disagreement.strain + 2.0
   } else {
     expect screening.accepted.size == 1

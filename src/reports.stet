@@ -10,15 +10,20 @@ import ./motion
 import ./prediction { Prediction, SharperPeak, is_heavier_than_tested }
 import ./recovery { Reason, Recovery, Refusal, Rejected }
 import ./sliding { Position }
-import ./vehicles { Excess, Kilonewtons, Vehicle }
+import ./vehicles { Excess, Kilonewtons, Overload, Vehicle }
 
 const largest_quiet_misfit = 0.1
 
-pub fn assessment(recovered: Recovery, rejected: [Rejected], trailer: Vehicle) -> Text {
-  claim result.starts_with("EXTRAPOLATION") == is_heavier_than_tested(trailer, recovered)
+pub fn assessment(
+  recovered: Recovery,
+  rejected: [Rejected],
+  trailer: Vehicle,
+  overload: Overload,
+) -> Text {
+  claim result.starts_with("EXTRAPOLATION") == is_heavier_than_tested(trailer, overload, recovered)
 
-  predicted = prediction.predict(recovered, trailer)
-  label(predicted.excess) + details(predicted, recovered, rejected, trailer)
+  predicted = prediction.predict(recovered, trailer, overload)
+  label(predicted.excess) + details(predicted, recovered, rejected, trailer, overload)
 }
 
 fn label(excess: Excess) -> Text {
@@ -38,14 +43,15 @@ fn details(
   recovered: Recovery,
   rejected: [Rejected],
   trailer: Vehicle,
+  overload: Overload,
 ) -> Text {
   var text = "\n"
   if poor_fit_warning(recovered) is some(warning) { text.add("{warning}\n") }
-  if prediction.sharper_peak(recovered, trailer, predicted.peak) is some(sharper) {
+  if prediction.sharper_peak(recovered, trailer, overload, predicted.peak) is some(sharper) {
     text.add("{rounded_peak_warning(sharper)}\n")
   }
 
-  text.add("\n{summary(predicted, recovered, trailer)}\n{crossing_table(recovered)}")
+  text.add("\n{summary(predicted, recovered, trailer, overload)}\n{crossing_table(recovered)}")
   if not rejected.is_empty() { text.add("\n") }
   for each in rejected { text.add("{rejection(each)}\n") }
   text
@@ -71,12 +77,18 @@ fn rounded_peak_warning(sharper: SharperPeak) -> Text {
     + " {sharper.smoothing.text().without_trailing_zeros()} it's {sharper.strain.to_fixed(1)} microstrain."
 }
 
-fn summary(predicted: Prediction, recovered: Recovery, trailer: Vehicle) -> Text {
+fn summary(
+  predicted: Prediction,
+  recovered: Recovery,
+  trailer: Vehicle,
+  overload: Overload,
+) -> Text {
+  allowance = if overload == 0 { "" } else { ", plus {overload_text(overload)}" }
   rows: List<List<Text>> = [
     ["Peak strain", "{predicted.peak.strain.to_fixed(1)} microstrain"],
     ["Position", position_text(predicted.peak.position)],
     ["Disagreement", disagreement_text(predicted, recovered)],
-    ["Trailer", weights_text([trailer])],
+    ["Trailer", weights_text([trailer]) + allowance],
     ["Tested up to", weights_text(prediction.tested_trucks(recovered))],
     ["Influence line", line_text(recovered)],
   ]
@@ -105,6 +117,10 @@ fn weights_text(fleet: [Vehicle]) -> Text {
   gross = fleet.map(vehicle => vehicle.gross_weight()).max() else panic("there's a vehicle")
   axle = fleet.map(vehicle => vehicle.heaviest_axle()).max() else panic("there's a vehicle")
   "{kilonewtons(gross)} gross, heaviest axle {kilonewtons(axle)}"
+}
+
+fn overload_text(overload: Overload) -> Text {
+  "{overload.text().without_trailing_zeros()}% overload"
 }
 
 fn line_text(recovered: Recovery) -> Text {

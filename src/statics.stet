@@ -37,8 +37,13 @@ pub spec fn height(line: Line, spot_mm: Int) -> F64 {
   line.ordinates[left] * (1.0 - fraction) + line.ordinates[left + 1] * fraction
 }
 
-// Whether a declared weight plus its overload is above a tested weight. An overload's units are
-// thousandths of the weight.
+// The strain with an overload, from the one under the declared loads. An overload's units are
+// thousandths.
+pub spec fn raised(declared: F64, overload: Overload) -> F64 {
+  if overload.units == 0 { declared } else { declared * F64(1000 + overload.units) / 1000.0 }
+}
+
+// Whether a declared weight plus its overload is above a tested weight.
 pub spec fn outweighs(declared: Int, overload: Overload, tested: Int) -> Bool {
   declared * overload.units > 1000 * (tested - declared)
 }

@@ -1,0 +1,43 @@
+// Raises a trailer's strains by its overload. They're found for the declared loads and raised
+// afterward, so that rounding can't make two positions tie, and move the one that's reported.
+import ./lines { Direction, Line }
+import ./sliding { Peak, defined_strain }
+import ./statics
+import ./vehicles { Overload, Vehicle }
+
+// Multiplying before dividing takes 100 to exactly 110, which a factor of 1.1 doesn't. But it can
+// change a float's last digit, so it isn't done if there's no overload.
+pub fn raise(strain: F64, overload: Overload) -> F64 {
+  claim identical(result, statics.raised(strain, overload))
+
+  if overload == 0 { return strain }
+  strain * F64(1000 + overload.units) / 1000.0
+}
+
+pub fn raise_peak(peak: Peak, overload: Overload) -> Peak {
+  Peak { ..peak, strain: raise(peak.strain, overload) }
+}
+
+// The peak's position gives its strain, and no position gives a greater one, with the overload.
+pub spec fn is_raised_peak(peak: Peak, line: Line, trailer: Vehicle, overload: Overload) -> Bool {
+  is_reached(peak, line, trailer, overload)
+    and never_exceeds(line, trailer, overload, :a_to_b, peak.strain)
+    and never_exceeds(line, trailer, overload, :b_to_a, peak.strain)
+}
+
+spec fn is_reached(peak: Peak, line: Line, trailer: Vehicle, overload: Overload) -> Bool {
+  identical(peak.strain, statics.raised(defined_strain(line, trailer, peak.position), overload))
+}
+
+spec fn never_exceeds(
+  line: Line,
+  trailer: Vehicle,
+  overload: Overload,
+  direction: Direction,
+  peak: F64,
+) -> Bool {
+  every travel_mm: Int {
+    statics.raised(statics.strain(line, trailer, direction, travel_mm), overload).abs()
+      <= peak.abs()
+  }
+}
