@@ -2,17 +2,19 @@
 import ./fitting { Miss, Smoothing }
 import ./lanes { Lane }
 import ./limits { Limits, is_within }
+import ./overloads { is_raised_envelope, raise_envelope }
 import ./prediction { is_heavier_than_tested }
 import ./recovery { Recovery, Refusal, Rejected, Screening }
-import ./sliding { Envelope, find_envelope, is_envelope }
-import ./vehicles { Vehicle }
+import ./sliding { Envelope, find_envelope }
+import ./vehicles { Overload, Vehicle }
 
 pub data ScreenedGauge { column: Text, limits: Limits, screening: Screening }
 
 // `envelope` is from the lane's line. `rivals` are from each crossing's own line and the lighter
-// fit.
+// fit. Both include the overload, and `declared` is `envelope` without it.
 pub data Strains {
   envelope: Envelope,
+  declared: Envelope,
   rivals: List<Envelope>,
   worst_miss: Miss,
   is_extrapolation: Bool,
@@ -44,18 +46,30 @@ spec fn earned(
   lane: Lane,
   smoothing: Smoothing,
   trailer: Vehicle,
+  overload: Overload,
 ) -> Verdict {
   if recovery.recover(gauge.screening, lane, smoothing) returns recovered {
-    if not is_within(gauge.limits, recovered.line, trailer) { return :failed }
-    return if rivals_are_within(gauge.limits, recovered, trailer) { :passed } else { :marginal }
+    if not is_within(gauge.limits, recovered.line, trailer, overload) { return :failed }
+    return if rivals_are_within(gauge.limits, recovered, trailer, overload) {
+      :passed
+    } else {
+      :marginal
+    }
   }
 
   :unknown
 }
 
-spec fn rivals_are_within(limits: Limits, recovered: Recovery, trailer: Vehicle) -> Bool {
-  (every own in recovered.own_lines { is_within(limits, own, trailer) })
-    and if recovered.lighter_line() is some(lighter) { is_within(limits, lighter, trailer) }
+spec fn rivals_are_within(
+  limits: Limits,
+  recovered: Recovery,
+  trailer: Vehicle,
+  overload: Overload,
+) -> Bool {
+  (every own in recovered.own_lines { is_within(limits, own, trailer, overload) })
+    and if recovered.lighter_line() is some(lighter) {
+      is_within(limits, lighter, trailer, overload)
+    }
 }
 
 spec fn is_untested(
@@ -63,9 +77,10 @@ spec fn is_untested(
   lane: Lane,
   smoothing: Smoothing,
   trailer: Vehicle,
+  overload: Overload,
 ) -> Bool {
   recovery.recover(gauge.screening, lane, smoothing) returns recovered
-    and is_heavier_than_tested(trailer, 0, recovered)
+    and is_heavier_than_tested(trailer, overload, recovered)
 }
 
 // The finding has this gauge's name and limits, and the envelope of its line in this lane.
@@ -75,12 +90,13 @@ spec fn is_finding_of(
   lane: Lane,
   smoothing: Smoothing,
   trailer: Vehicle,
+  overload: Overload,
 ) -> Bool {
   finding.column == gauge.column
     and identical(finding.limits, gauge.limits)
     and if finding.outcome is :predicted(strains) {
       recovery.recover(gauge.screening, lane, smoothing) returns recovered
-        and is_envelope(strains.envelope, recovered.line, trailer)
+        and is_raised_envelope(strains.envelope, recovered.line, trailer, overload)
     }
 }
 
@@ -89,6 +105,7 @@ pub fn check_lane(
   lane: Lane,
   smoothing: Smoothing,
   trailer: Vehicle,
+  overload: Overload,
 ) -> LaneCheck {
   require gauges.size > 0
 
@@ -96,30 +113,34 @@ pub fn check_lane(
   claim if result.verdict is :passed {
     every gauge in gauges {
       recovery.recover(gauge.screening, lane, smoothing) returns recovered
-        and is_within(gauge.limits, recovered.line, trailer)
+        and is_within(gauge.limits, recovered.line, trailer, overload)
     }
   }
 
   claim result.findings.size == gauges.size and every index, gauge in gauges {
-    is_finding_of(result.findings[index], gauge, lane, smoothing, trailer)
+    is_finding_of(result.findings[index], gauge, lane, smoothing, trailer, overload)
   }
 
   claim result.lane == lane
     and result.verdict
-      == if any gauge in gauges { earned(gauge, lane, smoothing, trailer) is :failed } {
+      == if any gauge in gauges { earned(gauge, lane, smoothing, trailer, overload) is :failed } {
         Verdict.failed
-      } else if any gauge in gauges { earned(gauge, lane, smoothing, trailer) is :unknown } {
+      } else if any gauge in gauges {
+        earned(gauge, lane, smoothing, trailer, overload) is :unknown
+      } {
         Verdict.unknown
-      } else if any gauge in gauges { earned(gauge, lane, smoothing, trailer) is :marginal } {
+      } else if any gauge in gauges {
+        earned(gauge, lane, smoothing, trailer, overload) is :marginal
+      } {
         Verdict.marginal
       } else {
         Verdict.passed
       }
 
   claim result.is_extrapolation
-    == any gauge in gauges { is_untested(gauge, lane, smoothing, trailer) }
+    == any gauge in gauges { is_untested(gauge, lane, smoothing, trailer, overload) }
 
-  findings = gauges.map(gauge => check_gauge(gauge, lane, smoothing, trailer))
+  findings = gauges.map(gauge => check_gauge(gauge, lane, smoothing, trailer, overload))
   LaneCheck {
     lane,
     verdict: lane_verdict(findings),
@@ -150,13 +171,14 @@ fn check_gauge(
   lane: Lane,
   smoothing: Smoothing,
   trailer: Vehicle,
+  overload: Overload,
 ) -> Finding {
-  claim is_finding_of(result, gauge, lane, smoothing, trailer)
-  claim result.verdict() == earned(gauge, lane, smoothing, trailer)
-  claim result.is_extrapolation() == is_untested(gauge, lane, smoothing, trailer)
+  claim is_finding_of(result, gauge, lane, smoothing, trailer, overload)
+  claim result.verdict() == earned(gauge, lane, smoothing, trailer, overload)
+  claim result.is_extrapolation() == is_untested(gauge, lane, smoothing, trailer, overload)
 
   outcome = Outcome.predicted(
-    strains_of(recovery.recover(gauge.screening, lane, smoothing), trailer)
+    strains_of(recovery.recover(gauge.screening, lane, smoothing), trailer, overload)
   ) catch refusal {
     Outcome.refused(refusal)
   }
@@ -169,25 +191,28 @@ fn check_gauge(
   }
 }
 
-fn strains_of(recovered: Recovery, trailer: Vehicle) -> Strains {
-  claim is_envelope(result.envelope, recovered.line, trailer)
+fn strains_of(recovered: Recovery, trailer: Vehicle, overload: Overload) -> Strains {
+  claim is_raised_envelope(result.envelope, recovered.line, trailer, overload)
   claim every limits: Limits {
-    limits.allow(result.envelope) == is_within(limits, recovered.line, trailer)
+    limits.allow(result.envelope) == is_within(limits, recovered.line, trailer, overload)
   }
 
   claim every limits: Limits {
-    result.rivals.all(rival => limits.allow(rival)) == rivals_are_within(limits, recovered, trailer)
+    result.rivals.all(rival => limits.allow(rival))
+      == rivals_are_within(limits, recovered, trailer, overload)
   }
 
-  claim result.is_extrapolation == is_heavier_than_tested(trailer, 0, recovered)
+  claim result.is_extrapolation == is_heavier_than_tested(trailer, overload, recovered)
 
+  declared = find_envelope(recovered.line, trailer)
   var rivals = recovered.own_lines.map(own => find_envelope(own, trailer))
   if recovered.lighter_line() is some(lighter) { rivals.push(find_envelope(lighter, trailer)) }
   Strains {
-    envelope: find_envelope(recovered.line, trailer),
-    rivals,
+    envelope: raise_envelope(declared, overload),
+    declared,
+    rivals: rivals.map(rival => raise_envelope(rival, overload)),
     worst_miss: fitting.worst_miss(recovered.line, recovered.crossings),
-    is_extrapolation: trailer.excess_over(prediction.tested_trucks(recovered), 0)
+    is_extrapolation: trailer.excess_over(prediction.tested_trucks(recovered), overload)
       .is_extrapolation(),
   }
 }

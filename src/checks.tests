@@ -35,7 +35,7 @@ test "a lane has the gravest of its gauges' verdicts, in tension or compression"
   verdicts = [each(Verdict.all), each(Verdict.all)]
   gauges = [gauge_that_gives(verdicts[0]), gauge_that_gives(verdicts[1], -1.0)]
   gravest_first: List<Verdict> = [:failed, :unknown, :marginal, :passed]
-  expect check_lane(gauges, :unnamed, smoothing, one_axle).verdict
+  expect check_lane(gauges, :unnamed, smoothing, one_axle, 0).verdict
     == gravest_first.first_where(verdict => verdicts.has(verdict))
 }
 
@@ -47,7 +47,7 @@ test "the lighter fit makes a lane marginal, even where predict wouldn't warn of
   peak = prediction.predict(recovered, one_axle, 0).peak
   expect prediction.sharper_peak(recovered, one_axle, 0, peak) is none
   expect recovered.own_lines.all(own => gauge.limits.allow(find_envelope(own, one_axle)))
-  expect check_lane([gauge], :unnamed, smoothing, one_axle).verdict == :marginal
+  expect check_lane([gauge], :unnamed, smoothing, one_axle, 0).verdict == :marginal
 }
 
 // Averaged with the south lane, the north's 79 would be 73.
@@ -61,8 +61,8 @@ test "a lane isn't helped by another that strains the gauge less" {
     ],
     76.0,
   )
-  expect check_lane([gauge], north, smoothing, one_axle).verdict == :failed
-  expect check_lane([gauge], south, smoothing, one_axle).verdict == :passed
+  expect check_lane([gauge], north, smoothing, one_axle, 0).verdict == :failed
+  expect check_lane([gauge], south, smoothing, one_axle, 0).verdict == :passed
 }
 
 test "any gauge with a result can make its lane an extrapolation" {
@@ -75,5 +75,24 @@ test "any gauge with a result can make its lane an extrapolation" {
     ([lighter, tested], true),
     ([tested, gauge_of(vans[..1], 1000.0)], false),
   )
-  expect check_lane(gauges, :unnamed, smoothing, tipper).is_extrapolation == expected
+  expect check_lane(gauges, :unnamed, smoothing, tipper, 0).is_extrapolation == expected
+}
+
+// The stronger crossing's 87 reaches the limit of 90 at about 4%, and the line's 79 at about 14%.
+test "an overload takes a lane from a pass through marginal to a fail, in tension or compression" {
+  gauge = gauge_that_gives(:passed, each(1.0, -1.0))
+  (overload, verdict): (Overload, Verdict) =
+    each((3, :passed), (5, :marginal), (13, :marginal), (15, :failed))
+  expect check_lane([gauge], :unnamed, smoothing, one_axle, overload).verdict == verdict
+}
+
+// The crossings' own lines go from 78.7 to 157.4, and the lighter fit from 79.7 to 159.4.
+test "an overload raises the lighter fit too" {
+  gauge = gauge_of(driven_twice(1.0, 1.0), 158.6)
+  expect check_lane([gauge], :unnamed, smoothing, one_axle, 100).verdict == :marginal
+}
+
+test "the least overload makes the test truck itself an extrapolation" {
+  gauge = gauge_of(driven_twice(1.0, 1.0), 1000.0)
+  expect check_lane([gauge], :unnamed, smoothing, tipper, 0.1).is_extrapolation
 }

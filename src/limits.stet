@@ -1,7 +1,8 @@
 // The strains that a trailer may add at a gauge, in microstrain, and how much of them it uses.
 import ./lines { Line }
-import ./sliding { Envelope, Position, stays_between }
-import ./vehicles { Vehicle }
+import ./overloads { stays_between }
+import ./sliding { Envelope, Position }
+import ./vehicles { Overload, Vehicle }
 
 pub type LowLimit = F64 where -1e6 <= it <= -1.0, "must be from -1,000,000 to -1"
 pub type HighLimit = F64 where 1.0 <= it <= 1e6, "must be from 1 to 1,000,000"
@@ -27,8 +28,8 @@ pub fn Limits.allow(self, envelope: Envelope) -> Bool {
   @low <= envelope.least.strain and envelope.greatest.strain <= @high
 }
 
-// No position, in either direction, takes the line's strain past either limit.
-pub spec fn is_within(limits: Limits, line: Line, trailer: Vehicle) -> Bool {
-  stays_between(line, trailer, :a_to_b, limits.low, limits.high)
-    and stays_between(line, trailer, :b_to_a, limits.low, limits.high)
+// No position, in either direction, takes the line's raised strain past either limit.
+pub spec fn is_within(limits: Limits, line: Line, trailer: Vehicle, overload: Overload) -> Bool {
+  stays_between(line, trailer, overload, :a_to_b, limits.low, limits.high)
+    and stays_between(line, trailer, overload, :b_to_a, limits.low, limits.high)
 }

@@ -16,7 +16,7 @@ data Options {
   smoothing: Smoothing?,  // smooth over this length (default: 1% of the bridge, at most 0.2 m)
   gauge: Text?,           // the gauge for predict or line, if the survey has several
   lane: Text?,            // the lane for predict or line, if the survey has several
-  overload: Overload?,    // for predict, take each axle to carry this much more
+  overload: Overload?,    // for predict or check, take each axle to carry this much more
   command: Command,
 }
 
@@ -79,7 +79,12 @@ fn recover(folder: Path, options: Options) -> (Recovery, List<Rejected>) {
   (recovered, rejected)
 }
 
-fn check_lanes(folder: Path, chosen: Smoothing?, trailer: Vehicle) -> List<LaneCheck> {
+fn check_lanes(
+  folder: Path,
+  chosen: Smoothing?,
+  trailer: Vehicle,
+  overload: Overload,
+) -> List<LaneCheck> {
   survey = surveys.read_survey(folder)
   var gauges = List<ScreenedGauge>()
   for gauge in take survey.gauges {
@@ -92,15 +97,11 @@ fn check_lanes(folder: Path, chosen: Smoothing?, trailer: Vehicle) -> List<LaneC
   }
 
   smoothing = chosen else fitting.default_smoothing(survey.length)
-  survey.lanes.map(lane => checks.check_lane(gauges, lane, smoothing, trailer))
+  survey.lanes.map(lane => checks.check_lane(gauges, lane, smoothing, trailer, overload))
 }
 
 // Returns the exit code.
 fn run(options: Options) -> u8 {
-  if options.overload is not none and options.command is not :predict(_, _) {
-    fail BadInput { message: "only predict takes --overload" }
-  }
-
   overload = options.overload else 0
   match options.command {
     :predict(folder, trailer_file) => {
@@ -109,6 +110,10 @@ fn run(options: Options) -> u8 {
       io.write_stdout(reports.assessment(recovered, rejected, trailer, overload))
     }
     :line(folder) => {
+      if options.overload is not none {
+        fail BadInput { message: "line has no trailer, so it takes no --overload" }
+      }
+
       (recovered, rejected) = recover(folder.path(), options)
       print_rejections(rejected)
       if reports.poor_fit_warning(recovered) is some(warning) { print_message(warning) }
@@ -122,8 +127,8 @@ fn run(options: Options) -> u8 {
       }
 
       trailer = surveys.read_trailer(trailer_file.path())
-      checked = check_lanes(folder.path(), options.smoothing, trailer)
-      io.write_stdout(reports.verdicts(checked))
+      checked = check_lanes(folder.path(), options.smoothing, trailer, overload)
+      io.write_stdout(reports.verdicts(checked, overload))
       if not checked.any(lane => lane.verdict is :passed) { return 4 }
     }
   }

@@ -679,29 +679,30 @@ test "check gives each lane's verdict in the order listed, and exits with 0 if o
     == verdicts(0, report)
 }
 
+const in_both_signs = [
+  (
+    "a.csv",
+    lorry_from_a.reading(
+      "0 0 0 0 7.1 14.4 22.1 30.5 35.1 41.3 49.7 60.9 38.1 19 3.9 -7 -13.7 -16.7 -16.6 -14.1 -12.1"
+        + " -8.8 -4.6 0 0 0 0"
+    ),
+  ),
+  (
+    "b.csv",
+    lorry_from_b.reading(
+      "0 0 0 0 -2.4 -4.5 -6.2 -7.2 -12 -15.2 -16.2 -14.3 -8.9 0.3 13.6 31.1 33.8 40.3 50 62.2 45"
+        + " 29.3 14.4 0 0 0 0"
+    ),
+  ),
+]
+
 test "the smaller strain can fail a lane" with scenarios {
-  listed = [
-    (
-      "a.csv",
-      lorry_from_a.reading(
-        "0 0 0 0 7.1 14.4 22.1 30.5 35.1 41.3 49.7 60.9 38.1 19 3.9 -7 -13.7 -16.7 -16.6 -14.1 -12.1"
-          + " -8.8 -4.6 0 0 0 0"
-      ),
-    ),
-    (
-      "b.csv",
-      lorry_from_b.reading(
-        "0 0 0 0 -2.4 -4.5 -6.2 -7.2 -12 -15.2 -16.2 -14.3 -8.9 0.3 13.6 31.1 33.8 40.3 50 62.2 45"
-          + " 29.3 14.4 0 0 0 0"
-      ),
-    ),
-  ]
   report = """
     Lane main: FAIL
       deck: -11.7 to 49.1 microstrain, 106.1% of limit (at worst 106.9%), driving A to B, front axle 8.720 m past end A
     """
   gauges = [Gauge { column: "deck", limits_ue: [-11, 200] }]
-  expect on_short_span("check s light.json", listed, gauges: gauges) == verdicts(4, report)
+  expect on_short_span("check s light.json", in_both_signs, gauges: gauges) == verdicts(4, report)
 }
 
 test "a crossing's own line can make a lane marginal" with scenarios {
@@ -905,14 +906,14 @@ test "an overload can make a trailer an extrapolation" with scenarios {
 }
 
 test "an overload is shown without trailing zeros, and 0 is the same as none" with scenarios {
-  command = "predict s light.json --gauge west --lane north"
+  command = each("predict s light.json --gauge west --lane north", "check s light.json")
   (given, shown) = each(("10.0", "10"), ("0.1", "0.1"), ("7.50", "7.5"))
   expect on_two_girders("{command} --overload {given}").stdout.contains(" {shown}% overload\n")
   expect on_two_girders("{command} --overload {each("0", "0.0")}") == on_two_girders(command)
 }
 
 test "an overload is from 0 to 100, with at most one decimal place" with scenarios {
-  command = "predict s light.json --gauge west --lane north"
+  command = each("predict s light.json --gauge west --lane north", "check s light.json")
   out_of_range = "--overload must be 0 to 100 (see --help)"
   malformed = "--overload has to be a number with at most 1 decimal places (see --help)"
   (given, problem) = each(
@@ -927,5 +928,73 @@ test "an overload is from 0 to 100, with at most one decimal place" with scenari
 
 test "line takes no overload, even of 0" with scenarios {
   expect on_two_girders("line s --gauge west --lane north --overload {each(5, 0)}")
-    == failure(2, ["only predict takes --overload"])
+    == failure(2, ["line has no trailer, so it takes no --overload"])
+}
+
+test "an overload can leave no lane that passes" with scenarios {
+  report = """
+    With 9% overload
+
+    Lane south: MARGINAL, EXTRAPOLATION
+      west: 0.0 to 59.4 microstrain, 49.5% of limit (at worst 50.1%), driving A to B, front axle 7.340 m past end A
+      east: 0.0 to 118.8 microstrain, 99.0% of limit (at worst 100.2%), driving A to B, front axle 7.340 m past end A
+
+    Lane north: FAIL, EXTRAPOLATION
+      west: 0.0 to 148.2 microstrain, 123.5% of limit (at worst 124.7%), driving A to B, front axle 7.340 m past end A
+      east: 0.0 to 44.8 microstrain, 37.3% of limit (at worst 37.9%), driving A to B, front axle 7.340 m past end A
+    """
+  expect on_two_girders("check s heavier.json --overload 9") == verdicts(4, report)
+}
+
+test "an overload can take the least strain past its limit" with scenarios {
+  report = """
+    With 15% overload
+
+    Lane main: FAIL
+      deck: -13.4 to 56.5 microstrain, 103.2% of limit (at worst 104.0%), driving A to B, front axle 8.720 m past end A
+    """
+  gauges = [Gauge { column: "deck", limits_ue: [-13, 200] }]
+  expect on_short_span("check s light.json --overload 15", in_both_signs, gauges: gauges)
+    == verdicts(4, report)
+}
+
+test "a lane can pass with an overload, and one with no result stays unknown" with scenarios {
+  from_a =
+    "0 0 0 0 3 6 9 12 21 30 34.2 38.4 42.6 46.8 41.4 36 30.6 25.2 19.8 14.4 10.8 7.2 3.6 0 0 0 0"
+  from_b = "0 0 0 0 1.8 3.7 5.5 7.3 12.8 18.3 23.8 29.3 34.8 40.3 40.9 41.5 42.1 42.7 33.5 24.4 18.3 12.2 6.1 0 0 0 0"
+  listed = two_girders[..] + [
+    ("e.csv", lorry_from_a.in_lane("centre").reading(from_a, from_a)),
+    ("f.csv", lorry_from_b.in_lane("centre").reading(from_b, "0 ".repeat(27))),
+  ]
+  report = """
+    With 4.5% overload
+
+    Lane south: PASS, EXTRAPOLATION
+      west: 0.0 to 57.0 microstrain, 47.5% of limit (at worst 48.1%), driving A to B, front axle 7.340 m past end A
+      east: 0.0 to 113.9 microstrain, 94.9% of limit (at worst 96.1%), driving A to B, front axle 7.340 m past end A
+
+    Lane north: FAIL, EXTRAPOLATION
+      west: 0.0 to 142.0 microstrain, 118.4% of limit (at worst 119.5%), driving A to B, front axle 7.340 m past end A
+      east: 0.0 to 42.9 microstrain, 35.8% of limit (at worst 36.4%), driving A to B, front axle 7.340 m past end A
+
+    Lane centre: UNKNOWN, EXTRAPOLATION
+      west: 0.0 to 85.1 microstrain, 70.9% of limit (at worst 71.5%), driving A to B, front axle 7.340 m past end A
+      east: no result: it takes at least 2 accepted crossings, and this lane has 1
+        f.csv is rejected: the strain doesn't stand out from the gauge's noise
+    """
+  expect on_short_span("check s heavier.json --overload 4.5", listed, gauges: west_and_east)
+    == verdicts(0, report)
+}
+
+test "check says nothing of an overload of 0" with scenarios {
+  report = """
+    Lane south: PASS
+      west: 0.0 to 23.8 microstrain, 19.8% of limit (at worst 20.1%), driving A to B, front axle 5.960 m past end A
+      east: 0.0 to 47.6 microstrain, 39.7% of limit (at worst 40.1%), driving A to B, front axle 5.960 m past end A
+
+    Lane north: PASS
+      west: 0.0 to 59.3 microstrain, 49.5% of limit (at worst 49.9%), driving A to B, front axle 5.960 m past end A
+      east: 0.0 to 17.9 microstrain, 14.9% of limit (at worst 15.2%), driving A to B, front axle 5.960 m past end A
+    """
+  expect on_two_girders("check s light.json --overload 0") == verdicts(0, report)
 }

@@ -1,7 +1,7 @@
 // Raises a trailer's strains by its overload. They're found for the declared loads and raised
 // afterward, so that rounding can't make two positions tie, and move the one that's reported.
 import ./lines { Direction, Line }
-import ./sliding { Peak, defined_strain }
+import ./sliding { Envelope, Peak, defined_strain }
 import ./statics
 import ./vehicles { Overload, Vehicle }
 
@@ -39,5 +39,42 @@ spec fn never_exceeds(
   every travel_mm: Int {
     statics.raised(statics.strain(line, trailer, direction, travel_mm), overload).abs()
       <= peak.abs()
+  }
+}
+
+pub fn raise_envelope(envelope: Envelope, overload: Overload) -> Envelope {
+  Envelope {
+    least: raise_peak(envelope.least, overload),
+    greatest: raise_peak(envelope.greatest, overload),
+  }
+}
+
+// Each end's position gives its strain, and no position gives one outside them, with the overload.
+pub spec fn is_raised_envelope(
+  envelope: Envelope,
+  line: Line,
+  trailer: Vehicle,
+  overload: Overload,
+) -> Bool {
+  is_reached(envelope.least, line, trailer, overload)
+    and is_reached(envelope.greatest, line, trailer, overload)
+    and stays_between(
+      line, trailer, overload, :a_to_b, envelope.least.strain, envelope.greatest.strain,
+    )
+    and stays_between(
+      line, trailer, overload, :b_to_a, envelope.least.strain, envelope.greatest.strain,
+    )
+}
+
+pub spec fn stays_between(
+  line: Line,
+  trailer: Vehicle,
+  overload: Overload,
+  direction: Direction,
+  low: F64,
+  high: F64,
+) -> Bool {
+  every travel_mm: Int {
+    low <= statics.raised(statics.strain(line, trailer, direction, travel_mm), overload) <= high
   }
 }

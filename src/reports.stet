@@ -153,7 +153,10 @@ fn kilonewtons(weight: Kilonewtons) -> Text { "{weight.text().without_trailing_z
 
 fn percent(fraction: F64) -> Text { "{(100.0 * fraction).to_fixed(1)}%" }
 
-pub fn verdicts(checked: [LaneCheck]) -> Text { checked.map(lane => lane_text(lane)).join("\n") }
+pub fn verdicts(checked: [LaneCheck], overload: Overload) -> Text {
+  heading = if overload == 0 { "" } else { "With {overload_text(overload)}\n\n" }
+  heading + checked.map(lane => lane_text(lane)).join("\n")
+}
 
 fn lane_text(checked: LaneCheck) -> Text {
   extrapolation = if checked.is_extrapolation { ", EXTRAPOLATION" } else { "" }
@@ -178,9 +181,12 @@ fn finding_text(finding: Finding, lane: Lane) -> Text {
 fn strains_text(strains: Strains, limits: Limits) -> Text {
   envelope = strains.envelope
   share = limits.share(envelope)
+
+  // Rounding the raised strains could break a tie between the limits, and so move the position.
+  position = limits.share(strains.declared).position
   "{strain_text(envelope.least.strain)} to {strain_text(envelope.greatest.strain)} microstrain,"
     + " {percent(share.fraction)} of limit (at worst {percent(strains.worst_share(limits))}),"
-    + " {position_text(share.position)}"
+    + " {position_text(position)}"
 }
 
 fn strain_text(strain: F64) -> Text {

@@ -1,13 +1,17 @@
 import ./checks { Outcome }
+import ./overloads
 import ./sliding { Envelope, Peak }
 
 fn strains_between(least: F64, greatest: F64) -> Strains {
   position = Position { direction: :b_to_a, travel_mm: 1500 }
+  envelope = Envelope {
+    least: Peak { strain: least, position },
+    greatest: Peak { strain: greatest, position },
+  }
+
   Strains {
-    envelope: Envelope {
-      least: Peak { strain: least, position },
-      greatest: Peak { strain: greatest, position },
-    },
+    envelope,
+    declared: envelope,
     rivals: [],
     worst_miss: Miss { name: "a.csv", misfit: 0.2 },
     is_extrapolation: false,
@@ -34,4 +38,12 @@ test "under a gauge come its warning and then its rejections" {
     "    WARNING: the line misses a.csv by 20.0%. Check the smoothing and the declared loads.",
     "    b.csv is rejected: the gauge reached the end of its range",
   ]
+}
+
+test "an overload doesn't move the position, even if the two shares tie" {
+  var declared = strains_between(-1.0, 3.0).declared
+  declared.greatest.position = Position { direction: :a_to_b, travel_mm: 2500 }
+  envelope = overloads.raise_envelope(declared, Overload.units(each(0..100)))
+  strains = Strains { ..strains_between(0.0, 0.0), envelope, declared }
+  expect strains_text(strains, Limits { low: -10.0, high: 30.0 }).ends_with("2.500 m past end A")
 }

@@ -146,7 +146,7 @@ spec fn are_reached(envelope: Envelope, line: Line, trailer: Vehicle) -> Bool {
     )
 }
 
-pub spec fn stays_between(
+spec fn stays_between(
   line: Line,
   trailer: Vehicle,
   direction: Direction,
