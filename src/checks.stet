@@ -2,6 +2,7 @@
 import ./fitting { Miss, Smoothing }
 import ./lanes { Lane }
 import ./limits { Limits, is_within }
+import ./lines { Line }
 import ./overloads { is_raised_envelope, raise_envelope }
 import ./prediction { is_heavier_than_tested }
 import ./recovery { Recovery, Refusal, Rejected, Screening }
@@ -205,16 +206,30 @@ fn strains_of(recovered: Recovery, trailer: Vehicle, overload: Overload) -> Stra
   claim result.is_extrapolation == is_heavier_than_tested(trailer, overload, recovered)
 
   declared = find_envelope(recovered.line, trailer)
-  var rivals = recovered.own_lines.map(own => find_envelope(own, trailer))
-  if recovered.lighter_line() is some(lighter) { rivals.push(find_envelope(lighter, trailer)) }
+  proof overloads.envelope_stays_the_envelope(declared, recovered.line, trailer, overload)
+  var rivals = recovered.own_lines.map(own => find_rival(own, trailer, overload))
+  if recovered.lighter_line() is some(lighter) {
+    rivals.push(find_rival(lighter, trailer, overload))
+  }
+
   Strains {
     envelope: raise_envelope(declared, overload),
     declared,
-    rivals: rivals.map(rival => raise_envelope(rival, overload)),
+    rivals,
     worst_miss: fitting.worst_miss(recovered.line, recovered.crossings),
     is_extrapolation: trailer.excess_over(prediction.tested_trucks(recovered), overload)
       .is_extrapolation(),
   }
+}
+
+fn find_rival(line: Line, trailer: Vehicle, overload: Overload) -> Envelope {
+  claim every limits: Limits {
+    limits.allow(result) == is_within(limits, line, trailer, overload)
+  }
+
+  declared = find_envelope(line, trailer)
+  proof overloads.envelope_stays_the_envelope(declared, line, trailer, overload)
+  raise_envelope(declared, overload)
 }
 
 // The greatest share from the lane's line or any of its rivals.

@@ -1,7 +1,7 @@
 // Raises a trailer's strains by its overload. They're found for the declared loads and raised
 // afterward, so that rounding can't make two positions tie, and move the one that's reported.
 import ./lines { Direction, Line }
-import ./sliding { Envelope, Peak, defined_strain }
+import ./sliding { Envelope, Peak, defined_strain, is_envelope, is_peak }
 import ./statics
 import ./vehicles { Overload, Vehicle }
 
@@ -42,6 +42,24 @@ spec fn never_exceeds(
   }
 }
 
+pub proof fn peak_stays_the_peak(peak: Peak, line: Line, trailer: Vehicle, overload: Overload) {
+  require is_peak(peak, line, trailer)
+  claim is_raised_peak(raise_peak(peak, overload), line, trailer, overload)
+
+  prove every direction: Direction {
+    every travel_mm: Int {
+      statics.raised(statics.strain(line, trailer, direction, travel_mm), overload).abs()
+        <= statics.raised(peak.strain, overload).abs()
+    }
+  } by {
+    statics.raising_keeps_order(
+      statics.strain(line, trailer, direction, travel_mm),
+      peak.strain,
+      overload,
+    )
+  }
+}
+
 pub fn raise_envelope(envelope: Envelope, overload: Overload) -> Envelope {
   Envelope {
     least: raise_peak(envelope.least, overload),
@@ -76,5 +94,27 @@ pub spec fn stays_between(
 ) -> Bool {
   every travel_mm: Int {
     low <= statics.raised(statics.strain(line, trailer, direction, travel_mm), overload) <= high
+  }
+}
+
+pub proof fn envelope_stays_the_envelope(
+  envelope: Envelope,
+  line: Line,
+  trailer: Vehicle,
+  overload: Overload,
+) {
+  require is_envelope(envelope, line, trailer)
+  claim is_raised_envelope(raise_envelope(envelope, overload), line, trailer, overload)
+
+  prove every direction: Direction {
+    every travel_mm: Int {
+      statics.raised(envelope.least.strain, overload)
+        <= statics.raised(statics.strain(line, trailer, direction, travel_mm), overload)
+        <= statics.raised(envelope.greatest.strain, overload)
+    }
+  } by {
+    spec strain = statics.strain(line, trailer, direction, travel_mm)
+    statics.raising_keeps_order(envelope.least.strain, strain, overload)
+    statics.raising_keeps_order(strain, envelope.greatest.strain, overload)
   }
 }

@@ -61,9 +61,11 @@ pub fn predict(recovered: Recovery, trailer: Vehicle, overload: Overload) -> Pre
 
   claim result.excess.is_extrapolation() == is_heavier_than_tested(trailer, overload, recovered)
 
+  peak = sliding.find_peak(recovered.line, trailer)
+  proof overloads.peak_stays_the_peak(peak, recovered.line, trailer, overload)
   gap = find_widest_gap(recovered.own_lines, trailer)
   Prediction {
-    peak: raise_peak(sliding.find_peak(recovered.line, trailer), overload),
+    peak: raise_peak(peak, overload),
     disagreement: Gap { ..gap, strain: raise(gap.strain, overload) },
     excess: trailer.excess_over(tested_trucks(recovered), overload),
   }

@@ -64,3 +64,9 @@ pub proof fn none_off_the_bridge(
     none_off_the_bridge(line, trailer, direction, travel_mm, count - 1)
   }
 }
+
+// Rounding can make two raised strains equal, but it never swaps them.
+pub proof fn raising_keeps_order(one: F64, other: F64, overload: Overload) {
+  claim if one <= other { raised(one, overload) <= raised(other, overload) }
+  claim if one.abs() <= other.abs() { raised(one, overload).abs() <= raised(other, overload).abs() }
+}
