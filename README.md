@@ -27,7 +27,7 @@ The example is a simulated 18 m span. It prints:
     run4.csv is rejected: 2 axles declared, but 3 detected at A and 3 at B
 
 - **The first line** says whether the trailer is heavier than the tested trucks, in gross weight or on
-  one axle. Neither answer says that the bridge can carry it.
+  one axle, counting any overload. Neither answer says that the bridge can carry it.
 - **Peak strain** is the one of greatest magnitude, with the gauge's sign. It's static and assumes a
   linear bridge, so add your own allowances.
 - **Disagreement** is the widest gap, anywhere in the trailer's passage, between the strains given by
@@ -110,6 +110,31 @@ that's too far from a lane to feel its trucks keeps that lane from passing. To l
 
     tmp/influence predict example/two_lanes example/trailer.json --gauge east --lane south
 
+## Allowing for an overload
+If the trailer may be over its declared weight, give `predict` or `check` an allowance. It's a percentage
+from 0 to 100, with at most one decimal place:
+
+    tmp/influence check example/two_lanes example/trailer.json --overload 11
+
+Each axle is then taken to carry 11% more, and the south lane no longer passes:
+
+    With 11% overload
+
+    Lane north: FAIL, EXTRAPOLATION
+      west: 0.0 to 364.1 microstrain, 117.4% of limit (at worst 118.6%), driving A to B, front axle 26.960 m past end A
+      east: 0.0 to 181.8 microstrain, 58.6% of limit (at worst 59.2%), driving A to B, front axle 26.930 m past end A
+
+    Lane south: MARGINAL, EXTRAPOLATION
+      west: 0.0 to 217.8 microstrain, 70.2% of limit (at worst 70.9%), driving A to B, front axle 26.360 m past end A
+      east: 0.0 to 308.6 microstrain, 99.6% of limit (at worst 100.3%), driving A to B, front axle 26.360 m past end A
+
+The trailer's strains are 1.11 times as great, whatever their sign, and positions don't move. In
+`predict`, that raises the peak, the disagreement and the figure in the smoothing warning. Its `Trailer` row
+gives the declared weights, and then `plus 11% overload`.
+
+**The overload counts toward `EXTRAPOLATION`,** so it can add that label to a trailer whose declared
+weights were tested.
+
 ## Input
 Put an axle detector at each end of the bridge, A and B, so that the bridge carries no load before
 the first axle reaches one or after the last axle passes the other. Any sensor will do whose signal
@@ -189,12 +214,17 @@ Proved, for every run that gives an answer, and for each gauge:
   The least and greatest strains are each reached at some position, and none goes beyond them. Reading
   the limits, how light the lighter fit is, the printed shares, which position is printed, the report's
   words and the exit code are only tested.
+- **An overload.** The label, the peak and the verdict hold as above for the raised weights and strains,
+  so a lane passes only if the raised strains stay within both limits of every gauge. The peak's position
+  is the one for the declared loads, and the disagreement is theirs, raised. Reading the option and
+  passing it on, the figure in the smoothing warning, and that `check`'s positions don't move are only tested.
 
 Checked as it runs: the input's ranges, and that every strain in the slide is finite.
 
 Only tested: reading the files, passing them to the code above, converting time to position, finding
 gaps in a recording, the arithmetic of the least-squares fit, the misfit, both warnings, all that's
-printed after `predict`'s label, and that a survey with no gauges or lanes gets the answers it always did.
+printed after `predict`'s label, and that a survey with no gauges or lanes, or a command with no overload,
+gets the answers it always did.
 
 There's no general bound on the error. Four simulated surveys from 3 m to 2 km long, each with a gauge
 at the middle of a span, and with noise, drift, vibration and changing speed, give peaks within 2.5% of

@@ -25,8 +25,12 @@ sed -n '/^    EXTRAPOLATION/,/^    run4.csv/s/^\(    \)\{0,1\}//p' "$project/REA
 expect_exit 0 "$PROGRAM" predict "$project/example" "$project/example/trailer.json"
 diff expected out
 
-sed -n '/^    Lane north/,/^\*\*PASS/s/^    //p' "$project/README.md" > expected
+sed -n '/^\*\*PASS/q; /^    Lane north/,$s/^    //p' "$project/README.md" > expected
 expect_exit 0 "$PROGRAM" check "$project/example/two_lanes" "$project/example/trailer.json"
+sed '/^$/d' out | diff expected -
+
+sed -n '/^    With 11% overload/,/^The trailer/s/^    //p' "$project/README.md" > expected
+expect_exit 4 "$PROGRAM" check "$project/example/two_lanes" "$project/example/trailer.json" --overload 11
 sed '/^$/d' out | diff expected -
 
 expect_exit 0 "$PROGRAM" predict "$project/example/two_lanes" "$project/example/trailer.json" \

@@ -43,19 +43,23 @@ def check_gauge(row, gauge, line, length, low, high):
     assert abs(strain(line, length, TRAILER, travel, end == "B") - governing) < tolerance, row
 
 
-def check(name, length, lanes, limits, verdicts, rate=100):
+def check(name, length, lanes, limits, verdicts, rate=100, overload=0):
     write_girders(name, lanes, limits, length, DRIVES, rate)
     command = [os.environ["PROGRAM"], "check", name, "trailer.json"]
+    if overload:
+        command += ["--overload", str(overload)]
     result = subprocess.run(command, capture_output=True, text=True)
     print(result.stdout)
     assert result.returncode == (0 if "PASS" in verdicts else 4) and result.stderr == "", result
 
     blocks = [block.splitlines() for block in result.stdout.split("\n\n")]
+    if overload:
+        assert blocks.pop(0) == [f"With {overload}% overload"]
     assert len(blocks) == len(lanes)
     for (heading, *rows), lane, verdict in zip(blocks, lanes, verdicts):
         assert heading == f"Lane {lane}: {verdict}, EXTRAPOLATION" and len(rows) == len(limits)
         for row, gauge in zip(rows, limits):
-            check_gauge(row, gauge, lanes[lane][gauge], length, *limits[gauge])
+            check_gauge(row, gauge, scaled(lanes[lane][gauge], 1 + overload / 100), length, *limits[gauge])
 
 
 def two_girders(line, south_gain):
@@ -72,6 +76,10 @@ with open("trailer.json", "w") as out:
 check("country", 18, two_girders(simple_span(18), 0.85),
       {"west": [-150, 310], "east": [-300, 150]}, ["FAIL", "PASS"])
 
+# A fifth more takes the south lane's 275 to 330.
+check("overloaded", 18, two_girders(simple_span(18), 0.85),
+      {"west": [-150, 310], "east": [-400, 150]}, ["FAIL", "FAIL"], overload=20)
+
 # The second span lifts the first by up to 105 in the north, which is far less than the first sags.
 check("continuous", 50, two_girders(two_spans(50), 0.85),
       {"west": [-80, 900], "east": [-900, 900]}, ["FAIL", "FAIL"], rate=1000)
@@ -79,3 +87,6 @@ check("continuous", 50, two_girders(two_spans(50), 0.85),
 # The true peak is about 600.
 check("longest", 2000, two_girders(simple_span(2000), 0.85),
       {"west": [-1000000, 560], "east": [-1000000, 1000000]}, ["FAIL", "PASS"], rate=50)
+
+check("longest_overloaded", 2000, two_girders(simple_span(2000), 0.85),
+      {"west": [-1000000, 1120], "east": [-1000000, 1000000]}, ["FAIL", "PASS"], rate=50, overload=100)
