@@ -176,56 +176,64 @@ averaged** into one called `main`, which understates the worse lane.
 [NOTES.md](NOTES.md) has the ranges, and every reason for which a crossing is rejected.
 
 ## What's proved, and what's tested
-Proved, for every run that gives an answer, and for each gauge:
-- **Axle counts.** A line is fitted only to crossings in which both detectors found the declared number
-  of axles. Any other is rejected, and a count that matches is never the reason for a rejection.
-  Finding the axles in the signal is only tested.
-- **Clipping.** A run is rejected for clipping exactly when its axle count is right and one of its strains
-  is at or beyond an end of its gauge's range. So no such reading is in a crossing that's fitted, or
-  whose truck counts as tested. Giving each run the range from survey.json is only tested.
-- **Which crossings count.** They're exactly the usable runs that don't repeat an earlier accepted one,
-  so the same ones count with or without a miscounted or clipped run, wherever it's listed. Each goes
-  into its lane's fit once, and nothing else does. It's only tested that a good recording is found
-  usable, and isn't taken for a repeat.
-- **Lanes.** A crossing is never fitted, or counted as tested, outside its own lane. Giving each run its
-  lane and its gauge's column from the files, and listing a rejection under its lane, are only tested.
-- **Two crossings.** No prediction is made unless at least two were accepted in the lane. No accepted
-  recording in any lane has the strains of another, to within 1e-7, whole or with rows cut off its ends, even with a constant
-  added. Catching other copies is only tested: two different trims, or one that's recalibrated,
-  detrended, finely rounded, thinned, interpolated, lightly retouched or declared as another truck.
-  Those edits are caught by the gauge's noise, so the recording has to show some, in at least 30
-  readings under the truck. A copy whose strain was filtered or coarsely rounded is only caught if a
-  detector shows noise, and a second logger's record of the same drive can pass for another crossing.
-- **The misfit's limit** is checked on every run. It's proved that the line behind a prediction, or from
-  `line`, has passed that check for every accepted crossing in its lane, and that no lane is refused for
-  its misfit if they're all within 50%. Working out the misfit, and naming the worst crossing, are only tested.
-- **The label.** `predict` begins with EXTRAPOLATION exactly when the trailer's gross weight is above
-  that of every accepted crossing's truck in the lane, or one of its axles is heavier than all of theirs.
-- **The peak.** It's the sum of each axle's load times the recovered line under it, at the position
-  that's found. No whole-millimeter position, in either direction, gives a greater magnitude. That sum
-  is defined apart from the code, in [src/statics.stet](src/statics.stet). Positions between two
-  millimeters are only tested, and can give more (NOTES.md says how much).
-- **The disagreement.** Each crossing's own line is fitted to that crossing alone. Two of those lines
-  differ by the disagreement at some position, and no two differ by more at any whole millimeter.
-- **The verdict.** A lane passes only if every gauge has a result there, and no whole-millimeter position,
-  in either direction, takes any gauge's recovered line past either limit. Each of the four verdicts is
-  given exactly when the table says, taking "over 100%" to mean that some such position is past a limit.
-  A lane is marked as an extrapolation exactly when the label's rule holds for a gauge with a result.
-  The least and greatest strains are each reached at some position, and none goes beyond them. Reading
-  the limits, how light the lighter fit is, the printed shares, which position is printed, the report's
-  words and the exit code are only tested.
-- **An overload.** The label, the peak and the verdict hold as above for the raised weights and strains,
-  so a lane passes only if the raised strains stay within both limits of every gauge. The peak's position
-  is the one for the declared loads, and the disagreement is theirs, raised. Reading the option and
-  passing it on, the figure in the smoothing warning, and that `check`'s positions don't move are only tested.
+**The proofs are about the recovered line. That it matches the real bridge is only tested.** In them, a
+position is any whole millimeter, in either direction. One in between can give more strain, and NOTES.md
+says how much.
 
-Checked as it runs: the input's ranges, and that every strain in the slide is finite.
+Proved, for each gauge in each lane:
+- **Axle counts.** A crossing is rejected for its count exactly when either detector's count differs from
+  the declared one.
+- **Clipping.** If its count is right, it's rejected for clipping exactly when a strain in its file is at or
+  beyond an end of the gauge's stated range.
+- **Which crossings count.** Every crossing counts unless it's unusable or repeats an earlier accepted one.
+  A miscounted or clipped crossing never changes which others count, wherever it's listed.
+- **Lanes.** A lane's line is fitted to its own accepted crossings, once each, and to nothing else. Only
+  their trucks count as tested there.
+- **Two crossings.** There's no result without two accepted crossings in the lane. A recording and an exact
+  copy are never both accepted, even in different lanes. That still holds if the copy has rows cut off its
+  ends, or a constant added to its strains. [Some other copies can pass](#copies-that-can-pass).
+- **The label.** `predict` begins with EXTRAPOLATION exactly when the trailer's gross weight is above every
+  tested truck's, or one of its axles is heavier than every tested axle. `check` marks a lane exactly when
+  that holds for a gauge with a result.
+- **The peak.** Its position gives that strain, and no position gives a greater magnitude. A strain is the
+  sum of each axle's load times the line under it, as [src/statics.stet](src/statics.stet) defines it.
+- **The least and greatest strains** in `check` are each reached at some position, and none goes beyond them.
+- **The disagreement.** Two crossings' own lines differ by that much at some position, and no two differ by
+  more. Each of those lines is fitted to its crossing alone.
+- **The verdict.** A lane passes only if every gauge has a result there, and no position takes any gauge's
+  line past either limit. All four verdicts follow the table, where "over 100%" means that some position is
+  past a limit. But the lighter fit, which can make a lane `MARGINAL`, is only tested. If it can't be solved,
+  it's left out, and the lane can still pass.
+- **An overload.** The rules above hold for the raised weights and strains. The disagreement is the declared
+  loads' one, raised, and the position of `predict`'s peak doesn't move.
 
-Only tested: reading the files, passing them to the code above, converting time to position, finding
-gaps in a recording, the arithmetic of the least-squares fit, the misfit, both warnings, all that's
-printed after `predict`'s label, and that a survey with no gauges or lanes, or a command with no overload,
-gets the answers it always did.
+Checked on every run: the input's ranges, that every strain is finite as the trailer slides, and the 50% limit
+on the misfit. It's proved that no result skips that limit, and that a lane within it isn't refused for its misfit.
 
+Only tested:
+- **Reading the input,** and handing the proved code the right columns, lanes, range, limits and overload.
+- **Judging a recording:** finding its axles, converting time to position, and noticing unsteady driving,
+  missing rows or a dead gauge. So is accepting a good recording, and not taking it for a repeat.
+- **The fit:** its arithmetic and smoothing, the misfit, and that good crossings give a result at all.
+- **The output,** apart from `predict`'s label: the printed figures and verdicts, `check`'s shares and
+  positions, the warnings, the rejections and the exit code.
+- **Older uses:** that a survey with no gauges or lanes, or a command with no overload, gets the answers it
+  always did.
+
+### Copies that can pass
+**List each drive just once,** since an edited copy can be taken for a second crossing. Tests show that one
+is caught beside its original if it's trimmed, recalibrated, detrended, finely rounded, thinned, interpolated,
+lightly retouched or declared as another truck. Most of those are known by the recording's noise, which has to
+show in at least 30 readings under the truck. These can pass:
+- a second logger's record of the same drive
+- a copy whose strain was filtered or coarsely rounded, if the detectors show no noise
+- two copies that were thinned differently, as to every second row and every third
+- an edited copy, if the detectors show no noise and the gauge holds each reading for several rows, or reads
+  exactly 0 on the empty bridge
+
+The last two are open bugs in [REVIEWS.md](REVIEWS.md).
+
+### Accuracy
 There's no general bound on the error. Four simulated surveys from 3 m to 2 km long, each with a gauge
 at the middle of a span, and with noise, drift, vibration and changing speed, give peaks within 2.5% of
 the truth. The six gauges in the table above, with and without noise, are either that close or get the
