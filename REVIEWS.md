@@ -71,3 +71,72 @@ each used two crossings by the tipper of a simulated 18 m span, and the example'
 - **Other named gaps:** a length that's 8% short took 1% off the peak. One weak crossing among good ones, heavy
   smoothing, and 2.7 m of missing rows at the peak never gave a false `PASS`. I found no input whose lighter
   fit can't be solved, and didn't try positions between millimeters.
+
+## 2027-01-07, a second review, of commit 7f3a30f
+This looked where the one above didn't: at how trucks are driven, slow loggers, the fit's arithmetic and
+long bridges. Three more bugs, and four gaps. The program wasn't changed, so those above are still open.
+
+### Bugs, worst first
+**4. A recording and its averaged copy give a prediction and a `PASS`.** This averages every column over
+each three rows, as an export at a lower rate does. In a copy of `example`, list just `run1.csv` and
+`mean.csv`, both as `tipper`:
+
+    awk -F, -v OFS=, 'NR == 1 { print; next } { for (i = 1; i <= 4; i++) s[i] += $i / 3 }
+      NR % 3 == 1 { print s[1], s[2], s[3], s[4]; delete s }' run1.csv > mean.csv
+
+- Right: no result, since it's one drive (SPEC.md and rule 2). README.md lets a filtered copy pass only if
+  the detectors show no noise, and they show it in both files. Unlike in bug 1, the original is listed.
+- Seen: in either order, `predict` gives 325.6 microstrain with a disagreement of 0.1%. With limits of
+  -150 and 400, `check` says `PASS`, with no warning, and exits with 0.
+- Means of four rows passed too, as did a moving average over three. Means of two were caught.
+
+**5. Missing rows are measured wrongly when the truck speeds up.** This turns `run1.csv` into a drive from
+rest, at about 1 m/s². List either cut file beside `run2.csv`, both as `tipper`:
+
+    awk -F, -v OFS=, 'NR > 1 { $1 = 4 * sqrt($1) } 1' run1.csv > fast.csv
+    sed 280,293d fast.csv > late.csv
+    sed 45,50d fast.csv > early.csv
+
+- Right: NOTES.md rejects a gap in which the truck went over a twentieth of the bridge, here 0.9 m. The
+  rows are 0.08 m apart, so `late.csv` lacks 1.2 m and is rejected, and `early.csv` lacks 0.56 m and is
+  accepted. The same cuts of `run1.csv` get those answers.
+- Seen: the opposite. `late.csv` is accepted. `early.csv` is rejected, as "nothing was recorded while the
+  truck went 1.0 m", which leaves no result. Uncut, `fast.csv` is accepted, with a misfit of 1.5%.
+- I found no case in which the accepted gap moved the peak much.
+
+**6. `check` takes minutes for a long trailer on a long bridge.** The input was a 1,000 m bridge with 16
+gauges, two lanes of 8 crossings at 10 m/s and 100 rows a second, and 32 axles that are 1.5 m apart.
+
+- Right: seconds. Unlike in bug 3, the files are small, at 16 MB. With one axle, `check` takes 9 s, and
+  Python gets one gauge's peak, 2249.0, from `line`'s output in 2 ms.
+- Seen: 134 s, or 33 s with the example's trailer.
+- With 24 axles and two lanes of 6 crossings, 300 m with 16 gauges takes 19 s, and 2,000 m with 8 takes 63 s.
+
+### For the owner to decide
+Each follows the rules in NOTES.md, but gave a false `PASS`, with no warning from `check` or `predict`. Each
+used two simulated crossings, one each way. The long trailer is 16 axles of 120 kN, 1.5 m apart.
+
+8. **Should a logger that's too slow for the bridge be refused?** A gap of over a twentieth of the bridge is
+   allowed if all the rows are that far apart. The van crossed a 2 m culvert at about 40 km/h, at 25 rows a
+   second, with switches for detectors. The example's trailer truly gives 72.0, and passed a limit of 68.4
+   in 19 surveys of 200, once at 59.5. At 72 km/h and 50 rows a second, it passed in 12.
+9. **Should README.md ask for a steady speed?** It only says not to stop. The gauge was in the middle one of
+   three simple 20 m spans, and the van went smoothly from about 18 km/h at each end to 22 in the middle.
+   The long trailer passed a limit of 470 at 444.8, for a true 482.4. With the tipper, and 18 to 20 km/h,
+   it passed at 462.7.
+10. **Should a wrong `length_m` be caught sooner?** It can cost more than the 1% found above. With detectors
+    18 m apart and a length of 16, as if the span were given, the van's crossings are accepted. The long
+    trailer passed a limit of 410 at 387.1, for a true 432.0. With the tipper and 16.6, it passed at 402.7.
+11. **Should one stray reading move the gauge's zero?** On 18 m, the gauge rested at -200, and each of the
+    tipper's recordings began 0.15 s before the truck, with one reading of 0. The example's trailer passed a
+    limit of 320 at 307.1, for a true 324.0. Beginning 0.35 s before the truck, the loss was 2%.
+
+### Tried, with nothing found
+- **The fit:** in 24 random surveys with changing speeds, `line` was within 0.12% of its peak of a separate
+  dense solution that was given the true positions. Reordering the crossings, swapping the detectors, negating
+  or offsetting the strain, and Unix or millisecond times changed it only as they should.
+- **Coarse input:** 1,500 surveys of 1 to 10 m at 20 to 100 rows a second gave no panic. Among 600 real
+  drives at matching speeds, with coarse readings, none was taken for a repeat.
+- **Files and names:** unnamed columns, `strain_ue` beside another gauge, Latin-1, a stray quote, a pipe for a
+  recording, `line`'s output as input, `..` and links in the survey's path, and a lane named to forge a verdict.
+- **Fast loggers:** 40 crossings at 1 m/s and 5,000 rows a second, or 5.8 million rows, take 22 s.
