@@ -998,3 +998,53 @@ test "check says nothing of an overload of 0" with scenarios {
     """
   expect on_two_girders("check s light.json --overload 0") == verdicts(0, report)
 }
+
+const deck: List<Gauge> = [Gauge { column: "deck" }]
+
+test "a dead gauge that only warms up doesn't pass" with scenarios {
+  warming = lorry_from_a.reading(
+    "0 0.6 1.2 1.8 2.3 2.7 3.1 3.5 3.9 4.2 4.5 4.8 5.1 5.3 5.5 5.7 5.9 6.1 6.2 6.4 6.5 6.6 6.7 6.8"
+      + " 6.9 7 7.1"
+  )
+  slower = Recording { ..lorry_from_a, rows_per_second: 8 }.reading(
+    "0 0.8 1.5 2.1 2.7 3.2 3.7 4.1 4.5 4.9 5.2 5.5 5.7 5.9 6.1 6.3 6.5 6.6 6.8 6.9 7 7.1 7.2 7.3"
+      + " 7.3 7.4 7.5"
+  )
+  report = """
+    Lane main: MARGINAL, EXTRAPOLATION
+      deck: 0.0 to 4.0 microstrain, 3.3% of limit (at worst 3.7%), driving A to B, front axle 5.080 m past end A
+        WARNING: the line misses a.csv by 22.3%. Check the smoothing and the declared loads.
+    """
+  listed = [("a.csv", warming), ("b.csv", slower)]
+  expect on_short_span("check s heavier.json", listed, gauges: deck) == verdicts(4, report)
+}
+
+test "a misfit just over a tenth makes only its own lane marginal" with scenarios {
+  weak = lorry_from_b.reading(
+    "0 0 0 0 2.5 4.9 7.4 9.8 17.2 24.6 32 39.4 46.7 54.1 54.9 55.8 56.6 57.4 45.1 32.8 24.6 16.4"
+      + " 8.2 0 0 0 0"
+  )
+  from_a = lorry_from_a.reading(
+    "0 0 0 0 4.5 9 13.5 18 31.5 45 51.3 57.6 63.9 70.2 62.1 54 45.9 37.8 29.7 21.6 16.2 10.8 5.4"
+      + " 0 0 0 0"
+  )
+  from_b = lorry_from_b.reading(
+    "0 0 0 0 2.3 4.5 6.8 9.1 15.9 22.6 29.4 36.2 43 49.8 50.6 51.3 52.1 52.9 41.5 30.2 22.6 15.1"
+      + " 7.5 0 0 0 0"
+  )
+  listed = [
+    ("a.csv", lorry_from_a.in_lane("north")),
+    ("b.csv", weak.in_lane("north")),
+    ("c.csv", from_a.in_lane("south")),
+    ("d.csv", from_b.in_lane("south")),
+  ]
+  report = """
+    Lane north: MARGINAL
+      deck: 0.0 to 53.5 microstrain, 44.6% of limit (at worst 49.0%), driving A to B, front axle 5.960 m past end A
+        WARNING: the line misses b.csv by 11.0%. Check the smoothing and the declared loads.
+
+    Lane south: PASS
+      deck: 0.0 to 48.6 microstrain, 40.5% of limit (at worst 44.1%), driving A to B, front axle 5.960 m past end A
+    """
+  expect on_short_span("check s light.json", listed, gauges: deck) == verdicts(0, report)
+}
