@@ -51,7 +51,8 @@ spec fn earned(
 ) -> Verdict {
   if recovery.recover(gauge.screening, lane, smoothing) returns recovered {
     if not is_within(gauge.limits, recovered.line, trailer, overload) { return :failed }
-    return if rivals_are_within(gauge.limits, recovered, trailer, overload) {
+    return if rivals_are_within(gauge.limits, recovered, trailer, overload)
+        and fits_closely(recovered) {
       :passed
     } else {
       :marginal
@@ -71,6 +72,11 @@ spec fn rivals_are_within(
     and if recovered.lighter_line() is some(lighter) {
       is_within(limits, lighter, trailer, overload)
     }
+}
+
+// The line misses none of the lane's crossings by over 10%.
+spec fn fits_closely(recovered: Recovery) -> Bool {
+  every crossing in recovered.crossings { fitting.misfit(recovered.line, crossing) <= 0.1 }
 }
 
 spec fn is_untested(
@@ -115,6 +121,16 @@ pub fn check_lane(
     every gauge in gauges {
       recovery.recover(gauge.screening, lane, smoothing) returns recovered
         and is_within(gauge.limits, recovered.line, trailer, overload)
+    }
+  }
+
+  // Nor is it passed on a line that the gauge's own recordings don't bear out.
+  claim if result.verdict is :passed {
+    every gauge in gauges {
+      recovery.recover(gauge.screening, lane, smoothing) returns recovered
+        and every crossing in gauge.screening.accepted {
+          if crossing.run.lane == lane { fitting.misfit(recovered.line, crossing) <= 0.1 }
+        }
     }
   }
 

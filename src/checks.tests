@@ -96,3 +96,30 @@ test "the least overload makes the test truck itself an extrapolation" {
   gauge = gauge_of(driven_twice(1.0, 1.0), 1000.0)
   expect check_lane([gauge], :unnamed, smoothing, tipper, 0.1).is_extrapolation
 }
+
+// The line is midway between the two gains, so it misses the weaker by half of their difference.
+// Both misfits would be printed as 10.0%.
+test "the misfit is held to a tenth before it's rounded" {
+  (gain, verdict): (F64, Verdict) = each((1.1992, :passed), (1.2006, :marginal))
+  gauge = gauge_of(driven_twice(1.0, gain), 1000.0)
+  expect check_lane([gauge], :unnamed, smoothing, one_axle, 0).verdict == verdict
+}
+
+type Percent = Int where 55 <= it <= 190
+
+// Either gauge may be the faulty one, in either crossing. The trailer is far within the limits.
+test "a lane passes only if each gauge read within a fifth as much in both crossings" (
+  percent: Percent,
+  is_first_crossing: Bool,
+  is_first_gauge: Bool,
+) {
+  gain = (F64(percent) + 0.5) / 100.0
+  drives = if is_first_crossing { driven_twice(gain, 1.0) } else { driven_twice(1.0, gain) }
+  var gauges: List<ScreenedGauge> = [
+    gauge_of(driven_twice(1.0, 1.0), 1000.0),
+    gauge_of(drives, 1000.0),
+  ]
+  if is_first_gauge { gauges.reverse() }
+  expected: Verdict = if 1.0 / 1.2 < gain < 1.2 { :passed } else { :marginal }
+  expect check_lane(gauges, :unnamed, smoothing, one_axle, 0).verdict == expected
+}
