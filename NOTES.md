@@ -25,8 +25,10 @@ Rules 1 to 7 hold for each gauge in each lane.
 8. A lane passes only if every gauge has a result there, and no position takes any gauge past either
    limit. With an overload, it's the raised strains that have to stay within them.
 9. A crossing is never fitted, or counted as tested, outside its own lane.
-10. A survey with no gauges or lanes gets the same answers as it did before there were any.
-11. Without `--overload`, or with 0, every answer is as it was before there was that option.
+10. A survey with no gauges or lanes gets the same answers from `predict` and `line` as one that lists
+    just that gauge.
+11. `--overload 0` gives the same answers as no `--overload`.
+12. A lane never passes if a gauge there has a misfit over 10%, before rounding.
 
 ## Other rules
 The owner has decided these:

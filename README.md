@@ -98,7 +98,7 @@ A lane's verdict is the first of these that applies, before rounding:
 |-|-|
 | `FAIL` | A share is over 100%. |
 | `UNKNOWN` | A gauge has no result, and its row says why. |
-| `MARGINAL` | An "at worst" is over 100%. |
+| `MARGINAL` | An "at worst" is over 100%, or a misfit is over 10%. |
 | `PASS` | Otherwise. |
 
 `EXTRAPOLATION` follows if `predict` gives that label for any gauge in the lane. It doesn't change the

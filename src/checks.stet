@@ -176,6 +176,7 @@ fn lane_verdict(findings: [Finding]) -> Verdict {
 fn Finding.verdict(self) -> Verdict {
   :predicted(strains) = @outcome else return :unknown
   if not @limits.allow(strains.envelope) { return :failed }
+  if not strains.worst_miss.is_quiet() { return :marginal }
   if strains.rivals.all(rival => @limits.allow(rival)) { :passed } else { :marginal }
 }
 
@@ -219,6 +220,7 @@ fn strains_of(recovered: Recovery, trailer: Vehicle, overload: Overload) -> Stra
       == rivals_are_within(limits, recovered, trailer, overload)
   }
 
+  claim result.worst_miss.is_quiet() == fits_closely(recovered)
   claim result.is_extrapolation == is_heavier_than_tested(trailer, overload, recovered)
 
   declared = find_envelope(recovered.line, trailer)

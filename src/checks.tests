@@ -20,9 +20,10 @@ fn driven_twice(gain: F64, second_gain: F64) -> List<Drive> {
   [Drive { speed: 14.0, gain }, Drive { speed: 16.0, gain: second_gain }]
 }
 
-// The gains average 1, so the line peaks at about 79, and the stronger crossing's own at about 87.
+// The gains average 1, so the line peaks at about 79, and the stronger crossing's own at about 85.
+// The misfit is under 9%.
 fn gauge_that_gives(verdict: Verdict, sign: F64 = 1.0) -> ScreenedGauge {
-  drives = driven_twice(0.9 * sign, 1.1 * sign)
+  drives = driven_twice(0.92 * sign, 1.08 * sign)
   match verdict {
     :failed => gauge_of(drives, 75.0)
     :unknown => gauge_of(drives[..1], 1000.0)
@@ -78,11 +79,11 @@ test "any gauge with a result can make its lane an extrapolation" {
   expect check_lane(gauges, :unnamed, smoothing, tipper, 0).is_extrapolation == expected
 }
 
-// The stronger crossing's 87 reaches the limit of 90 at about 4%, and the line's 79 at about 14%.
+// The stronger crossing's 85 reaches the limit of 90 at about 6%, and the line's 79 at about 14%.
 test "an overload takes a lane from a pass through marginal to a fail, in tension or compression" {
   gauge = gauge_that_gives(:passed, each(1.0, -1.0))
   (overload, verdict): (Overload, Verdict) =
-    each((3, :passed), (5, :marginal), (13, :marginal), (15, :failed))
+    each((5, :passed), (7, :marginal), (13, :marginal), (15, :failed))
   expect check_lane([gauge], :unnamed, smoothing, one_axle, overload).verdict == verdict
 }
 
@@ -108,7 +109,7 @@ test "the misfit is held to a tenth before it's rounded" {
 type Percent = Int where 55 <= it <= 190
 
 // Either gauge may be the faulty one, in either crossing. The trailer is far within the limits.
-test "a lane passes only if each gauge read within a fifth as much in both crossings" (
+test "a lane passes only if no gauge read over a fifth more in one crossing than the other" (
   percent: Percent,
   is_first_crossing: Bool,
   is_first_gauge: Bool,

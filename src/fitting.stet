@@ -94,6 +94,11 @@ pub fn misfit(line: Line, crossing: Crossing) -> F64 {
 
 pub data Miss { name: Text, misfit: F64 }
 
+// A greater misfit gets a warning, and keeps its lane from passing.
+const largest_quiet_misfit = 0.1
+
+pub fn Miss.is_quiet(self) -> Bool { @misfit <= largest_quiet_misfit }
+
 // The crossing with the greatest misfit, or the first of those that tie.
 pub fn worst_miss(line: Line, crossings: [Crossing]) -> Miss {
   require crossings.size > 0

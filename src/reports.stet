@@ -12,8 +12,6 @@ import ./recovery { Reason, Recovery, Refusal, Rejected }
 import ./sliding { Position }
 import ./vehicles { Excess, Kilonewtons, Overload, Vehicle }
 
-const largest_quiet_misfit = 0.1
-
 pub fn assessment(
   recovered: Recovery,
   rejected: [Rejected],
@@ -64,7 +62,7 @@ pub fn poor_fit_warning(recovered: Recovery) -> Text? {
 }
 
 fn miss_warning(worst: Miss) -> Text? {
-  if worst.misfit <= largest_quiet_misfit { return none }
+  if worst.is_quiet() { return none }
   "WARNING: {miss_text(worst)}. Check the smoothing and the declared loads."
 }
 
