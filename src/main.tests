@@ -1048,3 +1048,56 @@ test "a misfit just over a tenth makes only its own lane marginal" with scenario
     """
   expect on_short_span("check s light.json", listed, gauges: deck) == verdicts(0, report)
 }
+
+test "files in strain, and not microstrain, give no result" with scenarios {
+  listed = [("a.csv", lorry_from_a), ("b.csv", lorry_from_b)].map(((file, recording)) => {
+    (file, recording.reading(recording.strains.words().map(strain => "{strain}e-6").join(" ")))
+  })
+
+  report = """
+    Lane main: UNKNOWN
+      deck: no result: it takes at least 2 accepted crossings, and this survey has 0
+        a.csv is rejected: the strain never reaches 1 microstrain
+        b.csv is rejected: the strain never reaches 1 microstrain
+    """
+  expect on_short_span("check s heavier.json", listed, gauges: deck) == verdicts(4, report)
+  expect on_short_span(each("predict s heavier.json", "line s"), listed) == failure(1, [
+    "a.csv is rejected: the strain never reaches 1 microstrain",
+    "b.csv is rejected: the strain never reaches 1 microstrain",
+    "no result: it takes at least 2 accepted crossings, and this survey has 0",
+  ])
+}
+
+test "exactly 1 microstrain from the gauge's zero is enough, and 0.9 isn't" with scenarios {
+  exactly_one = lorry_from_a.reading(
+    "200 200 200 200 199.936 199.872 199.808 199.744 199.551 199.359 199.269 199.179 199.09 199"
+      + " 199.115 199.231 199.346 199.462 199.577 199.692 199.769 199.846 199.923 200 200 200 200"
+  )
+  just_over = lorry_from_b.reading(
+    "200 200 200 200 199.956 199.914 199.87 199.827 199.697 199.567 199.437 199.307 199.178 199.048"
+      + " 199.034 199.018 199.004 198.99 199.206 199.423 199.567 199.711 199.856 200 200 200 200"
+  )
+  under = Recording { ..van_from_a, rows_per_second: 12 }.reading(
+    "200 200 200 200 199.945 199.891 199.836 199.782 199.727 199.55 199.46 199.37 199.28 199.19"
+      + " 199.1 199.206 199.313 199.419 199.525 199.632 199.705 199.779 199.853 199.926 200 200 200 200"
+  )
+  report = """
+    EXTRAPOLATION: the gross weight and an axle load are above any tested
+
+    Peak strain     -1.8 microstrain
+    Position        driving A to B, front axle 7.340 m past end A
+    Disagreement    0.2 microstrain (11.8% of the peak), between a.csv and b.csv
+    Trailer         330 kN gross, heaviest axle 130 kN
+    Tested up to    150 kN gross, heaviest axle 100 kN
+    Influence line  peak -0.0082 microstrain/kN, 3.04 m from A (smoothing 0.08 m)
+
+    Crossing  Direction   Gross      Speed  Recorded peak  Misfit
+    a.csv     A to B     150 kN  18.0 km/h           -1.0    6.3%
+    b.csv     B to A     150 kN  14.4 km/h           -1.0    5.6%
+
+    c.csv is rejected: the strain never reaches 1 microstrain
+
+    """
+  listed = [("a.csv", exactly_one), ("b.csv", just_over), ("c.csv", under)]
+  expect on_short_span("predict s heavier.json", listed) == CommandResult { stdout: report }
+}
