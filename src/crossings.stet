@@ -42,6 +42,10 @@ pub type Rejection =
 // one.
 pub data Point { travel: F64, stretch: F64, strain: F64 }
 
+// The strain to hold against a limit. Decimal readings aren't exact as floats, so 1.4 on a zero of
+// 0.4 would otherwise fall short of 1. No gauge resolves the places that this drops.
+pub fn Point.recorded(self) -> F64 { @strain.round_to(9) }
+
 // Only `accept` makes one of these, and lines are fitted to nothing else. The truck was on the
 // bridge for the samples `first..end`.
 pub type Crossing {
@@ -56,6 +60,7 @@ pub type Crossing {
 }
   claim has_declared_axle_count(@run) and stays_in_range(@run)
   claim 0 <= @first < @end <= @run.samples.size
+  claim any point in @points { point.recorded().abs() >= 1.0 }
 
 pub type Channel = gauge | detector_a | detector_b
 

@@ -177,6 +177,24 @@ test "a gauge with a stated range predicts just what an unlimited one would from
   }
 }
 
+// The tipper's true peak is 156 microstrain, and its file's unit may be up to a million times too
+// big. Only the vans are left if it's rejected, so the tipper is then an extrapolation.
+test "a crossing that never reaches 1 microstrain has no effect, and its truck wasn't tested" (
+  seed: u64,
+  zero: i16,
+  is_in_compression: Bool,
+) {
+  var rng = random.new(seed)
+  peak = 0.99 * F64(10).pow(-each(0.1, 4.0) * rng.float())
+  sign = if is_in_compression { -1.0 } else { 1.0 }
+  van_drive = Drive { truck: van, gain: sign, speed: 14.0 }
+  vans: List<Run> = [van_drive.run(), Drive { ..van_drive, speed: 16.0 }.run()]
+  var runs = copy vans
+  runs.insert(rng.below(3), Drive { gain: sign * peak / 156.0, zero: F64(zero), drift: 2.0 }.run())
+  prediction = predicted(runs, tipper)
+  expect prediction == predicted(vans, tipper) and prediction.excess.is_extrapolation()
+}
+
 // The faulty gauge may be dead, weak, too strong or wired backward, and it wanders by up to 3
 // microstrain. At half the true gain it takes a quarter off the true peak of 294, and at twice that
 // gain it adds half. The smoothing and the wander move that by under 2%.
