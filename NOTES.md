@@ -7,7 +7,7 @@
   20.1. Going by the declared weights would call an untested load tested.
 
 ## Rules that must always hold
-Rules 1 to 7 hold for each gauge in each lane.
+Rules 1 to 7 and 13 hold for each gauge in each lane.
 
 1. A crossing whose detected axle count differs from its truck's declared count is rejected, and has
    no effect on the answer.
@@ -29,6 +29,8 @@ Rules 1 to 7 hold for each gauge in each lane.
     just that gauge.
 11. `--overload 0` gives the same answers as no `--overload`.
 12. A lane never passes if a gauge there has a misfit over 10%, before rounding.
+13. A crossing that never reaches 1 microstrain has no effect on the answer, and doesn't make its truck
+    a tested one.
 
 ## Other rules
 The owner has decided these:
@@ -64,6 +66,7 @@ And the rest are:
   - rows are missing: between two of them the truck went over a twentieth of the bridge's length, and
     over three times as far as usual
   - its RMS strain under the truck is no more than twice the empty bridge's, as with a dead gauge
+  - its recorded peak is under 1 microstrain in magnitude
   - it repeats an accepted crossing: the strain readings under the truck in either one appear in the
     other, row for row, apart from a constant. Or, lined up by time, either one predicts the other's
     steps from reading to reading, over at least 30 readings: the strain's, at any gain, to within half
@@ -80,6 +83,8 @@ And the rest are:
   only one, and otherwise with "this survey has".
 - Recordings have to be inside the survey's folder.
 - The gauge's zero is a straight line between its means over up to 2 s before and after the crossing.
+- A recorded strain is one under the truck, with that zero taken off. It's compared to nine decimal places,
+  so that 1.4 on a zero of 0.4 is exactly 1.
 - Each meter of a crossing counts equally in the fit, whatever the speed or sampling rate.
 - The line is zero at both detectors. Its nodes are about 0.1 m apart, but there are always from 200 to
   2,000 intervals.

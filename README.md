@@ -152,6 +152,10 @@ Time is in seconds, strain in microstrain, and the detectors in any unit:
     0.0000,0.5,2,0
     0.0100,-0.3,-1,-1
 
+A crossing is rejected if its recorded peak is under 1 microstrain in magnitude, as when a file is in strain.
+That's the peak under the truck, with the gauge's zero taken off. **A wrong unit that still reaches 1 goes
+unnoticed** if all the crossings share it.
+
 State the gauge's range in survey.json too. **Without it, clipping goes unnoticed,** and gives a low
 peak with no warning.
 

@@ -13,6 +13,9 @@ const zero_window = 2.0
 // The strain under the truck has to be more than this many times that of the empty bridge, in RMS.
 const least_signal_to_noise = 2.0
 
+// In microstrain. A crossing that never reaches this is likely to be in another unit.
+pub const least_peak = 1.0
+
 // Smoothing has to make up the line where rows are missing. Under a gauge at midspan, a gap of this
 // fraction of the bridge takes about 2.5% off the line's peak.
 const widest_gap = 0.05
@@ -36,6 +39,7 @@ pub type Rejection =
   | unsteady_motion
   | rows_missing(meters: F64)
   | no_response
+  | too_faint
 
 // A strain above the gauge's zero, when the front axle had gone `travel` meters. `stretch` is the
 // distance that this point stands for, so that a slow crossing doesn't count for more than a fast
@@ -127,6 +131,8 @@ pub fn accept(take run: Run, length: BridgeLength) -> Crossing {
   }
 
   (zero, points) = response(run.samples, first, end, fitted) else fail Rejection.no_response
+  if not points.any(point => point.recorded().abs() >= least_peak) { fail Rejection.too_faint }
+
   noises = Channel.all.map(channel => {
     typical_step(run.samples.map(sample => level_of(sample, channel, zero)), first, end)
   })

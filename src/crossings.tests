@@ -111,6 +111,23 @@ test "the strain under the truck has to be twice the empty bridge's" {
   }
 }
 
+// As floats, 1.4 - 0.4 is just under 1. The gauge is still in every row but one.
+test "a peak of exactly 1 microstrain is enough, whatever the gauge's zero" (tenths: i16) {
+  zero = each(4, Int(tenths))
+  sign = each(1, -1)
+  var run = Drive { gain: 0.0, zero: F64(zero) / 10.0, speed: 16.0 }.run()
+  run.samples[70].strain_ue = F64(zero + 10 * sign) / 10.0
+  expect accept(run, bridge_length) succeeds
+  run.samples[70].strain_ue -= F64(sign) * 1e-6
+  expect accept(run, bridge_length) fails :too_faint
+}
+
+test "a strain on the empty bridge doesn't count toward the peak" {
+  run = Drive { gain: 0.005 }.run()
+  disturbed = Sample { time_s: -1.8, strain_ue: 50.0, detector_a: 0.0, detector_b: 0.0 }
+  expect accept(Run { ..run, samples: [disturbed] + run.samples }, bridge_length) fails :too_faint
+}
+
 // The truck is on the bridge from 0.4 s to 2.5 s.
 test "what the gauge read over 2 s from the crossing doesn't move its zero" {
   run = Drive {}.run()

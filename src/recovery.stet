@@ -47,10 +47,12 @@ pub spec fn counted(runs: [Run], length: BridgeLength) -> [Crossing] {
   earlier
 }
 
-// Wherever a run is listed that has the wrong axle count or reached the end of the gauge's range,
-// the same crossings count as without it.
+// Wherever a run is listed that has the wrong axle count, reached the end of the gauge's range or
+// is too faint, the same crossings count as without it.
 pub proof fn faulty_run_is_ignored(before: [Run], run: Run, after: [Run], length: BridgeLength) {
-  require not has_declared_axle_count(run) or not stays_in_range(run)
+  require not has_declared_axle_count(run)
+    or not stays_in_range(run)
+    or crossings.accept(run, length) fails Rejection.too_faint
   claim identical(counted(before + [run] + after, length), counted(before + after, length))
 
   if after.size > 0 {

@@ -42,6 +42,14 @@ test "a clipped copy is rejected as clipped, and doesn't make its original a rep
     == [Rejected { name: "spiked", lane: :unnamed, reason: :unusable(:clipped) }]
 }
 
+test "a faint copy is rejected as faint, and doesn't make its original a repeat" {
+  original = Drive { noise: 1.0 }.run("original")
+  var faint = Run { ..original, name: "faint" }
+  for edit sample in faint.samples { sample.strain_ue /= 1000.0 }
+  expect screen(each([original, faint], [faint, original]), bridge_length).rejected
+    == [Rejected { name: "faint", lane: :unnamed, reason: :unusable(:too_faint) }]
+}
+
 // The line is midway between the two gains, so it misses the weaker by half of their difference.
 // Both misfits would be printed as 50.0%.
 test "the misfit is held to a half before it's rounded" {

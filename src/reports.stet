@@ -2,6 +2,7 @@
 import printf
 import unicode
 import ./checks { Finding, LaneCheck, Strains }
+import ./crossings { least_peak }
 import ./fitting { Miss }
 import ./lanes { Lane }
 import ./limits { Limits }
@@ -219,6 +220,7 @@ fn explanation(reason: Reason) -> Text {
     :unusable(:rows_missing(meters)) =>
       "nothing was recorded while the truck went {meters.to_fixed(1)} m"
     :unusable(:no_response) => "the strain doesn't stand out from the gauge's noise"
+    :unusable(:too_faint) => "the strain never reaches {least_peak} microstrain"
     :repeat_of(original) => "it records the same drive as {shown(original)}"
   }
 }
