@@ -700,6 +700,7 @@ test "the smaller strain can fail a lane" with scenarios {
   report = """
     Lane main: FAIL
       deck: -11.7 to 49.1 microstrain, 106.1% of limit (at worst 106.9%), driving A to B, front axle 8.720 m past end A
+        WARNING: a.csv recorded -16.7 microstrain, which is past the limit.
     """
   gauges = [Gauge { column: "deck", limits_ue: [-11, 200] }]
   expect on_short_span("check s light.json", in_both_signs, gauges: gauges) == verdicts(4, report)
@@ -739,6 +740,7 @@ test "the lighter fit can make a lane marginal, with no warning of a rounded pea
   report = """
     Lane main: MARGINAL
       west: -50.1 to 0.0 microstrain, 96.3% of limit (at worst 106.2%), driving A to B, front axle 3.200 m past end A
+        WARNING: a.csv recorded -78.0 microstrain, which is past the limit.
     """
   gauges = [Gauge { limits_ue: [-52, 60] }]
   expect on_short_span("check s axle.json --smoothing 0.5", in_compression, gauges: gauges)
@@ -952,6 +954,7 @@ test "an overload can take the least strain past its limit" with scenarios {
 
     Lane main: FAIL
       deck: -13.4 to 56.5 microstrain, 103.2% of limit (at worst 104.0%), driving A to B, front axle 8.720 m past end A
+        WARNING: a.csv recorded -16.7 microstrain, which is past the limit.
     """
   gauges = [Gauge { column: "deck", limits_ue: [-13, 200] }]
   expect on_short_span("check s light.json --overload 15", in_both_signs, gauges: gauges)
@@ -1100,4 +1103,56 @@ test "exactly 1 microstrain from the gauge's zero is enough, and 0.9 isn't" with
     """
   listed = [("a.csv", exactly_one), ("b.csv", just_over), ("c.csv", under)]
   expect on_short_span("predict s heavier.json", listed) == CommandResult { stdout: report }
+}
+
+test "a truck that was recorded past a limit doesn't pass as the trailer" with scenarios {
+  from_a =
+    lorry_from_a.reading("0 0 0 0 5 10 15 20 35 55 57 64 71 88 69 60 51 42 33 24 18 12 6 0 0 0 0")
+  from_b = lorry_from_b.reading(
+    "0 0 0 0 3.1 6.1 9.2 12.2 21.4 30.6 39.8 49 58.1 72.4 68.3 69.4 70.4 81.6 56.1 40.8 30.6 20.4"
+      + " 10.2 0 0 0 0"
+  )
+  report = """
+    Lane main: MARGINAL
+      deck: 0.0 to 74.0 microstrain, 85.0% of limit (at worst 99.5%), driving A to B, front axle 4.880 m past end A
+        WARNING: a.csv recorded 88.0 microstrain, which is past the limit.
+    """
+  listed = [("a.csv", from_a), ("b.csv", from_b)]
+  gauges = [Gauge { column: "deck", limits_ue: [-60, 87] }]
+  expect on_short_span("check s lorry.json --smoothing 0.7", listed, gauges: gauges)
+    == verdicts(4, report)
+}
+
+fn negated(strains: Str) -> Text { strains.words().map(strain => "-{strain}").join(" ") }
+
+// In the south lane, the bottom gauge recorded exactly its limit of 78.
+test "a recorded strain counts in its own lane, however light the trailer, and isn't raised"
+    with scenarios {
+  half_from_a = "0 0 0 0 2.5 5 7.5 10 17.5 25 28.5 32 35.5 39 34.5 30 25.5 21 16.5 12 9 6 3 0 0 0 0"
+  half_from_b = "0 0 0 0 1.5 3.1 4.6 6.1 10.7 15.3 19.9 24.5 29.1 33.7 34.2 34.7 35.2 35.7 28.1"
+    + " 20.4 15.3 10.2 5.1 0 0 0 0"
+  listed = [
+    ("a.csv", north_from_a.reading(negated(lorry_from_a.strains), half_from_a)),
+    ("b.csv", north_from_b.reading(negated(lorry_from_b.strains), half_from_b)),
+    ("c.csv", south_from_a.reading(negated(half_from_a), lorry_from_a.strains)),
+    ("d.csv", south_from_b.reading(negated(half_from_b), lorry_from_b.strains)),
+  ]
+  gauges = [
+    Gauge { column: "top", limits_ue: [-70, 200] },
+    Gauge { column: "bottom", limits_ue: [-200, 78] },
+  ]
+  report = """
+    With 10% overload
+
+    Lane north: MARGINAL
+      top: -40.0 to 0.0 microstrain, 57.1% of limit (at worst 57.7%), driving A to B, front axle 5.460 m past end A
+        WARNING: a.csv recorded -78.0 microstrain, which is past the limit.
+      bottom: 0.0 to 20.0 microstrain, 25.6% of limit (at worst 25.9%), driving A to B, front axle 5.460 m past end A
+
+    Lane south: PASS
+      top: -20.0 to 0.0 microstrain, 28.6% of limit (at worst 28.9%), driving A to B, front axle 5.460 m past end A
+      bottom: 0.0 to 40.0 microstrain, 51.3% of limit (at worst 51.8%), driving A to B, front axle 5.460 m past end A
+    """
+  expect on_short_span("check s van.json --overload 10", listed, gauges: gauges)
+    == verdicts(0, report)
 }

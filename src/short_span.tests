@@ -101,7 +101,7 @@ pub const west_and_east: List<Gauge> = [Gauge {}, Gauge { column: "east" }]
 const trucks = `{"lorry": {"axle_loads_kn": [50, 100], "axle_spacings_m": [2]},`
   + ` "van": {"axle_loads_kn": [30, 45], "axle_spacings_m": [2.5]}}`
 
-// Writes the survey s, and five trailers. `range` is in JSON.
+// Writes the survey s, and seven trailers. `range` is in JSON.
 pub fn write_survey(listed: [(Str, Recording)], range: Str? = none, gauges: [Gauge] = []) {
   columns = if gauges.is_empty() {
     "strain_ue"
@@ -125,4 +125,6 @@ pub fn write_survey(listed: [(Str, Recording)], range: Str? = none, gauges: [Gau
   write_file("heaviest.json", `{"axle_loads_kn": [5000], "axle_spacings_m": []}`)
   write_file("axle.json", `{"axle_loads_kn": [92], "axle_spacings_m": []}`)
   write_file("light.json", `{"axle_loads_kn": [45, 80], "axle_spacings_m": [3]}`)
+  write_file("lorry.json", `{"axle_loads_kn": [50, 100], "axle_spacings_m": [2]}`)
+  write_file("van.json", `{"axle_loads_kn": [30, 45], "axle_spacings_m": [2.5]}`)
 }

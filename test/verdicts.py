@@ -5,7 +5,7 @@ import os
 import re
 import subprocess
 
-from simulator import TIPPER, VAN, simple_span, strain, two_spans, write_girders
+from simulator import TIPPER, VAN, simple_span, spiked, strain, two_spans, write_girders
 
 TRAILER = {"axle_loads_kn": [70, 110, 110] + [120] * 6, "axle_spacings_m": [3.6, 1.4, 9] + [1.5] * 5}
 DRIVES = [("tipper", TIPPER, 7, False), ("tipper", TIPPER, 8, True), ("van", VAN, 9, False)]
@@ -90,3 +90,13 @@ check("longest", 2000, two_girders(simple_span(2000), 0.85),
 
 check("longest_overloaded", 2000, two_girders(simple_span(2000), 0.85),
       {"west": [-1000000, 1120], "east": [-1000000, 1000000]}, ["FAIL", "PASS"], rate=50, overload=100)
+
+# The default smoothing rounds off a narrow spike, so no fitted line shows what the tipper recorded.
+write_girders("spike", {"north": {"west": spiked(18, 0.15, 0.6)}}, {"west": [-150, 181]}, 18, DRIVES[:2], 500)
+with open("tipper.json", "w") as out:
+    json.dump(TIPPER, out)
+spike = subprocess.run([os.environ["PROGRAM"], "check", "spike", "tipper.json"], capture_output=True, text=True)
+print(spike.stdout)
+heading, row, *warnings = spike.stdout.splitlines()
+assert spike.returncode == 4 and heading == "Lane north: MARGINAL" and float(ROW.fullmatch(row)[5]) < 100, spike
+assert len(warnings) == 1 and warnings[0].endswith("microstrain, which is past the limit."), spike
