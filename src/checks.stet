@@ -1,7 +1,7 @@
 // Checks a trailer against every gauge's limits in a lane, and gives the lane its verdict.
 import ./fitting { Miss, Smoothing }
 import ./lanes { Lane }
-import ./limits { Limits, is_within }
+import ./limits { Limits, is_within, were_recorded_within }
 import ./lines { Line }
 import ./overloads { is_raised_envelope, raise_envelope }
 import ./prediction { is_heavier_than_tested }
@@ -52,7 +52,8 @@ spec fn earned(
   if recovery.recover(gauge.screening, lane, smoothing) returns recovered {
     if not is_within(gauge.limits, recovered.line, trailer, overload) { return :failed }
     return if rivals_are_within(gauge.limits, recovered, trailer, overload)
-        and fits_closely(recovered) {
+        and fits_closely(recovered)
+        and were_recorded_within(gauge.limits, recovered.crossings) {
       :passed
     } else {
       :marginal
@@ -124,12 +125,16 @@ pub fn check_lane(
     }
   }
 
-  // Nor is it passed on a line that the gauge's own recordings don't bear out.
+  // Nor is it passed if a gauge's own recordings don't bear out its line, or went past a limit.
   claim if result.verdict is :passed {
     every gauge in gauges {
       recovery.recover(gauge.screening, lane, smoothing) returns recovered
         and every crossing in gauge.screening.accepted {
-          if crossing.run.lane == lane { fitting.misfit(recovered.line, crossing) <= 0.1 }
+          if crossing.run.lane == lane {
+            fitting.misfit(recovered.line, crossing) <= 0.1 and every point in crossing.points {
+              gauge.limits.low <= point.recorded() <= gauge.limits.high
+            }
+          }
         }
     }
   }

@@ -124,3 +124,29 @@ test "a lane passes only if no gauge read over a fifth more in one crossing than
   expected: Verdict = if 1.0 / 1.2 < gain < 1.2 { :passed } else { :marginal }
   expect check_lane(gauges, :unnamed, smoothing, one_axle, 0).verdict == expected
 }
+
+type LoadedRow = Int where 25 <= it <= 120
+
+// The tipper gives up to 16 microstrain at this gain, and the trailer 8. One reading under it is
+// set near a limit, which is too brief for the fit to follow. All are in tenths of a microstrain.
+test "a lane passes only if no reading under a truck was past a limit, whatever the zero" (
+  row: LoadedRow,
+  zero: i16,
+  is_low: Bool,
+  is_first_crossing: Bool,
+) {
+  beyond = each(0, 1)
+  drives =
+    [14.0, 15.0].map(speed => Drive { speed, gain: 0.1, zero: F64(zero) / 10.0, rate: 1000.0 })
+  var runs = drives.map(drive => drive.run())
+  reading = Int(zero) + if is_low { -23 - beyond } else { 173 + beyond }
+  runs[if is_first_crossing { 0 } else { 1 }].samples[10 * row].strain_ue = F64(reading) / 10.0
+  gauge = ScreenedGauge {
+    column: "gauge",
+    limits: Limits { low: -2.3, high: 17.3 },
+    screening: recovery.screen(runs, bridge_length),
+  }
+
+  expected: Verdict = if beyond == 0 { :passed } else { :marginal }
+  expect check_lane([gauge], :unnamed, smoothing, one_axle, 10).verdict == expected
+}

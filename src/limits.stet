@@ -1,4 +1,5 @@
 // The strains that a trailer may add at a gauge, in microstrain, and how much of them it uses.
+import ./crossings { Crossing }
 import ./lines { Line }
 import ./overloads { stays_between }
 import ./sliding { Envelope, Position }
@@ -32,4 +33,11 @@ pub fn Limits.allow(self, envelope: Envelope) -> Bool {
 pub spec fn is_within(limits: Limits, line: Line, trailer: Vehicle, overload: Overload) -> Bool {
   stays_between(line, trailer, overload, :a_to_b, limits.low, limits.high)
     and stays_between(line, trailer, overload, :b_to_a, limits.low, limits.high)
+}
+
+// No strain under any of these trucks was past either limit.
+pub spec fn were_recorded_within(limits: Limits, crossings: [Crossing]) -> Bool {
+  every crossing in crossings {
+    every point in crossing.points { limits.low <= point.recorded() <= limits.high }
+  }
 }
