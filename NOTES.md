@@ -28,7 +28,8 @@ Rules 1 to 7 and 13 hold for each gauge in each lane.
 10. A survey with no gauges or lanes gets the same answers from `predict` and `line` as one that lists
     just that gauge.
 11. `--overload 0` gives the same answers as no `--overload`.
-12. A lane never passes if a gauge there has a misfit over 10%, before rounding.
+12. A lane never passes if a gauge there has a misfit over 10%, or an accepted crossing there recorded a
+    strain past that gauge's limits, however light the trailer.
 13. A crossing that never reaches 1 microstrain has no effect on the answer, and doesn't make its truck
     a tested one.
 
@@ -96,6 +97,8 @@ And the rest are:
   `check`, the high limit wins a tie of shares, and then positions tie in that way.
 - A strain that's exactly at a limit is within it. Verdicts come before rounding, so a share that's
   printed as 100.0% can pass or fail. `check` prints a strain that rounds to zero as 0.0, never -0.0.
+- The warning of a recorded strain gives the one with the greatest share of its limit. The first listed
+  crossing wins a tie, and then the high limit. A gauge with no result doesn't get it.
 - A gauge with no result has no label, so it never makes its lane an extrapolation.
 - `line` refuses even `--overload 0`. As with other numbers, zeros at the end don't count as decimal
   places, so `--overload 7.50` is 7.5.

@@ -90,7 +90,8 @@ part of the bridge that has no gauge, so put your allowances in the limits.
   the smaller strain can govern. The position is the one that gives it.
 - **At worst** is the greatest share from that line, from each crossing's own line, and from the fit with
   a quarter of the smoothing.
-- Under each gauge come any warning of its misfit, and its rejected crossings.
+- Under each gauge come any warning of its misfit, any warning of a recorded strain that's past a limit, and
+  its rejected crossings.
 
 A lane's verdict is the first of these that applies, before rounding:
 
@@ -98,7 +99,7 @@ A lane's verdict is the first of these that applies, before rounding:
 |-|-|
 | `FAIL` | A share is over 100%. |
 | `UNKNOWN` | A gauge has no result, and its row says why. |
-| `MARGINAL` | An "at worst" is over 100%, or a misfit is over 10%. |
+| `MARGINAL` | An "at worst" is over 100%, a misfit is over 10%, or an accepted crossing recorded a strain past a limit. |
 | `PASS` | Otherwise. |
 
 `EXTRAPOLATION` follows if `predict` gives that label for any gauge in the lane. It doesn't change the

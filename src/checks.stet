@@ -1,7 +1,7 @@
 // Checks a trailer against every gauge's limits in a lane, and gives the lane its verdict.
 import ./fitting { Miss, Smoothing }
 import ./lanes { Lane }
-import ./limits { Limits, is_within, were_recorded_within }
+import ./limits { Breach, Limits, is_within, were_recorded_within }
 import ./lines { Line }
 import ./overloads { is_raised_envelope, raise_envelope }
 import ./prediction { is_heavier_than_tested }
@@ -12,12 +12,14 @@ import ./vehicles { Overload, Vehicle }
 pub data ScreenedGauge { column: Text, limits: Limits, screening: Screening }
 
 // `envelope` is from the lane's line. `rivals` are from each crossing's own line and the lighter
-// fit. Both include the overload, and `declared` is `envelope` without it.
+// fit. Both include the overload, and `declared` is `envelope` without it. `worst_breach` is from
+// the recordings, so an overload leaves it alone.
 pub data Strains {
   envelope: Envelope,
   declared: Envelope,
   rivals: List<Envelope>,
   worst_miss: Miss,
+  worst_breach: Breach?,
   is_extrapolation: Bool,
 }
 
@@ -181,7 +183,7 @@ fn lane_verdict(findings: [Finding]) -> Verdict {
 fn Finding.verdict(self) -> Verdict {
   :predicted(strains) = @outcome else return :unknown
   if not @limits.allow(strains.envelope) { return :failed }
-  if not strains.worst_miss.is_quiet() { return :marginal }
+  if not strains.worst_miss.is_quiet() or strains.worst_breach is not none { return :marginal }
   if strains.rivals.all(rival => @limits.allow(rival)) { :passed } else { :marginal }
 }
 
@@ -201,7 +203,7 @@ fn check_gauge(
   claim result.is_extrapolation() == is_untested(gauge, lane, smoothing, trailer, overload)
 
   outcome = Outcome.predicted(
-    strains_of(recovery.recover(gauge.screening, lane, smoothing), trailer, overload)
+    strains_of(recovery.recover(gauge.screening, lane, smoothing), gauge.limits, trailer, overload)
   ) catch refusal {
     Outcome.refused(refusal)
   }
@@ -214,18 +216,18 @@ fn check_gauge(
   }
 }
 
-fn strains_of(recovered: Recovery, trailer: Vehicle, overload: Overload) -> Strains {
+fn strains_of(
+  recovered: Recovery,
+  limits: Limits,
+  trailer: Vehicle,
+  overload: Overload,
+) -> Strains {
   claim is_raised_envelope(result.envelope, recovered.line, trailer, overload)
-  claim every limits: Limits {
-    limits.allow(result.envelope) == is_within(limits, recovered.line, trailer, overload)
-  }
-
-  claim every limits: Limits {
-    result.rivals.all(rival => limits.allow(rival))
-      == rivals_are_within(limits, recovered, trailer, overload)
-  }
-
+  claim limits.allow(result.envelope) == is_within(limits, recovered.line, trailer, overload)
+  claim result.rivals.all(rival => limits.allow(rival))
+    == rivals_are_within(limits, recovered, trailer, overload)
   claim result.worst_miss.is_quiet() == fits_closely(recovered)
+  claim (result.worst_breach is none) == were_recorded_within(limits, recovered.crossings)
   claim result.is_extrapolation == is_heavier_than_tested(trailer, overload, recovered)
 
   declared = find_envelope(recovered.line, trailer)
@@ -240,6 +242,7 @@ fn strains_of(recovered: Recovery, trailer: Vehicle, overload: Overload) -> Stra
     declared,
     rivals,
     worst_miss: fitting.worst_miss(recovered.line, recovered.crossings),
+    worst_breach: limits.worst_breach(recovered.crossings),
     is_extrapolation: trailer.excess_over(prediction.tested_trucks(recovered), overload)
       .is_extrapolation(),
   }

@@ -1,3 +1,4 @@
+import ./crossings { Run }
 import ./limits { HighLimit }
 import ./test_bridge { Drive, bridge_length, tipper, trailer_of, van }
 
@@ -16,8 +17,11 @@ fn gauge_of(drives: [Drive], high: HighLimit) -> ScreenedGauge {
   }
 }
 
-fn driven_twice(gain: F64, second_gain: F64) -> List<Drive> {
-  [Drive { speed: 14.0, gain }, Drive { speed: 16.0, gain: second_gain }]
+// It records about 62 microstrain, so it's the trailer that reaches the limits.
+const empty_tipper = Vehicle { ..tipper, axle_loads_kn: [24, 38, 38] }
+
+fn driven_twice(gain: F64, second_gain: F64, truck: Vehicle = empty_tipper) -> List<Drive> {
+  [Drive { truck, speed: 14.0, gain }, Drive { truck, speed: 16.0, gain: second_gain }]
 }
 
 // The gains average 1, so the line peaks at about 79, and the stronger crossing's own at about 85.
@@ -55,10 +59,10 @@ test "the lighter fit makes a lane marginal, even where predict wouldn't warn of
 test "a lane isn't helped by another that strains the gauge less" {
   gauge = gauge_of(
     [
-      Drive { lane: north, speed: 13.0 },
-      Drive { lane: south, speed: 14.0, gain: 0.85 },
-      Drive { lane: north, speed: 15.0 },
-      Drive { lane: south, speed: 16.0, gain: 0.85 },
+      Drive { truck: empty_tipper, lane: north, speed: 13.0 },
+      Drive { truck: empty_tipper, lane: south, speed: 14.0, gain: 0.85 },
+      Drive { truck: empty_tipper, lane: north, speed: 15.0 },
+      Drive { truck: empty_tipper, lane: south, speed: 16.0, gain: 0.85 },
     ],
     76.0,
   )
@@ -67,7 +71,7 @@ test "a lane isn't helped by another that strains the gauge less" {
 }
 
 test "any gauge with a result can make its lane an extrapolation" {
-  tested = gauge_of(driven_twice(1.0, 1.0), 1000.0)
+  tested = gauge_of(driven_twice(1.0, 1.0, tipper), 1000.0)
   vans = [Drive { truck: van, speed: 14.0 }, Drive { truck: van, speed: 16.0 }]
   lighter = gauge_of(vans, 1000.0)
   (gauges, expected) = each(
@@ -94,7 +98,7 @@ test "an overload raises the lighter fit too" {
 }
 
 test "the least overload makes the test truck itself an extrapolation" {
-  gauge = gauge_of(driven_twice(1.0, 1.0), 1000.0)
+  gauge = gauge_of(driven_twice(1.0, 1.0, tipper), 1000.0)
   expect check_lane([gauge], :unnamed, smoothing, tipper, 0.1).is_extrapolation
 }
 
@@ -149,4 +153,12 @@ test "a lane passes only if no reading under a truck was past a limit, whatever 
 
   expected: Verdict = if beyond == 0 { :passed } else { :marginal }
   expect check_lane([gauge], :unnamed, smoothing, one_axle, 10).verdict == expected
+}
+
+// The tipper records 156 microstrain, which is past the limit.
+test "a rejected crossing's recorded strain doesn't count" {
+  miscounted = Run { ..Drive {}.run(), truck: van }
+  runs = driven_twice(1.0, 1.0).map(drive => drive.run()) + [miscounted]
+  gauge = ScreenedGauge { ..gauge_of([], 90.0), screening: recovery.screen(runs, bridge_length) }
+  expect check_lane([gauge], :unnamed, smoothing, one_axle, 0).verdict == :passed
 }

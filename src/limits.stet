@@ -35,6 +35,26 @@ pub spec fn is_within(limits: Limits, line: Line, trailer: Vehicle, overload: Ov
     and stays_between(line, trailer, overload, :b_to_a, limits.low, limits.high)
 }
 
+// A strain past a limit, and the crossing that recorded it.
+pub data Breach { name: Text, strain: F64 }
+
+// The one with the greatest share of its limit. The first crossing wins a tie, and then the high
+// limit.
+pub fn Limits.worst_breach(self, crossings: [Crossing]) -> Breach? {
+  claim (result is none) == were_recorded_within(self, crossings)
+
+  crossings.filter_map(crossing => @breach_in(crossing)).max_by(breach => @share_of(breach.strain))
+}
+
+fn Limits.breach_in(self, crossing: Crossing) -> Breach? {
+  past = crossing.points.filter(point => not (@low <= point.recorded() <= @high))
+  worst = try past.max_by(point => (@share_of(point.recorded()), point.strain))
+  Breach { name: crossing.run.name, strain: worst.recorded() }
+}
+
+// This is rounded so that shares tie if they do as decimals, like 10.8 of 10 and 32.4 of 30.
+fn Limits.share_of(self, strain: F64) -> F64 { max(strain / @low, strain / @high).round_to(12) }
+
 // No strain under any of these trucks was past either limit.
 pub spec fn were_recorded_within(limits: Limits, crossings: [Crossing]) -> Bool {
   every crossing in crossings {

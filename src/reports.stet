@@ -5,7 +5,7 @@ import ./checks { Finding, LaneCheck, Strains }
 import ./crossings { least_peak }
 import ./fitting { Miss }
 import ./lanes { Lane }
-import ./limits { Limits }
+import ./limits { Breach, Limits }
 import ./lines { Line }
 import ./motion
 import ./prediction { Prediction, SharperPeak, is_heavier_than_tested }
@@ -169,12 +169,18 @@ fn finding_text(finding: Finding, lane: Lane) -> Text {
     :predicted(strains) => {
       text.add("{strains_text(strains, finding.limits)}\n")
       if miss_warning(strains.worst_miss) is some(warning) { text.add("    {warning}\n") }
+      if strains.worst_breach is some(breach) { text.add("    {breach_warning(breach)}\n") }
     }
     :refused(reason) => text.add("{refusal(reason, lane)}\n")
   }
 
   for each in finding.rejected { text.add("    {rejection(each)}\n") }
   text
+}
+
+fn breach_warning(breach: Breach) -> Text {
+  "WARNING: {shown(breach.name)} recorded {breach.strain.to_fixed(1)} microstrain,"
+    + " which is past the limit."
 }
 
 fn strains_text(strains: Strains, limits: Limits) -> Text {

@@ -14,6 +14,7 @@ fn strains_between(least: F64, greatest: F64) -> Strains {
     declared: envelope,
     rivals: [],
     worst_miss: Miss { name: "a.csv", misfit: 0.2 },
+    worst_breach: Breach { name: "c\n.csv", strain: -100.04 },
     is_extrapolation: false,
   }
 }
@@ -26,7 +27,7 @@ test "a strain or a share that rounds to zero has no sign" {
   expect strains_text(strains_between(-0.051, 0.0), hundred_each_way).starts_with("-0.1 to 0.0 ")
 }
 
-test "under a gauge come its warning and then its rejections" {
+test "under a gauge come its warnings and then its rejections" {
   finding = Finding {
     column: "west",
     limits: hundred_each_way,
@@ -36,6 +37,7 @@ test "under a gauge come its warning and then its rejections" {
 
   expect finding_text(finding, :unnamed).lines()[1..] == [
     "    WARNING: the line misses a.csv by 20.0%. Check the smoothing and the declared loads.",
+    "    WARNING: {shown("c\n.csv")} recorded -100.0 microstrain, which is past the limit.",
     "    b.csv is rejected: the gauge reached the end of its range",
   ]
 }
