@@ -1156,3 +1156,23 @@ test "a recorded strain counts in its own lane, however light the trailer, and i
   expect on_short_span("check s van.json --overload 10", listed, gauges: gauges)
     == verdicts(0, report)
 }
+
+// The lorry goes from 2.5 to 6.8 m/s. The first lacks 0.3 m while it's slow, and the second 0.5 m
+// in a shorter time. The limit is 0.4 m.
+const early_gap: [u8] = embed "../test/speeding_up/early.csv"
+const late_gap: [u8] = embed "../test/speeding_up/late.csv"
+
+test "missing rows are measured at the speed that the truck had then" with scenarios {
+  report = """
+    Lane main: PASS
+      deck: 0.0 to 59.2 microstrain, 49.3% of limit (at worst 49.9%), driving A to B, front axle 6.000 m past end A
+        late.csv is rejected: nothing was recorded while the truck went 0.5 m
+    """
+  scenarios.run(main, autostart: false, () => {
+    listed = [("early.csv", lorry_from_a), ("late.csv", lorry_from_a), ("b.csv", lorry_from_b)]
+    short_span.write_survey(listed, gauges: deck)
+    write_file("s/early.csv", early_gap)
+    write_file("s/late.csv", late_gap)
+    expect run_command("check s light.json") == verdicts(0, report)
+  })
+}
