@@ -1,3 +1,4 @@
+import random
 import ./test_bridge { Drive, bridge_length, tipper, true_strain, van }
 
 test "a crossing is strain against position, without the gauge's zero or drift" {
@@ -47,6 +48,25 @@ test "rows may be missing for up to a twentieth of the bridge" {
   expect accept(run, bridge_length) succeeds
   run.samples.remove(140)
   expect accept(run, bridge_length) fails :rows_missing(_)
+}
+
+// The truck speeds up from a walk, is steady, or brakes almost to a stop. The gap is near either
+// end or in the middle, and clear of the pulses.
+test "a gap is judged and reported by how far the truck really went" (seed: u64) {
+  var rng = random.new(seed)
+  (speed, acceleration) = each((1.0, 3.0), (8.0, 0.0), (12.0, -3.0))
+  from = each(0.8, 8.0, 12.8) + rng.float()
+  to = from + 0.2 + 0.9 * rng.float()
+  drive = Drive { speed, acceleration, is_from_b: rng.below(2) == 0 }
+  var run = drive.run()
+  first = run.samples.partition_point(sample => drive.travel(sample.time_s) < from)
+  end = run.samples.partition_point(sample => drive.travel(sample.time_s) < to)
+  gap = drive.travel(run.samples[end].time_s) - drive.travel(run.samples[first - 1].time_s)
+  run.samples.remove_range(first, end)
+  if gap < 0.599 { expect accept(run, bridge_length) succeeds }
+  if gap > 0.601 {
+    expect accept(run, bridge_length) fails :rows_missing(meters) and meters.is_near(gap, 0.001)
+  }
 }
 
 // The rows are 0.32 m apart, so one that's lost leaves over a twentieth of the bridge.

@@ -69,12 +69,15 @@ fn Drive.detect(self, spots: [F64], detector: F64, edit rng: random.Rng) -> F64 
   }
 }
 
+// How far the front axle is past the end where it came on.
+pub fn Drive.travel(self, time: F64) -> F64 { -3.0 + time * (@speed + time * @acceleration / 2.0) }
+
 // Records from 3 m before the bridge until the rear axle is 3 m beyond it.
 pub fn Drive.run(self, name: Str = "run") -> Run {
   var rng = random.new(@seed), samples = List<Sample>()
   loop {
     time = F64(samples.size) / @rate
-    travel = -3.0 + time * (@speed + time * @acceleration / 2.0)
+    travel = @travel(time)
     if travel > 15.0 + F64(@truck.axle_spacings_m.sum().units) / 1000.0 { break }
     spots = spots_of(@truck, travel, @is_from_b)
     strain = @gain * true_strain(@truck, travel, @is_from_b)
