@@ -65,7 +65,8 @@ And the rest are:
     as when the truck stopped, or its spacings or `length_m` are far off. A length that's 8% off can
     pass, and a truck with one axle is always taken to be steady.
   - rows are missing: between two of them the truck went over a twentieth of the bridge's length, and
-    over three times as far as usual
+    over three times as far as usual, which is the median. Each distance is at the speed that it had then.
+    A gap that reaches past the first or last pulse counts in full, but the truck never goes backward.
   - its RMS strain under the truck is no more than twice the empty bridge's, as with a dead gauge
   - its recorded peak is under 1 microstrain in magnitude
   - it repeats an accepted crossing: the strain readings under the truck in either one appear in the

@@ -153,13 +153,16 @@ fn fixes_from(truck: Vehicle, entries: [F64], exits: [F64], length: BridgeLength
 // Returns about how far the truck went with nothing recorded, if that's too far. A gap that reaches
 // past the first or last pulse counts in full, since it has moved that pulse.
 fn find_gap(samples: [Sample], fitted: Motion, length: BridgeLength) -> F64? {
-  speed = fitted.mean_speed()
-  var strides =
-    List.filled_by(samples.size - 1, row => speed * (samples[row + 1].time_s - samples[row].time_s))
+  var strides = List.filled_by(samples.size - 1, row => {
+    fitted.distance(samples[row].time_s, samples[row + 1].time_s)
+  })
+
   strides.sort_by(stride => stride)
   longest = strides[strides.size - 1]
   allowed = max(widest_gap * in_meters(length), most_uneven * strides[strides.size / 2])
-  if longest > allowed { longest } else { none }
+
+  // Floats' rounding in the fit mustn't reject a gap that's exactly as wide as is allowed.
+  if longest - allowed > 1e-9 { longest } else { none }
 }
 
 // Returns the gauge's zero and the points at which the truck was on the bridge, or none if they

@@ -78,6 +78,21 @@ test "a slow logger's rows may be up to three times as far apart as usual" {
   expect accept(run, bridge_length) fails :rows_missing(_)
 }
 
+// The rows are 0.25 m apart, and the axles are on the detectors in rows 12, 20, 60 and 68.
+test "a steady truck may go exactly three times as far as usual, anywhere" {
+  truck = Vehicle { axle_loads_kn: [40, 70], axle_spacings_m: [2] }
+  var run = Drive { truck, rate: 32.0, detectors: :switches }.run()
+  row = each(22..57)
+  run.samples.remove_range(row, row + 2)
+  expect accept(run, bridge_length) succeeds
+}
+
+// The rows are up to 0.7 m apart at the fast end.
+test "a change of speed doesn't make a slow logger's rows missing" {
+  (speed, acceleration) = each((1.0, 3.0), (12.0, -3.0))
+  expect accept(Drive { speed, acceleration, rate: 16.0 }.run(), bridge_length) succeeds
+}
+
 test "a gap that hides the last pulse is rejected" {
   var run = Drive { truck: Vehicle { axle_loads_kn: [90], axle_spacings_m: [] } }.run()
   run.samples.remove_range(170, 222)

@@ -48,5 +48,17 @@ pub fn Motion.travel(self, time: F64) -> F64 {
   @coefficients[0] + progress * (@coefficients[1] + progress * @coefficients[2])
 }
 
+// How far the truck went between two times, which may be outside the fixes.
+pub fn Motion.distance(self, from: F64, to: F64) -> F64 {
+  @travel(@while_moving(to)) - @travel(@while_moving(from))
+}
+
+// The polynomial turns back where the speed is zero, but a truck would be standing still there.
+fn Motion.while_moving(self, time: F64) -> F64 {
+  if @coefficients[2] == 0.0 { return time }
+  at_rest = @start - (@end - @start) * @coefficients[1] / (2.0 * @coefficients[2])
+  if @coefficients[2] > 0.0 { max(time, at_rest) } else { min(time, at_rest) }
+}
+
 // In meters per second.
 pub fn Motion.mean_speed(self) -> F64 { (@travel(@end) - @travel(@start)) / (@end - @start) }

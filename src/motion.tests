@@ -12,6 +12,19 @@ test "a braking truck is followed between the detectors, on any clock" {
   expect motion.mean_speed().is_near(6.0, 1e-9)
 }
 
+// The braking truck stops at 5 s, after 25 m. The other is the same drive, played backward.
+test "a truck doesn't go backward before it sets off, or after it stops" {
+  braking = fit(fixes_of([(0.0, 0.0), (0.5, 4.75), (3.0, 21.0), (4.0, 24.0)]))
+    else panic("the fixes are exact")
+  expect braking.distance(-1.0, 1.0).is_near(20.0, 1e-9)
+  expect braking.distance(3.0, each(5.0, 7.0, 100.0)).is_near(4.0, 1e-9)
+
+  setting_off = fit(fixes_of([(-4.0, 0.0), (-3.0, 3.0), (-0.5, 19.25), (0.0, 24.0)]))
+    else panic("the fixes are exact")
+  expect setting_off.distance(-1.0, 1.0).is_near(20.0, 1e-9)
+  expect setting_off.distance(each(-5.0, -7.0, -100.0), -3.0).is_near(4.0, 1e-9)
+}
+
 test "two fixes give a constant speed" {
   motion = fit(fixes_of([(1.0, 0.0), (3.0, 20.0)])) else panic("the fixes are exact")
   expect motion.travel(1.5).is_near(5.0, 1e-9)
