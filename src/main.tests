@@ -1176,3 +1176,18 @@ test "missing rows are measured at the speed that the truck had then" with scena
     expect run_command("check s light.json") == verdicts(0, report)
   })
 }
+
+test "a bad cell in the last of many gauges stops the command, though the first was chosen"
+    with scenarios {
+  gauges = List.filled_by(24, index => Gauge { column: "g{index}" })
+  from_a = lorry_from_a.strains.words().map(strain => "{strain},".repeat(23) + strain)
+  var from_b = lorry_from_b.strains.words().map(strain => "{strain},".repeat(23) + strain)
+  from_b[8] = "21,".repeat(23) + "oops"
+  listed = [
+    ("a.csv", lorry_from_a.reading(from_a.join(" "))),
+    ("b.csv", lorry_from_b.reading(from_b.join(" "))),
+  ]
+  command = each("predict s light.json --gauge g0", "line s --gauge g0", "check s light.json")
+  expect on_short_span(command, listed, gauges: gauges)
+    == failure(2, ["s/b.csv: g23: must be a number, on line 10"])
+}
