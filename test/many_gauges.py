@@ -57,3 +57,11 @@ write_copy(FEW)
 write_copy(MANY)
 
 assert check(0, "predict", "trailer.json", "--gauge", "g0").stdout == run("predict", "one", "trailer.json")[0].stdout
+check(0, "line", "--gauge", f"g{FEW - 1}")
+assert len(check(0, "check", "trailer.json").stdout.splitlines()) == 1 + MANY
+
+# A bad cell is found as quickly, even in the last gauge of a file's last row.
+for count in (FEW, MANY):
+    with open(f"{count}/run1.csv", "a") as out:
+        out.write("1000," + "0," * (count - 1) + "oops,0,0\n")
+assert f"g{MANY - 1}: must be a number" in check(2, "line", "--gauge", "g0").stderr
