@@ -18,10 +18,58 @@ pub type GaugeColumn = Text
 
 pub const default_column: GaugeColumn = "strain_ue"
 
-// Reads one gauge's samples from a CSV file with a header row. They're in order of time.
-pub fn parse(text: Str, column: GaugeColumn = default_column) -> List<Sample> {
-  var reader = csv.named_reader(text, ','), samples = List<Sample>()
+// Reads each gauge's samples from a CSV file with a header row. The gauges share the first one's
+// times and detectors, so that the file needn't be read again for each. If several have faults, the
+// first listed gauge's is reported.
+pub fn parse_gauges(text: Str, columns: [GaugeColumn]) -> List<List<Sample>> {
+  require columns.size > 0
+
+  first = parse(text, columns[0])
+  if columns.size == 1 { return [first] }
+
+  others = columns[1..]
+  var parsed = List<List<Sample>>()
+  for index, strains in read_strains(text, others) {
+    parsed.push(
+      if strains.size == first.size {
+        List.filled_by(first.size, row => Sample { ..first[row], strain_ue: strains[row] })
+      } else {
+        parse(text, others[index])  // This says what's wrong with the column.
+      }
+    )
+  }
+
+  [first] + parsed
+}
+
+// Reads these columns in one pass. One that's missing or has a bad cell comes out short.
+fn read_strains(text: Str, columns: [GaugeColumn]) -> List<List<Reading>> {
+  var reader = reader_of(text), strains = List.filled(columns.size, List<Reading>())
+  places = Map.of_pairs(List.filled_by(reader.names.size, place => (reader.names[place], place)))
+  wanted = columns.map(column => places.get(column))
+  while reader.next() {
+    for index, found in wanted {
+      place = found else continue
+      number = reader.row[place].trim_chars(padding).to_float() else continue
+      if Reading.of(number) is some(strain) { strains[index].push(strain) }
+    }
+  }
+
+  strains
+}
+
+// What `trim_cells` takes off.
+const padding = ascii_set(" \t")
+
+fn reader_of(text: Str) -> csv.Reader {
+  var reader = csv.named_reader(text, ',')
   reader.rename_columns(name => name.trim())
+  reader
+}
+
+// Reads one gauge's samples. They're in order of time.
+fn parse(text: Str, column: GaugeColumn = default_column) -> List<Sample> {
+  var reader = reader_of(text), samples = List<Sample>()
 
   // A Sample is read from the default column, so the gauge's own takes its place.
   reader.rename_columns(name => {

@@ -58,3 +58,63 @@ test "a fault in a gauge's column is reported by that column's name" {
   text = each("{header}0,0,0,0\n", "time_s,west,detector_a,detector_b\n0,x,0,0\n")
   expect parse(text, "west") fails csv.RecordError { column: "west", line: 2, .. }
 }
+
+const odd_cells: List<Text> = [
+  "",
+  "x",
+  "NaN",
+  "inf",
+  "1e12",
+  "1e13",
+  "1e400",
+  "1e-400",
+  " 7\t",
+  "+.5",
+  "5.",
+  "1_0",
+  "0x10",
+  "\"2\"",
+  "\"2\n\"",
+  "\"1,5\"",
+  "\u{c}2",
+  "\u{a0}2",
+  "1,2",
+  "\"",
+]
+
+// The samples, or else the message.
+fn outcome<E: Shown>(read: fn() -> List<List<Sample>> fails E) -> Text {
+  "{read()}" catch e { "{e}" }
+}
+
+// Odd cells go anywhere, even in the header, so a column may be missing or have several faults.
+test "reading the gauges together gives the samples or the fault of reading each in turn" (
+  oddities: [(u8, u8); 2],
+) {
+  columns: List<GaugeColumn> =
+    each(["west", "east", "strain_ue"], ["strain_ue", "west"], ["east", "west"])
+  var rows: List<List<Text>> = [
+    ["east", "time_s", " west ", "detector_a", "strain_ue", "detector_b"],
+  ]
+  for row in 0..3 {
+    rows.push(List.filled_by(6, place => "{10 * row + place}.25"))
+  }
+
+  for (spot, odd) in oddities[..each(0, 1, 2)] {
+    rows[3 - Int(spot) / 6 % 4][Int(spot) % 6] = odd_cells[Int(odd) % odd_cells.size]
+  }
+
+  text = rows.map(cells => cells.join(",")).join("\n")
+  expect outcome(() => parse_gauges(text, columns))
+    == outcome(() => columns.map(column => parse(text, column)))
+}
+
+test "a later gauge's cell is read as strictly as the first's" {
+  text = "time_s,west,east,detector_a,detector_b\n0,1,{each(odd_cells)},0,0\n"
+  expect outcome(() => parse_gauges(text, ["west", "east"]))
+    == outcome(() => [parse(text, "west"), parse(text, "east")])
+}
+
+test "a recording with no rows needs no gauge's column" {
+  expect parse_gauges(header, ["west", "east"]) == [[], []]
+}

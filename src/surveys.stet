@@ -47,6 +47,7 @@ pub fn read_survey(folder: Path) -> Survey {
   plan_path: Path = "{folder}/survey.json"
   plan = read_json<Plan>(plan_path)
   var gauges = gauges_of(plan), lanes = List<Lane>()
+  columns = gauges.map(gauge => gauge.column)
   for entry in plan.crossings {
     truck = plan.trucks.get(entry.truck)
       else fail bad_input(plan_path, "no truck is named {json.quote(entry.truck)}")
@@ -57,9 +58,9 @@ pub fn read_survey(folder: Path) -> Survey {
     text = read_text(path)
     lane: Lane = if entry.lane is some(name) { :named(name) } else { :unnamed }
     lanes.push_unique(lane)
-    for edit gauge in gauges {
-      samples = recordings.parse(text, gauge.column) catch e { fail bad_input(path, "{e}") }
-      gauge.runs.push(Run {
+    parsed = recordings.parse_gauges(text, columns) catch e { fail bad_input(path, "{e}") }
+    for index, samples in take parsed {
+      gauges[index].runs.push(Run {
         name: entry.file,
         truck,
         lane,
