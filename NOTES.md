@@ -1,10 +1,7 @@
 # Notes
 
 ## Open questions
-- **Does an overload count toward the EXTRAPOLATION label?** It does. The ticket doesn't mention the label,
-  but each axle is taken to carry more, and rule 3 covers any load that's predicted for. So after tests
-  with 150 kN, a declared 125 kN is within the tested weights at `--overload 20`, and an extrapolation at
-  20.1. Going by the declared weights would call an untested load tested.
+None about the spec. REVIEWS.md has gaps that are left for the owner to decide.
 
 ## Rules that must always hold
 Rules 1 to 7 and 13 hold for each gauge in each lane.
@@ -41,7 +38,7 @@ The owner has decided these:
   axle heavier than every tested axle. An equal weight isn't heavier.
 - **Disagreement is the widest gap between the crossings' own lines,** in strain, as the trailer passes.
 - **Matching pulse times alone don't make a repeat,** since real drives at one speed have them too.
-  README.md says which copies can pass.
+  README.md says which copies can pass. They're a known limit, and not bugs.
 - **A gap of over a twentieth of the bridge rejects a crossing.** A smaller one can still hide a narrow
   peak.
 - **Whole millimeters are fine enough for the peak.** A position in between can give more. We've seen
@@ -52,6 +49,8 @@ The owner has decided these:
 - **A lighter fit that can't be solved is left out of "at worst",** so the lane can still pass.
 - **An overload raises the trailer's strains, whatever their sign, before any rounding.** Positions don't
   move, and nor does anything about the test trucks. The 5,000 kN limit is on the declared loads.
+- **An overload counts toward EXTRAPOLATION.** After tests with 150 kN, a declared 125 kN is within the
+  tested weights at `--overload 20`, and an extrapolation at 20.1.
 - **Each gauge screens the crossings by its own column,** so one can reject what another accepts. A
   repeat is rejected even if its original is in another lane.
 
@@ -78,7 +77,7 @@ And the rest are:
 - Unknown JSON fields are errors, and so is a `gauge_range_ue`, `gauges` or `lane` of null. Extra CSV
   columns are ignored, but no two may have the same name. With `gauges`, an unlisted `strain_ue` is extra.
 - Every recording is read for every gauge, so a bad cell stops the command whichever gauge and lane
-  were chosen.
+  were chosen. The message is about the first listed file with a fault, and its first listed gauge with one.
 - Names of gauges and lanes are compared exactly, so `North` and `north` are two lanes. A gauge's column
   can't be the empty name. If `--gauge` and `--lane` are both wrong, the message is about `--gauge`.
 - Too few crossings are refused with "this lane has" if the crossings name their lanes, even if there's

@@ -39,7 +39,7 @@ The recordings can't always settle which crossing is at fault, so none is droppe
 
     influence: no result: the line misses dead.csv by 1404.0%. Check that crossing, the smoothing and the declared loads.
 
-**A lesser fault only gets the warning,** and the peak can still be far too low. Beside one good crossing,
+**With a lesser fault, `predict` only warns,** and the peak can still be far too low. Beside one good crossing,
 a gauge that read half of the strain gave 97.0 for a true 127.2, with a misfit of 49%. A fault that all
 the crossings share may not show in the misfit at all.
 
@@ -111,6 +111,27 @@ that's too far from a lane to feel its trucks keeps that lane from passing. To l
 
     tmp/influence predict example/two_lanes example/trailer.json --gauge east --lane south
 
+### When the recordings don't support a pass
+These three rules come before rounding. They can't catch every faulty gauge, wrong unit or sharp peak.
+
+**A misfit over 10% at any gauge** keeps its lane from passing, as when a dead gauge only warms up. But a
+fault that looks like a bridge's response has a small misfit. A gauge that reads half of the strain in every
+crossing can still pass.
+
+**A crossing whose recorded peak is under 1 microstrain** in magnitude is rejected by every command, as when
+its file is in strain. But a wrong unit or gain that still reaches 1 goes unnoticed if all the crossings share it.
+
+**A recorded strain that's past either limit** keeps its lane from passing, however light the trailer. That
+goes for accepted crossings, and one that's exactly at a limit is within it. An overload doesn't raise it, and
+it changes no share. Whatever the verdict, a gauge with a result names the one with the greatest share:
+
+> WARNING: a.csv recorded 88.0 microstrain, which is past the limit.
+
+But if the test trucks stayed within the limits, smoothing can still hide a sharp peak that takes the trailer
+past them. On an 18 m span with a narrow spike, a trailer whose true peak was 200 passed a limit of 195.
+
+A recorded strain is one under the truck, with the gauge's zero taken off, as in `predict`'s table.
+
 ## Allowing for an overload
 If the trailer may be over its declared weight, give `predict` or `check` an allowance. It's a percentage
 from 0 to 100, with at most one decimal place:
@@ -153,10 +174,6 @@ Time is in seconds, strain in microstrain, and the detectors in any unit:
     0.0000,0.5,2,0
     0.0100,-0.3,-1,-1
 
-A crossing is rejected if its recorded peak is under 1 microstrain in magnitude, as when a file is in strain.
-That's the peak under the truck, with the gauge's zero taken off. **A wrong unit that still reaches 1 goes
-unnoticed** if all the crossings share it.
-
 State the gauge's range in survey.json too. **Without it, clipping goes unnoticed,** and gives a low
 peak with no warning.
 
@@ -190,8 +207,9 @@ Proved, for each gauge in each lane:
   the declared one.
 - **Clipping.** If its count is right, it's rejected for clipping exactly when a strain in its file is at or
   beyond an end of the gauge's stated range.
+- **Faint crossings.** Every accepted crossing has a recorded strain of at least 1 microstrain in magnitude.
 - **Which crossings count.** Every crossing counts unless it's unusable or repeats an earlier accepted one.
-  A miscounted or clipped crossing never changes which others count, wherever it's listed.
+  A miscounted, clipped or faint crossing never changes which others count, wherever it's listed.
 - **Lanes.** A lane's line is fitted to its own accepted crossings, once each, and to nothing else. Only
   their trucks count as tested there.
 - **Two crossings.** There's no result without two accepted crossings in the lane. A recording and an exact
@@ -206,9 +224,10 @@ Proved, for each gauge in each lane:
 - **The disagreement.** Two crossings' own lines differ by that much at some position, and no two differ by
   more. Each of those lines is fitted to its crossing alone.
 - **The verdict.** A lane passes only if every gauge has a result there, and no position takes any gauge's
-  line past either limit. All four verdicts follow the table, where "over 100%" means that some position is
-  past a limit. But the lighter fit, which can make a lane `MARGINAL`, is only tested. If it can't be solved,
-  it's left out, and the lane can still pass.
+  line past either limit. Nor does it pass if an accepted crossing there has a misfit over 10%, or a recorded
+  strain past a limit. All four verdicts follow the table, where "over 100%" means that some position is
+  past a limit. But working out the misfit, the recorded strains and the lighter fit is only tested. If that
+  fit can't be solved, it's left out, and the lane can still pass.
 - **An overload.** The rules above hold for the raised weights and strains. The disagreement is the declared
   loads' one, raised, and the position of `predict`'s peak doesn't move.
 
@@ -217,26 +236,27 @@ on the misfit. It's proved that no result skips that limit, and that a lane with
 
 Only tested:
 - **Reading the input,** and handing the proved code the right columns, lanes, range, limits and overload.
-- **Judging a recording:** finding its axles, converting time to position, and noticing unsteady driving,
-  missing rows or a dead gauge. So is accepting a good recording, and not taking it for a repeat.
+- **Judging a recording:** finding its axles, converting time to position, taking off the gauge's zero, and
+  noticing unsteady driving, missing rows or a dead gauge. So is accepting a good recording, and not taking it
+  for a repeat or calling it faint.
 - **The fit:** its arithmetic and smoothing, the misfit, and that good crossings give a result at all.
 - **The output,** apart from `predict`'s label: the printed figures and verdicts, `check`'s shares and
   positions, the warnings, the rejections and the exit code.
-- **Older uses:** that a survey with no gauges or lanes, or a command with no overload, gets the answers it
-  always did.
+- **Simpler uses:** that a survey with no gauges or lanes is treated as having one of each, and that an overload
+  of 0 is the same as none.
+- **Speed:** that the time grows no faster than the number of gauges.
 
 ### Copies that can pass
 **List each drive just once,** since an edited copy can be taken for a second crossing. Tests show that one
 is caught beside its original if it's trimmed, recalibrated, detrended, finely rounded, thinned, interpolated,
 lightly retouched or declared as another truck. Most of those are known by the recording's noise, which has to
-show in at least 30 readings under the truck. These can pass:
+show in at least 30 readings under the truck. It's a limit of that method that these can pass:
 - a second logger's record of the same drive
 - a copy whose strain was filtered or coarsely rounded, if the detectors show no noise
+- a copy whose rows were averaged, as in an export at a lower rate, even if the detectors show noise
 - two copies that were thinned differently, as to every second row and every third
 - an edited copy, if the detectors show no noise and the gauge holds each reading for several rows, or reads
   exactly 0 on the empty bridge
-
-The last two are open bugs in [REVIEWS.md](REVIEWS.md).
 
 ### Accuracy
 There's no general bound on the error. Four simulated surveys from 3 m to 2 km long, each with a gauge

@@ -1,4 +1,6 @@
 # Reviews
+Each review is as it was written. Of the bugs, only 6 is still open: 3 and 5 are fixed, and the owner has
+accepted 1, 2 and 4 as limits, which README.md lists. Of the questions for the owner, 1, 2, 4 and 7 are settled.
 
 ## 2027-01-07, of commit 3235fc6
 Three bugs, and some gaps for the owner to decide. The program wasn't changed.
