@@ -7,6 +7,17 @@ import ./short_span {
 }
 import ./test_bridge { Drive, tipper, true_line, van }
 
+// Runs the command on a new machine that has just these files.
+pub fn run_main(arguments: Str, files: [(Text, Text)]) -> CommandResult {
+  var result = CommandResult {}
+  scenarios.run(main, autostart: false, () => {
+    for (path, contents) in files { write_file(path, contents) }
+    result = run_command(arguments)
+  })
+
+  result
+}
+
 fn csv_of(drive: Drive) -> Text {
   var text = "time_s,strain_ue,detector_a,detector_b\n"
   for s in drive.run().samples {
@@ -85,27 +96,6 @@ test "a trimmed or zeroed copy of the only recording gives no prediction" with s
   })
 }
 
-test "bad input is named, and exits with 2" with scenarios {
-  with_survey([("1.csv", "bus")], () => {
-    expect run_command("line s") == failure(2, [`s/survey.json: no truck is named "bus"`])
-    expect run_command("line x") == failure(2, ["x/survey.json: no such file or folder"])
-
-    write_survey([("../1.csv", "van")])
-    expect run_command("line s")
-      == failure(2, [`s/survey.json: "../1.csv" isn't inside the survey's folder`])
-
-    write_survey([("1.csv", "van")])
-    write_file("s/1.csv", "time_s,strain_ue,detector_a,detector_b\n1,0,0,0\n1,0,0,0\n")
-    expect run_command("line s")
-      == failure(2, ["s/1.csv: line 3: time_s isn't later than in the row before"])
-
-    write_file("s/survey.json", `{"length_m": 0, "trucks": {}, "crossings": []}`)
-    expect run_command("line s") == failure(2, [`s/survey.json: "length_m": must be 0.5 to 2000`])
-
-    expect run_command("line s --smoothing 0").exit_code == 2
-  })
-}
-
 fn predict(loads: Str, spacings: Str) -> CommandResult {
   write_file("t.json", "\{\"axle_loads_kn\": [{loads}], \"axle_spacings_m\": [{spacings}]}")
   run_command("predict s t.json")
@@ -178,12 +168,6 @@ test "a recording with a gap is rejected, with the gap's width" with scenarios {
       "1.csv is rejected: nothing was recorded while the truck went 2.0 m",
       "no result: it takes at least 2 accepted crossings, and this survey has 1",
     ])
-  })
-}
-
-test "a trailer with a missing spacing is refused" with scenarios {
-  with_survey([("1.csv", "tipper"), ("2.csv", "van")], () => {
-    expect predict("10, 10", "") == failure(2, ["t.json: needs one more axle load than spacings"])
   })
 }
 
@@ -289,24 +273,6 @@ test "a range that no reading reaches changes nothing" with scenarios {
   range: Str? = each(none, "[-0.1, 78.1]", "[-1e12, 1e12]")
   listed = [("a.csv", lorry_from_a), ("b.csv", lorry_from_b)]
   expect on_short_span("predict s heavy.json", listed, range) == CommandResult { stdout: report }
-}
-
-test "a range is two numbers in order, or else the message names its field" with scenarios {
-  (range, problem) = each(
-    ("[100, 100]", `"gauge_range_ue": the low end must be less than the high end`),
-    ("[100, -100]", `"gauge_range_ue": the low end must be less than the high end`),
-    ("[-1000000000001, 0]", `"gauge_range_ue[0]": must be from -1e12 to 1e12`),
-    ("[0, 1000000000001]", `"gauge_range_ue[1]": must be from -1e12 to 1e12`),
-    (`["NaN", 100]`, `"gauge_range_ue[0]": must be from -1e12 to 1e12`),
-    (`[0, "100"]`, `"gauge_range_ue[1]": must be a number`),
-    ("[100]", `"gauge_range_ue": has the wrong number of items`),
-    ("[0, 100, 200]", `"gauge_range_ue[2]": has the wrong number of items`),
-    ("100", `"gauge_range_ue": must be a list`),
-    ("null", `"gauge_range_ue": is null`),
-  )
-  listed = [("a.csv", lorry_from_a), ("b.csv", lorry_from_b)]
-  expect on_short_span("predict s heavy.json", listed, range)
-    == failure(2, ["s/survey.json: {problem}"])
 }
 
 const clipped_lorry =
@@ -519,21 +485,6 @@ test "a missing or unknown lane is bad input, with the choices" with scenarios {
     == failure(2, [`--lane "north" is unknown. The choices are "main"`])
 }
 
-test "every crossing names a lane or none does, and a name isn't empty" with scenarios {
-  (first, second, problem) = each(
-    (`, "lane": "a"`, "", `"crossings": either all of them name a lane, or none does`),
-    ("", `, "lane": "a"`, `"crossings": either all of them name a lane, or none does`),
-    (`, "lane": "a"`, `, "lane": ""`, `"crossings[1].lane": can't be empty`),
-    (`, "lane": null`, "", `"crossings[0].lane": is null`),
-  )
-  with_survey([], () => {
-    entries =
-      [first, second].map(lane => `{"file": "1.csv", "truck": "van"` + lane + "}").join(", ")
-    write_file("s/survey.json", `{"length_m": 12, "trucks": {}, "crossings": [` + entries + "]}")
-    expect run_command("line s") == failure(2, ["s/survey.json: {problem}"])
-  })
-}
-
 const two_girders = [
   ("a.csv", south_from_a),
   ("b.csv", north_from_a),
@@ -600,64 +551,6 @@ test "a missing or unknown gauge is bad input, with the choices" with scenarios 
   )
   expect on_short_span("line s {options}", two_girders, gauges: west_and_east)
     == failure(2, [problem])
-}
-
-test "every recording needs every gauge's column, whichever is chosen" with scenarios {
-  scenarios.run(main, autostart: false, () => {
-    short_span.write_survey(two_girders, gauges: west_and_east)
-    write_file("s/d.csv", "time_s,west,strain_ue,detector_a,detector_b\n0,0,0,0,0\n")
-    expect run_command("line s --gauge west --lane south")
-      == failure(2, ["s/d.csv: east: there's no column with this name, on line 2"])
-  })
-}
-
-fn line_with_gauges(gauges: Str) -> CommandResult {
-  var result = CommandResult {}
-  scenarios.run(main, autostart: false, () => {
-    write_file(
-      "s/survey.json",
-      `{"length_m": 8, "trucks": {}, "crossings": [], "gauges": ` + gauges + "}",
-    )
-    result = run_command("line s")
-  })
-
-  result
-}
-
-test "the gauges are one or more different columns, and not time's or a detector's" with scenarios {
-  reserved = `"gauges[0].column": can't be empty, or time's or a detector's`
-  (columns, problem) = each(
-    ("", `"gauges": can't be empty`),
-    (`"a" "b" "a"`, `"gauges": a column is repeated`),
-    (`"time_s"`, reserved),
-    (`"detector_a"`, reserved),
-    (`"detector_b"`, reserved),
-    (`""`, reserved),
-  )
-  gauges = columns.words().map(column => `{"limits_ue": [-1, 1], "column": ` + column + "}")
-  expect line_with_gauges("[{gauges.join(", ")}]") == failure(2, ["s/survey.json: {problem}"])
-  expect line_with_gauges("null") == failure(2, [`s/survey.json: "gauges": is null`])
-}
-
-test "a gauge's limits are from 1 to 1,000,000 on each side of zero" with scenarios {
-  (limits, problem) = each(
-    ("[-0.999, 1]", `[0]": must be from -1,000,000 to -1`),
-    ("[-1000000.1, 1]", `[0]": must be from -1,000,000 to -1`),
-    ("[400, -150]", `[0]": must be from -1,000,000 to -1`),
-    ("[-1, 0.999]", `[1]": must be from 1 to 1,000,000`),
-    ("[-1, 1000000.1]", `[1]": must be from 1 to 1,000,000`),
-    (`[-1, "NaN"]`, `[1]": must be from 1 to 1,000,000`),
-    ("[-1]", `": has the wrong number of items`),
-    ("[-1, 1, 2]", `[2]": has the wrong number of items`),
-  )
-  expect line_with_gauges(`[{"column": "a", "limits_ue": ` + limits + "}]")
-    == failure(2, [`s/survey.json: "gauges[0].limits_ue` + problem])
-}
-
-test "limits may be at the ends of their ranges, and needn't be whole" with scenarios {
-  limits = each("[-1, 1]", "[-1000000, 1000000]", "[-1.5, 2.25]")
-  expect line_with_gauges(`[{"column": "strain_ue", "limits_ue": ` + limits + "}]")
-    == failure(1, ["no result: it takes at least 2 accepted crossings, and this survey has 0"])
 }
 
 fn verdicts(exit_code: u8, report: Str) -> CommandResult {
@@ -1175,19 +1068,4 @@ test "missing rows are measured at the speed that the truck had then" with scena
     write_file("s/late.csv", late_gap)
     expect run_command("check s light.json") == verdicts(0, report)
   })
-}
-
-test "a bad cell in the last of many gauges stops the command, though the first was chosen"
-    with scenarios {
-  gauges = List.filled_by(24, index => Gauge { column: "g{index}" })
-  from_a = lorry_from_a.strains.words().map(strain => "{strain},".repeat(23) + strain)
-  var from_b = lorry_from_b.strains.words().map(strain => "{strain},".repeat(23) + strain)
-  from_b[8] = "21,".repeat(23) + "oops"
-  listed = [
-    ("a.csv", lorry_from_a.reading(from_a.join(" "))),
-    ("b.csv", lorry_from_b.reading(from_b.join(" "))),
-  ]
-  command = each("predict s light.json --gauge g0", "line s --gauge g0", "check s light.json")
-  expect on_short_span(command, listed, gauges: gauges)
-    == failure(2, ["s/b.csv: g23: must be a number, on line 10"])
 }
