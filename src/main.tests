@@ -51,30 +51,6 @@ fn failure(exit_code: u8, messages: [Str]) -> CommandResult {
   CommandResult { exit_code, stderr: messages.map(message => "influence: {message}\n").join("") }
 }
 
-fn refusal_for_missing(name: Str, misfit: Str) -> Text {
-  "no result: the line misses {name} by {misfit}."
-    + " Check that crossing, the smoothing and the declared loads."
-}
-
-test "line prints the influence line, and names what it rejected" with scenarios {
-  with_survey([("1.csv", "tipper"), ("2.csv", "van"), ("3.csv", "van")], () => {
-    result = run_command("line s")
-    expect result.exit_code == 0
-    expect result.stderr
-      == "influence: 3.csv is rejected: 2 axles declared, but 3 detected at A and 3 at B\n"
-    rows = result.stdout.lines()
-    expect rows.size == 202 and rows[0] == "position_m,strain_ue_per_kn"
-    expect rows[1] == "0.0000,0.000000" and rows[201] == "12.0000,0.000000"
-    for row in rows[1..] {
-      cells = row.split(',').map(cell => cell.to_float() else panic("a cell is a number"))
-      expect cells[1].is_near(true_line(cells[0]), 0.016)
-    }
-
-    expect run_command("line s --smoothing 0.12") == result
-    expect run_command("line s --smoothing 1").stdout != result.stdout
-  })
-}
-
 test "one recording that's listed twice gives no line" with scenarios {
   with_survey([("1.csv", "tipper"), ("./1.csv", "tipper")], () => {
     expect run_command("line s") == failure(1, [
@@ -99,44 +75,6 @@ test "a trimmed or zeroed copy of the only recording gives no prediction" with s
 fn predict(loads: Str, spacings: Str) -> CommandResult {
   write_file("t.json", "\{\"axle_loads_kn\": [{loads}], \"axle_spacings_m\": [{spacings}]}")
   run_command("predict s t.json")
-}
-
-// The true peak is 200 * 0.8 + 100 * 0.6 = 220, with the front axle 6 m past A. The tipper read a
-// tenth high once, so the fit is 5% above that, and the crossings disagree by 22. Smoothing takes
-// 1.3% off both.
-test "predict reports the peak, its position and the disagreement" with scenarios {
-  with_survey([("1.csv", "tipper"), ("3.csv", "tipper"), ("2.csv", "tipper")], () => {
-    report = """
-      EXTRAPOLATION: the gross weight and an axle load are above any tested
-
-      Peak strain     227.9 microstrain
-      Position        driving A to B, front axle 6.020 m past end A
-      Disagreement    21.7 microstrain (9.5% of the peak), between 3.csv and 1.csv
-      Trailer         300 kN gross, heaviest axle 200 kN
-      Tested up to    250 kN gross, heaviest axle 95 kN
-      Influence line  peak 0.8263 microstrain/kN, 4.08 m from A (smoothing 0.12 m)
-
-      Crossing  Direction   Gross      Speed  Recorded peak  Misfit
-      1.csv     A to B     250 kN  28.8 km/h          156.0    5.0%
-      3.csv     A to B     250 kN  21.6 km/h          171.8    4.5%
-
-      2.csv is rejected: 3 axles declared, but 2 detected at A and 2 at B
-
-      """
-    expect predict("100, 200", "2") == CommandResult { stdout: report }
-  })
-}
-
-test "the first line says how a load is heavier than those tested" with scenarios {
-  (loads, label) = each(
-    ("60, 95, 95", "Within the tested weights"),
-    ("60.001, 95, 95", "EXTRAPOLATION: the gross weight is above any tested"),
-    ("1, 1, 95.001", "EXTRAPOLATION: an axle load is above any tested"),
-  )
-  with_survey([("1.csv", "tipper"), ("2.csv", "van")], () => {
-    result = predict(loads, "20, 20")
-    expect result.exit_code == 0 and result.stdout.lines()[0] == label
-  })
 }
 
 test "there's no prediction when only one crossing is left" with scenarios {
@@ -168,73 +106,6 @@ test "a recording with a gap is rejected, with the gap's width" with scenarios {
       "1.csv is rejected: nothing was recorded while the truck went 2.0 m",
       "no result: it takes at least 2 accepted crossings, and this survey has 1",
     ])
-  })
-}
-
-test "heavy smoothing comes with a warning, and a line that's smoothed flat is refused"
-    with scenarios {
-  with_survey([("1.csv", "tipper"), ("3.csv", "tipper")], () => {
-    warning = "WARNING: the line misses 3.csv by 31.0%. Check the smoothing and the declared loads."
-    expect not predict("10", "").stdout.contains("WARNING")
-    expect run_command("predict s t.json --smoothing 3.5").stdout.lines()[1] == warning
-    expect run_command("line s --smoothing 3.5").stderr == "influence: {warning}\n"
-
-    refused = failure(1, [refusal_for_missing("3.csv", "100.0%")])
-    expect run_command("predict s t.json --smoothing 100") == refused
-    expect run_command("line s --smoothing 100") == refused
-  })
-}
-
-// The true peak is 100 * 0.8 = 80.
-test "a peak that smoothing has rounded off comes with a warning" with scenarios {
-  with_survey([("1.csv", "tipper"), ("2.csv", "van")], () => {
-    expect not predict("100", "").stdout.contains("WARNING")
-    rows = run_command("predict s t.json --smoothing 0.4").stdout.lines().map(row => "{row}")
-    expect rows[1]
-      == "WARNING: smoothing may understate the peak. With --smoothing 0.1 it's 79.0 microstrain."
-    expect rows[3] == "Peak strain     75.8 microstrain"
-  })
-}
-
-// The line is midway between the two gains, so it misses 1.csv by half of their difference.
-test "a misfit over a tenth comes with a warning" with scenarios {
-  (gain, warns) = each((1.19, false), (1.21, true))
-  with_survey([("1.csv", "tipper"), ("3.csv", "tipper")], () => {
-    write_file("s/3.csv", csv_of(Drive { speed: 6.0, gain }))
-    expect predict("10", "").stdout.contains("WARNING: the line misses 1.csv") == warns
-  })
-}
-
-test "a gauge in compression gives the same report, but for its signs" with scenarios {
-  with_survey([("1.csv", "tipper"), ("3.csv", "tipper")], () => {
-    _ = predict("100", "")
-    tension = run_command("predict s t.json --smoothing 0.4").stdout
-    write_file("s/1.csv", csv_of(Drive { gain: -1.0 }))
-    write_file("s/3.csv", csv_of(Drive { speed: 6.0, gain: -1.1 }))
-    report = run_command("predict s t.json --smoothing 0.4").stdout
-    expect report.contains("Peak strain     -") and not report.contains("(-")
-    unsigned = report.replace(" -", " ").replace("1.csv and 3.csv", "3.csv and 1.csv")
-    expect unsigned.words().list() == tension.replace(" -", " ").words().list()
-  })
-}
-
-test "a file's name can't forge a line of the report" with scenarios {
-  name = "x\nEXTRAPOLATION"
-  with_survey([("1.csv", "tipper"), ("2.csv", "van"), (name, each("tipper", "van"))], () => {
-    write_file("s/{name}", csv_of(Drive { speed: 6.0 }))
-    result = predict("10", "")
-    expect result.exit_code == 0 and result.stdout.contains("EXTRAPOLATION")
-    expect not result.stdout.contains("\nEXTRAPOLATION")
-  })
-}
-
-test "a file's name can't forge a line of the refusal" with scenarios {
-  name = "x\nPeak strain"
-  with_survey([("1.csv", "tipper"), (name, "tipper")], () => {
-    write_file("s/{name}", csv_of(Drive { speed: 6.0, gain: 0.1 }))
-    result = predict("10", "")
-    expect result.exit_code == 1 and result.stderr.contains("Peak strain by ")
-    expect result.stderr.lines().size == 1
   })
 }
 
@@ -378,58 +249,6 @@ test "the range applies to readings as they stand, and comes after the axle coun
     """
   expect on_short_span("predict s light.json", listed, "[-500, 500]")
     == CommandResult { stdout: report }
-}
-
-test "a dead gauge that wanders gives no result, wherever it's listed" with scenarios {
-  dead = lorry_from_b.reading(
-    "0 0.1 0 0.1 0.4 0.9 0.7 1.3 1.8 1.6 2.2 2.6 2.1 2.4 1.9 2.3 1.7 1.2 1.4 0.8 0.9 0.5 0.2 0.1 0"
-      + " 0.1 0"
-  )
-  var listed = [("a.csv", lorry_from_a), ("dead.csv", dead)]
-  if each(false, true) { listed.reverse() }
-  expect on_short_span(each("predict s heavy.json", "line s"), listed)
-    == failure(1, [refusal_for_missing("dead.csv", "1404.0%")])
-}
-
-test "a misfit just under half gets only the warning" with scenarios {
-  weak = lorry_from_b.reading(
-    "0 0 0 0 1.5 3 4.5 6.1 10.6 15.2 19.7 24.2 28.8 33.3 33.8 34.3 34.8 35.4 27.8 20.2 15.2 10.1 5"
-      + " 0 0 0 0"
-  )
-  warning = "WARNING: the line misses b.csv by 49.0%. Check the smoothing and the declared loads."
-  report = """
-    EXTRAPOLATION: the gross weight and an axle load are above any tested
-    {warning}
-
-    Peak strain     97.0 microstrain
-    Position        driving A to B, front axle 6.200 m past end A
-    Disagreement    63.8 microstrain (65.7% of the peak), between a.csv and b.csv
-    Trailer         320 kN gross, heaviest axle 120 kN
-    Tested up to    150 kN gross, heaviest axle 100 kN
-    Influence line  peak 0.4517 microstrain/kN, 3.04 m from A (smoothing 0.08 m)
-
-    Crossing  Direction   Gross      Speed  Recorded peak  Misfit
-    a.csv     A to B     150 kN  18.0 km/h           78.0   24.8%
-    b.csv     B to A     150 kN  14.4 km/h           35.4   49.0%
-
-    """
-  listed = [("a.csv", lorry_from_a), ("b.csv", weak)]
-  expect on_short_span("predict s heavy.json", listed) == CommandResult { stdout: report }
-  line = on_short_span("line s", listed)
-  expect line.exit_code == 0 and line.stderr == "influence: {warning}\n"
-}
-
-test "a misfit just over half gives no result, after any rejections" with scenarios {
-  weak = lorry_from_b.reading(
-    "0 0 0 0 1.5 2.9 4.4 5.9 10.3 14.7 19.1 23.5 27.9 32.3 32.8 33.3 33.8 34.3 26.9 19.6 14.7 9.8"
-      + " 4.9 0 0 0 0"
-  )
-  command = each("predict s heavy.json", "line s")
-  listed = [("a.csv", lorry_from_a), ("b.csv", weak), ("c.csv", lorry_from_a)]
-  refusal = refusal_for_missing("b.csv", "52.1%")
-  expect on_short_span(command, listed[..2]) == failure(1, [refusal])
-  expect on_short_span(command, listed)
-    == failure(1, ["c.csv is rejected: it records the same drive as a.csv", refusal])
 }
 
 const two_lanes = [
@@ -729,15 +548,6 @@ test "check needs gauges, and takes no choice of gauge or lane" with scenarios {
   option = each("--gauge west", "--lane north")
   expect on_short_span("check s light.json {option}", two_girders, gauges: west_and_east)
     == failure(2, ["check covers every gauge and lane, so it takes no --gauge or --lane"])
-}
-
-test "a lane's or a gauge's name can't forge a line of the verdicts" with scenarios {
-  name = "x\nLane y: PASS"
-  listed = [("a.csv", Recording { ..lorry_from_a, lane: name })]
-  expect on_short_span("check s light.json", listed, gauges: [Gauge {}]).stdout.lines().size == 2
-  expect on_short_span("check s light.json", [], gauges: [Gauge { column: name }]).stdout
-      .lines().size
-    == 2
 }
 
 test "an overload raises the peak and the disagreement, and follows the declared weights"

@@ -1,9 +1,8 @@
 // Describes a survey as a value, and runs the command on it. The other files here have the tests,
-// by subject, and short_span.tests has the recordings that most of them start from.
+// by subject, apart from short_span.tests and simulated_span.tests, which have the recordings.
 import json { Json }
 import server/scenarios { CommandResult }
 import ../main { run_main }
-import ../test_bridge { Drive }
 import ../vehicles { Vehicle }
 
 // There's a strain for each gauge. They're text, so that a test can spoil one.
@@ -100,22 +99,6 @@ pub fn Survey.run(self, command: Str, trailer: Vehicle? = none) -> CommandResult
   run_main("{name} {operands} {options else ""}", files)
 }
 
-// A drive over the 12 m bridge that test_bridge.tests simulates.
-pub fn simulated(drive: Drive) -> Recording {
-  rows = drive.run().samples.map(sample => Row {
-    time_s: sample.time_s,
-    strains: ["{sample.strain_ue}"],
-    detector_a: sample.detector_a,
-    detector_b: sample.detector_b,
-  })
-
-  Recording { truck: drive.truck, rows }
-}
-
-pub fn on_test_bridge(take crossings: List<(Text, Recording)>) -> Survey {
-  Survey { crossings, length_m: 12 }
-}
-
 // A command that stopped with these messages.
 pub fn failure(exit_code: u8, messages: [Str]) -> CommandResult {
   CommandResult { exit_code, stderr: messages.map(message => "influence: {message}\n").join("") }
@@ -124,4 +107,9 @@ pub fn failure(exit_code: u8, messages: [Str]) -> CommandResult {
 // A command that printed this report, and no messages.
 pub fn printed(exit_code: u8, report: Str) -> CommandResult {
   CommandResult { exit_code, stdout: "{report}\n" }
+}
+
+// The message for a survey with this many accepted crossings, which names no lanes.
+pub fn too_few(accepted: Int) -> Text {
+  "no result: it takes at least 2 accepted crossings, and this survey has {accepted}"
 }

@@ -2,7 +2,7 @@
 import json
 import server/scenarios { CommandResult }
 import ../main { run_main }
-import ./harness { Gauge, Survey, failure }
+import ./harness { Gauge, Survey, failure, too_few }
 import ./short_span { heavy, light, lorry_both_ways, lorry_from_a, lorry_from_b, two_girders, van }
 
 with scenarios
@@ -103,7 +103,7 @@ test "a gauge's limits are from 1 to 1,000,000 on each side of zero" {
 test "limits may be at the ends of their ranges, and needn't be whole" {
   limits = each("[-1, 1]", "[-1000000, 1000000]", "[-1.5, 2.25]")
   expect line_with_gauges(`[{"column": "strain_ue", "limits_ue": ` + limits + "}]")
-    == failure(1, ["no result: it takes at least 2 accepted crossings, and this survey has 0"])
+    == failure(1, [too_few(0)])
 }
 
 test "every recording needs every gauge's column, whichever is chosen" {
