@@ -1,11 +1,9 @@
 // These tests run the real main on a simulated machine.
-import json
 import server/scenarios { CommandResult, run_command, write_file }
 import ./short_span {
   Gauge, Recording, lorry_from_a, lorry_from_b, north_from_a, north_from_b, south_from_a,
   south_from_b, van_from_a, van_from_b, west_and_east,
 }
-import ./test_bridge { Drive, tipper, true_line, van }
 
 // Runs the command on a new machine that has just these files.
 pub fn run_main(arguments: Str, files: [(Text, Text)]) -> CommandResult {
@@ -18,95 +16,8 @@ pub fn run_main(arguments: Str, files: [(Text, Text)]) -> CommandResult {
   result
 }
 
-fn csv_of(drive: Drive) -> Text {
-  var text = "time_s,strain_ue,detector_a,detector_b\n"
-  for s in drive.run().samples {
-    text.add("{s.time_s},{s.strain_ue},{s.detector_a},{s.detector_b}\n")
-  }
-
-  text
-}
-
-// Each crossing is a file and its declared truck.
-fn write_survey(listed: [(Str, Str)]) {
-  entries = listed.map(((file, truck)) => "\{\"file\": {json.quote(file)}, \"truck\": \"{truck}\"}")
-  trucks = "\{\"van\": {json.encode(van)}, \"tipper\": {json.encode(tipper)}}"
-  write_file(
-    "s/survey.json",
-    "\{\"length_m\": 12, \"trucks\": {trucks}, \"crossings\": [{entries.join(", ")}]}",
-  )
-}
-
-fn with_survey(listed: [(Str, Str)], scene: fn()) {
-  scenarios.run(main, autostart: false, () => {
-    write_file("s/1.csv", csv_of(Drive {}))
-    write_file("s/2.csv", csv_of(Drive { truck: van, speed: 10.0, is_from_b: true }))
-    write_file("s/3.csv", csv_of(Drive { speed: 6.0, gain: 1.1 }))
-    write_survey(listed)
-    scene()
-  })
-}
-
 fn failure(exit_code: u8, messages: [Str]) -> CommandResult {
   CommandResult { exit_code, stderr: messages.map(message => "influence: {message}\n").join("") }
-}
-
-test "one recording that's listed twice gives no line" with scenarios {
-  with_survey([("1.csv", "tipper"), ("./1.csv", "tipper")], () => {
-    expect run_command("line s") == failure(1, [
-      "./1.csv is rejected: it records the same drive as 1.csv",
-      "no result: it takes at least 2 accepted crossings, and this survey has 1",
-    ])
-  })
-}
-
-test "a trimmed or zeroed copy of the only recording gives no prediction" with scenarios {
-  with_survey([("1.csv", "tipper"), ("copy.csv", "tipper")], () => {
-    var rows = csv_of(Drive {}).lines().map(row => "{row}\n")
-    rows.remove(1)
-    write_file("s/copy.csv", each(rows.join(""), csv_of(Drive { zero: -5.0 })))
-    expect predict("10", "") == failure(1, [
-      "copy.csv is rejected: it records the same drive as 1.csv",
-      "no result: it takes at least 2 accepted crossings, and this survey has 1",
-    ])
-  })
-}
-
-fn predict(loads: Str, spacings: Str) -> CommandResult {
-  write_file("t.json", "\{\"axle_loads_kn\": [{loads}], \"axle_spacings_m\": [{spacings}]}")
-  run_command("predict s t.json")
-}
-
-test "there's no prediction when only one crossing is left" with scenarios {
-  with_survey([("1.csv", "tipper"), ("2.csv", "tipper")], () => {
-    expect predict("10", "") == failure(1, [
-      "2.csv is rejected: 3 axles declared, but 2 detected at A and 2 at B",
-      "no result: it takes at least 2 accepted crossings, and this survey has 1",
-    ])
-  })
-}
-
-test "a rejected crossing changes nothing in the report but its own line" with scenarios {
-  var listed: List<(Str, Str)> = [("1.csv", "tipper"), ("2.csv", "van")]
-  with_survey(copy listed, () => {
-    without = predict("100, 200", "2")
-    listed.insert(each(0, 1, 2), ("3.csv", "van"))
-    write_survey(listed)
-    rejection = "3.csv is rejected: 2 axles declared, but 3 detected at A and 3 at B"
-    expect predict("100, 200", "2") == CommandResult { stdout: "{without.stdout}\n{rejection}\n" }
-  })
-}
-
-test "a recording with a gap is rejected, with the gap's width" with scenarios {
-  with_survey([("1.csv", "tipper"), ("2.csv", "van")], () => {
-    var rows = csv_of(Drive {}).lines().map(row => "{row}\n")
-    rows.remove_range(130, 154)
-    write_file("s/1.csv", rows.join(""))
-    expect predict("10", "") == failure(1, [
-      "1.csv is rejected: nothing was recorded while the truck went 2.0 m",
-      "no result: it takes at least 2 accepted crossings, and this survey has 1",
-    ])
-  })
 }
 
 fn on_short_span(
@@ -124,132 +35,8 @@ fn on_short_span(
   result
 }
 
-// The readings are from 0 to 78.
-test "a range that no reading reaches changes nothing" with scenarios {
-  report = """
-    EXTRAPOLATION: the gross weight and an axle load are above any tested
-
-    Peak strain     130.1 microstrain
-    Position        driving A to B, front axle 6.200 m past end A
-    Disagreement    2.6 microstrain (2.0% of the peak), between b.csv and a.csv
-    Trailer         320 kN gross, heaviest axle 120 kN
-    Tested up to    150 kN gross, heaviest axle 100 kN
-    Influence line  peak 0.6061 microstrain/kN, 3.04 m from A (smoothing 0.08 m)
-
-    Crossing  Direction   Gross      Speed  Recorded peak  Misfit
-    a.csv     A to B     150 kN  18.0 km/h           78.0    1.0%
-    b.csv     B to A     150 kN  14.4 km/h           71.4    1.0%
-
-    """
-  range: Str? = each(none, "[-0.1, 78.1]", "[-1e12, 1e12]")
-  listed = [("a.csv", lorry_from_a), ("b.csv", lorry_from_b)]
-  expect on_short_span("predict s heavy.json", listed, range) == CommandResult { stdout: report }
-}
-
 const clipped_lorry =
   lorry_from_a.reading("0 0 0 0 5 10 15 20 35 50 57 62 62 62 62 60 51 42 33 24 18 12 6 0 0 0 0")
-
-test "clipped crossings give no result, but only if the range is stated" with scenarios {
-  listed = [
-    ("a.csv", clipped_lorry),
-    (
-      "b.csv",
-      lorry_from_b.reading("0 0 0 0 3 6 9 12 21 30 39 48 57 62 62 62 62 62 55 40 30 20 10 0 0 0 0"),
-    ),
-  ]
-  expect on_short_span("predict s heavy.json", listed).stdout.contains("Peak strain     119.6")
-  expect on_short_span(each("predict s heavy.json", "line s"), listed, "[-62, 62]") == failure(1, [
-    "a.csv is rejected: the gauge reached the end of its range",
-    "b.csv is rejected: the gauge reached the end of its range",
-    "no result: it takes at least 2 accepted crossings, and this survey has 0",
-  ])
-}
-
-test "a clipped crossing has no effect, and its truck wasn't tested" with scenarios {
-  rejection = "a.csv is rejected: the gauge reached the end of its range"
-  report = """
-    EXTRAPOLATION: the gross weight and an axle load are above any tested
-
-    Peak strain     59.6 microstrain
-    Position        driving A to B, front axle 5.960 m past end A
-    Disagreement    1.8 microstrain (3.0% of the peak), between c.csv and b.csv
-    Trailer         125 kN gross, heaviest axle 80 kN
-    Tested up to    75 kN gross, heaviest axle 45 kN
-    Influence line  peak 0.6092 microstrain/kN, 3.04 m from A (smoothing 0.08 m)
-
-    Crossing  Direction  Gross      Speed  Recorded peak  Misfit
-    b.csv     B to A     75 kN  14.4 km/h           31.5    1.5%
-    c.csv     A to B     75 kN  18.0 km/h           37.1    1.5%
-
-    {rejection}
-
-    """
-  listed = [("a.csv", clipped_lorry), ("b.csv", van_from_b), ("c.csv", van_from_a)]
-  expect on_short_span("predict s light.json", listed, "[-62, 62]")
-    == CommandResult { stdout: report }
-  expect on_short_span("line s", listed, "[-62, 62]") == CommandResult {
-    stdout: on_short_span("line s", listed[1..]).stdout,
-    stderr: "influence: {rejection}\n",
-  }
-}
-
-// The gauge's zero is -450, so it has only 50 microstrain of room. d.csv is clipped too.
-test "the range applies to readings as they stand, and comes after the axle count" with scenarios {
-  listed = [
-    (
-      "a.csv",
-      van_from_a.reading(
-        "-450 -450 -450 -450 -453 -456 -459 -462 -465 -472.5 -475.2 -477.9 -480.6 -483.3 -486 -481.5"
-          + " -477 -472.5 -468 -463.5 -460.8 -458.1 -455.4 -452.7 -450 -450 -450 -450"
-      ),
-    ),
-    (
-      "b.csv",
-      van_from_b.reading(
-        "-450 -450 -450 -450 -451.9 -453.7 -455.6 -457.4 -459.3 -463.9 -468.5 -473.2 -477.8 -482.4"
-          + " -482.1 -481.8 -481.5 -481.2 -480.9 -473.2 -468.5 -463.9 -459.3 -454.6 -450 -450 -450 -450"
-      ),
-    ),
-    (
-      "c.csv",
-      lorry_from_a.reading(
-        "-450 -450 -450 -450 -455 -460 -465 -470 -485 -500 -500 -500 -500 -500 -500 -500 -500 -492"
-          + " -483 -474 -468 -462 -456 -450 -450 -450 -450"
-      ),
-    ),
-    (
-      "d.csv",
-      Recording {
-        truck: "lorry",
-        rows_per_second: 8,
-        at_a: [3, 7, 10],
-        at_b: [19, 23, 26],
-        strains: "-450 -450 -450 -450 -455 -460 -465 -470 -484 -498 -500 -500 -500 -500 -500 -500"
-          + " -500 -500 -500 -500 -498.6 -487.8 -477 -466.2 -460.8 -455.4 -450 -450 -450 -450",
-      },
-    ),
-  ]
-  report = """
-    EXTRAPOLATION: the gross weight and an axle load are above any tested
-
-    Peak strain     -59.6 microstrain
-    Position        driving A to B, front axle 5.960 m past end A
-    Disagreement    1.8 microstrain (3.0% of the peak), between a.csv and b.csv
-    Trailer         125 kN gross, heaviest axle 80 kN
-    Tested up to    75 kN gross, heaviest axle 45 kN
-    Influence line  peak -0.6089 microstrain/kN, 3.04 m from A (smoothing 0.08 m)
-
-    Crossing  Direction  Gross      Speed  Recorded peak  Misfit
-    a.csv     A to B     75 kN  18.0 km/h          -36.0    1.5%
-    b.csv     B to A     75 kN  14.4 km/h          -32.4    1.4%
-
-    c.csv is rejected: the gauge reached the end of its range
-    d.csv is rejected: 2 axles declared, but 3 detected at A and 3 at B
-
-    """
-  expect on_short_span("predict s light.json", listed, "[-500, 500]")
-    == CommandResult { stdout: report }
-}
 
 const two_lanes = [
   ("a.csv", lorry_from_a.in_lane("north")),
@@ -755,59 +542,6 @@ test "a misfit just over a tenth makes only its own lane marginal" with scenario
   expect on_short_span("check s light.json", listed, gauges: deck) == verdicts(0, report)
 }
 
-test "files in strain, and not microstrain, give no result" with scenarios {
-  listed = [("a.csv", lorry_from_a), ("b.csv", lorry_from_b)].map(((file, recording)) => {
-    (file, recording.reading(recording.strains.words().map(strain => "{strain}e-6").join(" ")))
-  })
-
-  report = """
-    Lane main: UNKNOWN
-      deck: no result: it takes at least 2 accepted crossings, and this survey has 0
-        a.csv is rejected: the strain never reaches 1 microstrain
-        b.csv is rejected: the strain never reaches 1 microstrain
-    """
-  expect on_short_span("check s heavier.json", listed, gauges: deck) == verdicts(4, report)
-  expect on_short_span(each("predict s heavier.json", "line s"), listed) == failure(1, [
-    "a.csv is rejected: the strain never reaches 1 microstrain",
-    "b.csv is rejected: the strain never reaches 1 microstrain",
-    "no result: it takes at least 2 accepted crossings, and this survey has 0",
-  ])
-}
-
-test "exactly 1 microstrain from the gauge's zero is enough, and 0.9 isn't" with scenarios {
-  exactly_one = lorry_from_a.reading(
-    "200 200 200 200 199.936 199.872 199.808 199.744 199.551 199.359 199.269 199.179 199.09 199"
-      + " 199.115 199.231 199.346 199.462 199.577 199.692 199.769 199.846 199.923 200 200 200 200"
-  )
-  just_over = lorry_from_b.reading(
-    "200 200 200 200 199.956 199.914 199.87 199.827 199.697 199.567 199.437 199.307 199.178 199.048"
-      + " 199.034 199.018 199.004 198.99 199.206 199.423 199.567 199.711 199.856 200 200 200 200"
-  )
-  under = Recording { ..van_from_a, rows_per_second: 12 }.reading(
-    "200 200 200 200 199.945 199.891 199.836 199.782 199.727 199.55 199.46 199.37 199.28 199.19"
-      + " 199.1 199.206 199.313 199.419 199.525 199.632 199.705 199.779 199.853 199.926 200 200 200 200"
-  )
-  report = """
-    EXTRAPOLATION: the gross weight and an axle load are above any tested
-
-    Peak strain     -1.8 microstrain
-    Position        driving A to B, front axle 7.340 m past end A
-    Disagreement    0.2 microstrain (11.8% of the peak), between a.csv and b.csv
-    Trailer         330 kN gross, heaviest axle 130 kN
-    Tested up to    150 kN gross, heaviest axle 100 kN
-    Influence line  peak -0.0082 microstrain/kN, 3.04 m from A (smoothing 0.08 m)
-
-    Crossing  Direction   Gross      Speed  Recorded peak  Misfit
-    a.csv     A to B     150 kN  18.0 km/h           -1.0    6.3%
-    b.csv     B to A     150 kN  14.4 km/h           -1.0    5.6%
-
-    c.csv is rejected: the strain never reaches 1 microstrain
-
-    """
-  listed = [("a.csv", exactly_one), ("b.csv", just_over), ("c.csv", under)]
-  expect on_short_span("predict s heavier.json", listed) == CommandResult { stdout: report }
-}
-
 test "a truck that was recorded past a limit doesn't pass as the trailer" with scenarios {
   from_a =
     lorry_from_a.reading("0 0 0 0 5 10 15 20 35 55 57 64 71 88 69 60 51 42 33 24 18 12 6 0 0 0 0")
@@ -858,24 +592,4 @@ test "a recorded strain counts in its own lane, however light the trailer, and i
     """
   expect on_short_span("check s van.json --overload 10", listed, gauges: gauges)
     == verdicts(0, report)
-}
-
-// The lorry goes from 2.5 to 6.8 m/s. The first lacks 0.3 m while it's slow, and the second 0.5 m
-// in a shorter time. The limit is 0.4 m.
-const early_gap: [u8] = embed "../test/speeding_up/early.csv"
-const late_gap: [u8] = embed "../test/speeding_up/late.csv"
-
-test "missing rows are measured at the speed that the truck had then" with scenarios {
-  report = """
-    Lane main: PASS
-      deck: 0.0 to 59.2 microstrain, 49.3% of limit (at worst 49.9%), driving A to B, front axle 6.000 m past end A
-        late.csv is rejected: nothing was recorded while the truck went 0.5 m
-    """
-  scenarios.run(main, autostart: false, () => {
-    listed = [("early.csv", lorry_from_a), ("late.csv", lorry_from_a), ("b.csv", lorry_from_b)]
-    short_span.write_survey(listed, gauges: deck)
-    write_file("s/early.csv", early_gap)
-    write_file("s/late.csv", late_gap)
-    expect run_command("check s light.json") == verdicts(0, report)
-  })
 }

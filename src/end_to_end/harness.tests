@@ -29,10 +29,12 @@ pub fn Recording.reading(self, strains: Str) -> Recording {
   Recording { ..self, rows }
 }
 
-// The same drive, with gauges whose cells are made from what the first gauge read.
+// The same drive, with these cells in place of each strain.
 pub fn Recording.with_cells(self, cells: fn(F64) -> List<Text>) -> Recording {
   rows = @rows.map(row => {
-    Row { ..row, strains: cells(row.strains[0].to_float() else panic("a strain is a number")) }
+    strains =
+      row.strains.flat_map(cell => cells(cell.to_float() else panic("a strain is a number")))
+    Row { ..row, strains }
   })
 
   Recording { ..self, rows }
@@ -44,6 +46,11 @@ pub fn Recording.at_gains(self, gains: [F64]) -> Recording {
 }
 
 pub fn Recording.at_gain(self, gain: F64) -> Recording { @at_gains([gain]) }
+
+// The same drive, with gauges that can't read more than this on either side of 0.
+pub fn Recording.clipped_at(self, most: F64) -> Recording {
+  @with_cells(strain => ["{strain.clamp(-most, most)}"])
+}
 
 fn Recording.csv(self, columns: [Text]) -> Text {
   var text = "time_s,{columns.join(",")},detector_a,detector_b\n"

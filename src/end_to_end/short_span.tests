@@ -53,6 +53,15 @@ pub const van_from_b = recording(
   "0 0 0 0 1.8 3.6 5.4 7.2 9 13.5 18 22.5 27 31.5 31.2 30.9 30.6 30.3 30 22.5 18 13.5 9 4.5 0 0 0 0",
 ).at_rate(8)
 
+// It's declared as the lorry, which has two.
+pub const three_axles_from_a = recording(
+  lorry,
+  [3, 7, 10],
+  [19, 23, 26],
+  "0 0 0 0 5 10 15 20 34 48 54 69 84 99 99.6 100.2 100.8 87 73.2 59.4 48.6 37.8 27 16.2 10.8 5.4"
+    + " 0 0 0 0",
+)
+
 // A survey of the lorry's crossing from A, and one from B by a gauge at this gain.
 pub fn lorry_both_ways(gain_from_b: F64 = 1.02) -> Survey {
   Survey { crossings: [("a.csv", lorry_from_a), ("b.csv", lorry_from_b.at_gain(gain_from_b))] }
@@ -75,3 +84,5 @@ pub const two_girders = Survey {
   ],
   gauges: west_and_east,
 }
+
+pub const deck: List<Gauge> = [Gauge { column: "deck" }]
