@@ -38,126 +38,12 @@ fn on_short_span(
 const clipped_lorry =
   lorry_from_a.reading("0 0 0 0 5 10 15 20 35 50 57 62 62 62 62 60 51 42 33 24 18 12 6 0 0 0 0")
 
-const two_lanes = [
-  ("a.csv", lorry_from_a.in_lane("north")),
-  ("b.csv", van_from_a.in_lane("south")),
-  ("c.csv", lorry_from_b.in_lane("north")),
-  ("d.csv", van_from_b.in_lane("south")),
-  ("e.csv", van_from_a.reading("0 0 0").in_lane("south")),
-]
-
-test "a lane gets the answer of a survey that has only its crossings" with scenarios {
-  command = each("predict s light.json", "line s")
-  lane = each("north", "south")
-  alone = two_lanes
-    .filter(((_, recording)) => recording.lane == lane)
-    .map(((file, recording)) => (file, Recording { ..recording, lane: none }))
-  expected = on_short_span(command, alone)
-  expect expected.exit_code == 0
-  expect on_short_span("{command} --lane {lane}", two_lanes) == expected
-}
-
-test "a truck that was only driven in another lane wasn't tested" with scenarios {
-  expect on_short_span("predict s light.json --lane north", two_lanes).stdout.starts_with("Within")
-  expect on_short_span("predict s light.json --lane south", two_lanes).stdout.starts_with("EXTRA")
-}
-
-test "each lane needs two crossings, and one file in two lanes is a repeat" with scenarios {
-  listed = two_lanes[..3] + [("a.csv", lorry_from_a.in_lane("south"))]
-  expect on_short_span("line s --lane north", listed).stderr == ""
-  expect on_short_span("line s --lane south", listed) == failure(1, [
-    "a.csv is rejected: it records the same drive as a.csv",
-    "no result: it takes at least 2 accepted crossings, and this lane has 1",
-  ])
-}
-
-test "the only lane needn't be chosen, and is main if it has no name" with scenarios {
-  option = each("", " --lane main")
-  too_few = "no result: it takes at least 2 accepted crossings, and this"
-  expect on_short_span("line s{option}", []) == failure(1, ["{too_few} survey has 0"])
-  expect on_short_span("line s{option}", [("a.csv", lorry_from_a)])
-    == failure(1, ["{too_few} survey has 1"])
-  expect on_short_span("line s{option}", [("a.csv", lorry_from_a.in_lane("main"))])
-    == failure(1, ["{too_few} lane has 1"])
-}
-
-test "a missing or unknown lane is bad input, with the choices" with scenarios {
-  command = each("predict s light.json", "line s")
-  expect on_short_span(command, two_lanes)
-    == failure(2, [`--lane is required. The choices are "north", "south"`])
-  expect on_short_span("{command} --lane main", two_lanes)
-    == failure(2, [`--lane "main" is unknown. The choices are "north", "south"`])
-  expect on_short_span("{command} --lane north", [("a.csv", lorry_from_a)])
-    == failure(2, [`--lane "north" is unknown. The choices are "main"`])
-}
-
 const two_girders = [
   ("a.csv", south_from_a),
   ("b.csv", north_from_a),
   ("c.csv", south_from_b),
   ("d.csv", north_from_b),
 ]
-
-test "predict answers for one gauge in one lane, with only its rejections" with scenarios {
-  miscounted = Recording { ..north_from_a, at_a: [3, 7, 10], at_b: [19, 23, 26] }.reading(
-    "0 0 0 0 5 10 15 20 34 48 54 69 84 99 99.6 100.2 100.8 87 73.2 59.4 48.6 37.8 27 16.2 10.8 5.4"
-      + " 0 0 0 0",
-    "0 0 0 0 1.5 3 4.5 6 10.2 14.4 16.2 20.7 25.2 29.7 29.9 30.1 30.2 26.1 22 17.8 14.6 11.3 8.1"
-      + " 4.9 3.2 1.6 0 0 0 0",
-  )
-  dead_in_the_east = Recording { ..south_from_a, rows_per_second: 8, east: "0 ".repeat(27) }
-  listed = two_girders[..] + [("e.csv", miscounted), ("f.csv", dead_in_the_east)]
-  report = """
-    EXTRAPOLATION: the gross weight and an axle load are above any tested
-
-    Peak strain     109.0 microstrain
-    Position        driving A to B, front axle 7.340 m past end A
-    Disagreement    2.7 microstrain (2.5% of the peak), between c.csv and a.csv
-    Trailer         330 kN gross, heaviest axle 130 kN
-    Tested up to    150 kN gross, heaviest axle 100 kN
-    Influence line  peak 0.4860 microstrain/kN, 3.04 m from A (smoothing 0.08 m)
-
-    Crossing  Direction   Gross      Speed  Recorded peak  Misfit
-    a.csv     A to B     150 kN  18.0 km/h           62.4    1.2%
-    c.csv     B to A     150 kN  14.4 km/h           57.4    1.2%
-
-    f.csv is rejected: the strain doesn't stand out from the gauge's noise
-
-    """
-  expect on_short_span(
-    "predict s heavier.json --gauge east --lane south",
-    listed,
-    gauges: west_and_east,
-  ) == CommandResult { stdout: report }
-}
-
-test "a gauge gets the answer of a survey that has only its column" with scenarios {
-  command = each("predict s heavy.json --lane north", "line s --lane south")
-  gauge = each("west", "east")
-  alone = two_girders.map(((file, recording)) => {
-    east = recording.east else panic("there are two gauges")
-    (file, recording.reading(if gauge == "west" { recording.strains } else { east }))
-  })
-
-  expected = on_short_span(command, alone)
-  expect expected.exit_code == 0
-  expect on_short_span("{command} --gauge {gauge}", two_girders, gauges: west_and_east) == expected
-  expect on_short_span("{command} --gauge strain_ue", alone) == expected
-  expect on_short_span(command, alone, gauges: [Gauge { column: gauge }]) == expected
-}
-
-test "a missing or unknown gauge is bad input, with the choices" with scenarios {
-  (options, problem) = each(
-    ("--lane south", `--gauge is required. The choices are "west", "east"`),
-    (
-      "--lane south --gauge strain_ue",
-      `--gauge "strain_ue" is unknown. The choices are "west", "east"`,
-    ),
-    ("--gauge west", `--lane is required. The choices are "south", "north"`),
-  )
-  expect on_short_span("line s {options}", two_girders, gauges: west_and_east)
-    == failure(2, [problem])
-}
 
 fn verdicts(exit_code: u8, report: Str) -> CommandResult {
   CommandResult { exit_code, stdout: "{report}\n" }
@@ -327,14 +213,6 @@ test "a survey with no crossings doesn't pass" with scenarios {
       west: no result: it takes at least 2 accepted crossings, and this survey has 0
     """
   expect on_short_span("check s light.json", [], gauges: [Gauge {}]) == verdicts(4, report)
-}
-
-test "check needs gauges, and takes no choice of gauge or lane" with scenarios {
-  expect on_short_span("check s light.json", two_lanes)
-    == failure(2, [`s/survey.json: check needs "gauges", with their limits`])
-  option = each("--gauge west", "--lane north")
-  expect on_short_span("check s light.json {option}", two_girders, gauges: west_and_east)
-    == failure(2, ["check covers every gauge and lane, so it takes no --gauge or --lane"])
 }
 
 test "an overload raises the peak and the disagreement, and follows the declared weights"

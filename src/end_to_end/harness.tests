@@ -116,7 +116,7 @@ pub fn printed(exit_code: u8, report: Str) -> CommandResult {
   CommandResult { exit_code, stdout: "{report}\n" }
 }
 
-// The message for a survey with this many accepted crossings, which names no lanes.
-pub fn too_few(accepted: Int) -> Text {
-  "no result: it takes at least 2 accepted crossings, and this survey has {accepted}"
+// The message for having only this many accepted crossings in a survey, or else in a named lane.
+pub fn too_few(accepted: Int, place: Str = "survey") -> Text {
+  "no result: it takes at least 2 accepted crossings, and this {place} has {accepted}"
 }
