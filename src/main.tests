@@ -49,21 +49,6 @@ fn verdicts(exit_code: u8, report: Str) -> CommandResult {
   CommandResult { exit_code, stdout: "{report}\n" }
 }
 
-test "check gives each lane's verdict in the order listed, and exits with 0 if one passes"
-    with scenarios {
-  report = """
-    Lane south: PASS, EXTRAPOLATION
-      west: 0.0 to 54.5 microstrain, 45.4% of limit (at worst 46.0%), driving A to B, front axle 7.340 m past end A
-      east: 0.0 to 109.0 microstrain, 90.8% of limit (at worst 92.0%), driving A to B, front axle 7.340 m past end A
-
-    Lane north: FAIL, EXTRAPOLATION
-      west: 0.0 to 135.9 microstrain, 113.3% of limit (at worst 114.4%), driving A to B, front axle 7.340 m past end A
-      east: 0.0 to 41.1 microstrain, 34.2% of limit (at worst 34.8%), driving A to B, front axle 7.340 m past end A
-    """
-  expect on_short_span("check s heavier.json", two_girders, gauges: west_and_east)
-    == verdicts(0, report)
-}
-
 const in_both_signs = [
   (
     "a.csv",
@@ -81,30 +66,6 @@ const in_both_signs = [
   ),
 ]
 
-test "the smaller strain can fail a lane" with scenarios {
-  report = """
-    Lane main: FAIL
-      deck: -11.7 to 49.1 microstrain, 106.1% of limit (at worst 106.9%), driving A to B, front axle 8.720 m past end A
-        WARNING: a.csv recorded -16.7 microstrain, which is past the limit.
-    """
-  gauges = [Gauge { column: "deck", limits_ue: [-11, 200] }]
-  expect on_short_span("check s light.json", in_both_signs, gauges: gauges) == verdicts(4, report)
-}
-
-test "a crossing's own line can make a lane marginal" with scenarios {
-  weak = lorry_from_b.reading(
-    "0 0 0 0 2.3 4.7 7 9.4 16.4 23.4 30.4 37.4 44.5 51.5 52.3 53 53.8 54.6 42.9 31.2 23.4 15.6 7.8"
-      + " 0 0 0 0"
-  )
-  listed = [("a.csv", lorry_from_a.in_lane("north")), ("b.csv", weak.in_lane("north"))]
-  report = """
-    Lane north: MARGINAL, EXTRAPOLATION
-      west: 0.0 to 119.8 microstrain, 99.8% of limit (at worst 112.2%), driving A to B, front axle 7.340 m past end A
-        WARNING: the line misses b.csv by 14.1%. Check the smoothing and the declared loads.
-    """
-  expect on_short_span("check s heavier.json", listed, gauges: [Gauge {}]) == verdicts(4, report)
-}
-
 const in_compression = [
   (
     "a.csv",
@@ -120,100 +81,6 @@ const in_compression = [
     ),
   ),
 ]
-
-test "the lighter fit can make a lane marginal, with no warning of a rounded peak" with scenarios {
-  report = """
-    Lane main: MARGINAL
-      west: -50.1 to 0.0 microstrain, 96.3% of limit (at worst 106.2%), driving A to B, front axle 3.200 m past end A
-        WARNING: a.csv recorded -78.0 microstrain, which is past the limit.
-    """
-  gauges = [Gauge { limits_ue: [-52, 60] }]
-  expect on_short_span("check s axle.json --smoothing 0.5", in_compression, gauges: gauges)
-    == verdicts(4, report)
-}
-
-test "a truck that one gauge clipped is an extrapolation in that lane alone" with scenarios {
-  listed = [
-    (
-      "a.csv",
-      van_from_a.in_lane("north").reading(
-        "0 0 0 0 3 6 9 12 15 22.5 25.2 27.9 30.6 33.3 36 31.5 27 22.5 18 13.5 10.8 8.1 5.4 2.7 0 0 0 0",
-        "0 0 0 0 0.9 1.8 2.7 3.6 4.5 6.8 7.6 8.4 9.2 10 10.8 9.4 8.1 6.8 5.4 4 3.2 2.4 1.6 0.8 0 0 0 0",
-      ),
-    ),
-    (
-      "b.csv",
-      van_from_b.in_lane("north").reading(
-        "0 0 0 0 1.8 3.7 5.5 7.3 9.2 13.8 18.4 22.9 27.5 32.1 31.8 31.5 31.2 30.9 30.6 22.9 18.4 13.8"
-          + " 9.2 4.6 0 0 0 0",
-        "0 0 0 0 0.6 1.1 1.7 2.2 2.8 4.2 5.6 7 8.4 9.8 9.7 9.6 9.5 9.4 9.3 7 5.6 4.2 2.8 1.4 0 0 0 0",
-      ),
-    ),
-    ("c.csv", Recording { ..north_from_a, strains: clipped_lorry.strains }),
-    (
-      "d.csv",
-      south_from_a.reading(
-        south_from_a.strains,
-        "0 0 0 0 3.5 7 10.5 14 24.5 35 39.9 44.8 49.7 54.6 48.3 42 35.7 29.4 23.1 16.8 12.6 8.4 4.2"
-          + " 0 0 0 0",
-      ),
-    ),
-    (
-      "e.csv",
-      van_from_b.in_lane("south").reading(
-        "0 0 0 0 0.7 1.5 2.2 3 3.7 5.5 7.4 9.2 11.1 12.9 12.8 12.7 12.5 12.4 12.3 9.2 7.4 5.5 3.7 1.8"
-          + " 0 0 0 0",
-        "0 0 0 0 1.3 2.6 3.9 5.2 6.5 9.7 13 16.2 19.4 22.7 22.5 22.2 22 21.8 21.6 16.2 13 9.7 6.5 3.2"
-          + " 0 0 0 0",
-      ),
-    ),
-  ]
-  report = """
-    Lane north: PASS, EXTRAPOLATION
-      west: 0.0 to 59.3 microstrain, 49.4% of limit (at worst 49.9%), driving A to B, front axle 5.960 m past end A
-        c.csv is rejected: the gauge reached the end of its range
-      east: 0.0 to 17.7 microstrain, 14.8% of limit (at worst 15.2%), driving A to B, front axle 5.960 m past end A
-
-    Lane south: PASS
-      west: 0.0 to 23.6 microstrain, 19.7% of limit (at worst 20.1%), driving A to B, front axle 5.960 m past end A
-      east: 0.0 to 41.4 microstrain, 34.5% of limit (at worst 35.3%), driving A to B, front axle 5.960 m past end A
-    """
-  expect on_short_span("check s light.json", listed, "[-62, 62]", west_and_east)
-    == verdicts(0, report)
-}
-
-test "a gauge with no result leaves its lane unknown, unless another fails it" with scenarios {
-  weak_in_the_east = north_from_b.reading(
-    north_from_b.strains,
-    "0 0 0 0 0.3 0.6 0.9 1.2 2.1 3 3.9 4.8 5.7 6.6 6.7 6.8 6.9 7 5.5 4 3 2 1 0 0 0 0",
-  )
-  listed = [
-    ("a.csv", north_from_a),
-    ("b.csv", weak_in_the_east),
-    ("c.csv", south_from_a),
-    ("d.csv", weak_in_the_east.in_lane("south")),
-  ]
-  report = """
-    Lane north: FAIL, EXTRAPOLATION
-      west: 0.0 to 135.9 microstrain, 113.3% of limit (at worst 114.4%), driving A to B, front axle 7.340 m past end A
-      east: no result: the line misses b.csv by 100.0%. Check that crossing, the smoothing and the declared loads.
-
-    Lane south: UNKNOWN
-      west: no result: it takes at least 2 accepted crossings, and this lane has 1
-        d.csv is rejected: it records the same drive as b.csv
-      east: no result: it takes at least 2 accepted crossings, and this lane has 1
-        d.csv is rejected: it records the same drive as b.csv
-    """
-  expect on_short_span("check s heavier.json", listed, gauges: west_and_east) == verdicts(4, report)
-}
-
-test "a survey with no crossings doesn't pass" with scenarios {
-  report = """
-    Lane main: UNKNOWN
-      west: no result: it takes at least 2 accepted crossings, and this survey has 0
-    """
-  expect on_short_span("check s light.json", [], gauges: [Gauge {}]) == verdicts(4, report)
-}
 
 test "an overload raises the peak and the disagreement, and follows the declared weights"
     with scenarios {
@@ -368,106 +235,4 @@ test "check says nothing of an overload of 0" with scenarios {
       east: 0.0 to 17.9 microstrain, 14.9% of limit (at worst 15.2%), driving A to B, front axle 5.960 m past end A
     """
   expect on_two_girders("check s light.json --overload 0") == verdicts(0, report)
-}
-
-const deck: List<Gauge> = [Gauge { column: "deck" }]
-
-test "a dead gauge that only warms up doesn't pass" with scenarios {
-  warming = lorry_from_a.reading(
-    "0 0.6 1.2 1.8 2.3 2.7 3.1 3.5 3.9 4.2 4.5 4.8 5.1 5.3 5.5 5.7 5.9 6.1 6.2 6.4 6.5 6.6 6.7 6.8"
-      + " 6.9 7 7.1"
-  )
-  slower = Recording { ..lorry_from_a, rows_per_second: 8 }.reading(
-    "0 0.8 1.5 2.1 2.7 3.2 3.7 4.1 4.5 4.9 5.2 5.5 5.7 5.9 6.1 6.3 6.5 6.6 6.8 6.9 7 7.1 7.2 7.3"
-      + " 7.3 7.4 7.5"
-  )
-  report = """
-    Lane main: MARGINAL, EXTRAPOLATION
-      deck: 0.0 to 4.0 microstrain, 3.3% of limit (at worst 3.7%), driving A to B, front axle 5.080 m past end A
-        WARNING: the line misses a.csv by 22.3%. Check the smoothing and the declared loads.
-    """
-  listed = [("a.csv", warming), ("b.csv", slower)]
-  expect on_short_span("check s heavier.json", listed, gauges: deck) == verdicts(4, report)
-}
-
-test "a misfit just over a tenth makes only its own lane marginal" with scenarios {
-  weak = lorry_from_b.reading(
-    "0 0 0 0 2.5 4.9 7.4 9.8 17.2 24.6 32 39.4 46.7 54.1 54.9 55.8 56.6 57.4 45.1 32.8 24.6 16.4"
-      + " 8.2 0 0 0 0"
-  )
-  from_a = lorry_from_a.reading(
-    "0 0 0 0 4.5 9 13.5 18 31.5 45 51.3 57.6 63.9 70.2 62.1 54 45.9 37.8 29.7 21.6 16.2 10.8 5.4"
-      + " 0 0 0 0"
-  )
-  from_b = lorry_from_b.reading(
-    "0 0 0 0 2.3 4.5 6.8 9.1 15.9 22.6 29.4 36.2 43 49.8 50.6 51.3 52.1 52.9 41.5 30.2 22.6 15.1"
-      + " 7.5 0 0 0 0"
-  )
-  listed = [
-    ("a.csv", lorry_from_a.in_lane("north")),
-    ("b.csv", weak.in_lane("north")),
-    ("c.csv", from_a.in_lane("south")),
-    ("d.csv", from_b.in_lane("south")),
-  ]
-  report = """
-    Lane north: MARGINAL
-      deck: 0.0 to 53.5 microstrain, 44.6% of limit (at worst 49.0%), driving A to B, front axle 5.960 m past end A
-        WARNING: the line misses b.csv by 11.0%. Check the smoothing and the declared loads.
-
-    Lane south: PASS
-      deck: 0.0 to 48.6 microstrain, 40.5% of limit (at worst 44.1%), driving A to B, front axle 5.960 m past end A
-    """
-  expect on_short_span("check s light.json", listed, gauges: deck) == verdicts(0, report)
-}
-
-test "a truck that was recorded past a limit doesn't pass as the trailer" with scenarios {
-  from_a =
-    lorry_from_a.reading("0 0 0 0 5 10 15 20 35 55 57 64 71 88 69 60 51 42 33 24 18 12 6 0 0 0 0")
-  from_b = lorry_from_b.reading(
-    "0 0 0 0 3.1 6.1 9.2 12.2 21.4 30.6 39.8 49 58.1 72.4 68.3 69.4 70.4 81.6 56.1 40.8 30.6 20.4"
-      + " 10.2 0 0 0 0"
-  )
-  report = """
-    Lane main: MARGINAL
-      deck: 0.0 to 74.0 microstrain, 85.0% of limit (at worst 99.5%), driving A to B, front axle 4.880 m past end A
-        WARNING: a.csv recorded 88.0 microstrain, which is past the limit.
-    """
-  listed = [("a.csv", from_a), ("b.csv", from_b)]
-  gauges = [Gauge { column: "deck", limits_ue: [-60, 87] }]
-  expect on_short_span("check s lorry.json --smoothing 0.7", listed, gauges: gauges)
-    == verdicts(4, report)
-}
-
-fn negated(strains: Str) -> Text { strains.words().map(strain => "-{strain}").join(" ") }
-
-// In the south lane, the bottom gauge recorded exactly its limit of 78.
-test "a recorded strain counts in its own lane, however light the trailer, and isn't raised"
-    with scenarios {
-  half_from_a = "0 0 0 0 2.5 5 7.5 10 17.5 25 28.5 32 35.5 39 34.5 30 25.5 21 16.5 12 9 6 3 0 0 0 0"
-  half_from_b = "0 0 0 0 1.5 3.1 4.6 6.1 10.7 15.3 19.9 24.5 29.1 33.7 34.2 34.7 35.2 35.7 28.1"
-    + " 20.4 15.3 10.2 5.1 0 0 0 0"
-  listed = [
-    ("a.csv", north_from_a.reading(negated(lorry_from_a.strains), half_from_a)),
-    ("b.csv", north_from_b.reading(negated(lorry_from_b.strains), half_from_b)),
-    ("c.csv", south_from_a.reading(negated(half_from_a), lorry_from_a.strains)),
-    ("d.csv", south_from_b.reading(negated(half_from_b), lorry_from_b.strains)),
-  ]
-  gauges = [
-    Gauge { column: "top", limits_ue: [-70, 200] },
-    Gauge { column: "bottom", limits_ue: [-200, 78] },
-  ]
-  report = """
-    With 10% overload
-
-    Lane north: MARGINAL
-      top: -40.0 to 0.0 microstrain, 57.1% of limit (at worst 57.7%), driving A to B, front axle 5.460 m past end A
-        WARNING: a.csv recorded -78.0 microstrain, which is past the limit.
-      bottom: 0.0 to 20.0 microstrain, 25.6% of limit (at worst 25.9%), driving A to B, front axle 5.460 m past end A
-
-    Lane south: PASS
-      top: -20.0 to 0.0 microstrain, 28.6% of limit (at worst 28.9%), driving A to B, front axle 5.460 m past end A
-      bottom: 0.0 to 40.0 microstrain, 51.3% of limit (at worst 51.8%), driving A to B, front axle 5.460 m past end A
-    """
-  expect on_short_span("check s van.json --overload 10", listed, gauges: gauges)
-    == verdicts(0, report)
 }

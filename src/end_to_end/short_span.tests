@@ -86,3 +86,27 @@ pub const two_girders = Survey {
 }
 
 pub const deck: List<Gauge> = [Gauge { column: "deck" }]
+
+pub const in_compression = Survey {
+  crossings: [("a.csv", lorry_from_a.at_gain(-1.0)), ("b.csv", lorry_from_b.at_gain(-1.01))],
+}
+
+// These are from a gauge whose line is positive in the half nearer to A, and negative in the other.
+pub const in_both_signs = Survey {
+  crossings: [
+    (
+      "a.csv",
+      lorry_from_a.reading(
+        "0 0 0 0 7.1 14.4 22.1 30.5 35.1 41.3 49.7 60.9 38.1 19 3.9 -7 -13.7 -16.7 -16.6 -14.1 -12.1"
+          + " -8.8 -4.6 0 0 0 0"
+      ),
+    ),
+    (
+      "b.csv",
+      lorry_from_b.reading(
+        "0 0 0 0 -2.4 -4.5 -6.2 -7.2 -12 -15.2 -16.2 -14.3 -8.9 0.3 13.6 31.1 33.8 40.3 50 62.2 45"
+          + " 29.3 14.4 0 0 0 0"
+      ),
+    ),
+  ],
+}
