@@ -2,8 +2,10 @@
 import json
 import server/scenarios { CommandResult }
 import ../main { run_main }
-import ./harness { Gauge, Survey, failure, too_few }
-import ./short_span { heavy, light, lorry_both_ways, lorry_from_a, lorry_from_b, two_girders, van }
+import ./harness { Gauge, Recording, Survey, failure, printed, too_few }
+import ./short_span {
+  heavy, light, lorry_both_ways, lorry_from_a, lorry_from_b, two_girders, van, west_and_east,
+}
 
 with scenarios
 
@@ -123,4 +125,46 @@ test "a bad cell in the last of many gauges stops the command, though the first 
 
   expect survey.run(each("predict --gauge g0", "line --gauge g0", "check"), light)
     == failure(2, ["s/b.csv: g23: must be a number, on line 10"])
+}
+
+test "the message is about the first listed file with a fault, and its first listed gauge with one" {
+  var first = lorry_from_a.at_gains([1.0, 0.7, 0.4])
+  var second = lorry_from_b.at_gains([1.0, 0.7, 0.4])
+  first.rows[2].strains[2] = "oops"
+  first.rows[11].strains[1] = "oops"
+  second.rows[0].strains[0] = "oops"
+  survey = Survey {
+    crossings: [("a.csv", first), ("b.csv", second)],
+    gauges: [Gauge { column: "west" }, Gauge { column: "mid" }, Gauge { column: "east" }],
+  }
+
+  expect survey.run("check", light) == failure(2, ["s/a.csv: mid: must be a number, on line 13"])
+}
+
+// It has a byte-order mark, CR LF, quotes, padding, and its columns in another order.
+fn untidy_csv(recording: Recording) -> Text {
+  var text = "\u{feff}detector_b,east ,strain_ue,\"west\", time_s,detector_a\r\n"
+  for row in recording.rows {
+    text.add("{row.detector_b},{row.strains[1]} ,off,\"{row.strains[0]}\", {row.time_s},")
+    text.add("{row.detector_a}\r\n")
+  }
+
+  text
+}
+
+test "an untidy file is read for every gauge, and its unlisted strain_ue is ignored" {
+  from_a = lorry_from_a.at_gains([1.0, -0.4])
+  from_b = lorry_from_b.at_gains([1.02, -0.41])
+  survey = Survey {
+    crossings: [("a.csv", from_a), ("b.csv", from_b)],
+    gauges: west_and_east,
+    verbatim: [("a.csv", untidy_csv(from_a)), ("b.csv", untidy_csv(from_b))],
+  }
+
+  report = """
+    Lane main: PASS
+      west: 0.0 to 59.3 microstrain, 49.5% of limit (at worst 49.9%), driving A to B, front axle 5.960 m past end A
+      east: -23.8 to 0.0 microstrain, 39.7% of limit (at worst 40.2%), driving A to B, front axle 5.960 m past end A
+    """
+  expect survey.run("check", light) == printed(0, report)
 }

@@ -3,7 +3,8 @@ import server/scenarios
 import ../test_bridge { trailer_of }
 import ./harness { Gauge, Survey, failure, printed }
 import ./short_span {
-  heavier, in_both_signs, in_compression, light, lorry_from_a, lorry_from_b, two_girders,
+  heavier, in_both_signs, in_compression, light, lorry_both_ways, lorry_from_a, lorry_from_b,
+  two_girders,
 }
 
 with scenarios
@@ -90,6 +91,24 @@ test "an overload can make a trailer an extrapolation" {
     ("25.1", "EXTRAPOLATION: the gross weight and an axle load are above any tested"),
   )
   expect two_girders.run("{predict_one} --overload {overload}", light).stdout.lines()[0] == label
+}
+
+test "an overload that's just past the tested weight is labeled, and raises the strains" {
+  report = """
+    EXTRAPOLATION: the gross weight is above any tested
+
+    Peak strain     71.3 microstrain
+    Position        driving A to B, front axle 5.960 m past end A
+    Disagreement    1.4 microstrain (2.0% of the peak), between b.csv and a.csv
+    Trailer         125 kN gross, heaviest axle 80 kN, plus 20.1% overload
+    Tested up to    150 kN gross, heaviest axle 100 kN
+    Influence line  peak 0.6061 microstrain/kN, 3.04 m from A (smoothing 0.08 m)
+
+    Crossing  Direction   Gross      Speed  Recorded peak  Misfit
+    a.csv     A to B     150 kN  18.0 km/h           78.0    1.0%
+    b.csv     B to A     150 kN  14.4 km/h           71.4    1.0%
+    """
+  expect lorry_both_ways().run("predict --overload 20.1", light) == printed(0, report)
 }
 
 // Verdicts

@@ -2,6 +2,7 @@
 import server/scenarios
 import ../test_bridge { Drive, tipper, trailer_of, true_line, van }
 import ./harness { Survey, printed }
+import ./short_span { in_both_signs }
 import ./simulated_span { simulated, slower_tipper_drive, tipper_and, van_drive }
 
 with scenarios
@@ -84,4 +85,24 @@ test "a gauge in compression gives the same report, but for its signs" {
   expect report.contains("Peak strain     -") and not report.contains("(-")
   unsigned = report.replace(" -", " ").replace("1.csv and 3.csv", "3.csv and 1.csv")
   expect unsigned.words().list() == tension.replace(" -", " ").words().list()
+}
+
+test "the peak can be the least strain, with the trailer driving from B" {
+  var survey = copy in_both_signs
+  for edit crossing in survey.crossings { crossing.1 = crossing.1.at_gain(-1.0) }
+  report = """
+    EXTRAPOLATION: an axle load is above any tested
+
+    Peak strain     -74.0 microstrain
+    Position        driving B to A, front axle 7.160 m past end B
+    Disagreement    1.5 microstrain (2.1% of the peak), between a.csv and b.csv
+    Trailer         145 kN gross, heaviest axle 105 kN
+    Tested up to    150 kN gross, heaviest axle 100 kN
+    Influence line  peak -0.6142 microstrain/kN, 2.00 m from A (smoothing 0.08 m)
+
+    Crossing  Direction   Gross      Speed  Recorded peak  Misfit
+    a.csv     A to B     150 kN  18.0 km/h          -60.9    1.0%
+    b.csv     B to A     150 kN  14.4 km/h          -62.2    1.0%
+    """
+  expect survey.run("predict", trailer_of([40, 105], [1.2])) == printed(0, report)
 }

@@ -1,9 +1,9 @@
 // The reasons for which a crossing is rejected, apart from clipping, and what a rejection leaves.
-import server/scenarios
+import server/scenarios { CommandResult }
 import ../test_bridge { Drive, tipper, trailer_of, van }
-import ./harness { Recording, Survey, failure, printed, too_few }
+import ./harness { Recording, Row, Survey, failure, printed, too_few }
 import ./short_span {
-  deck, heavier, light, lorry_both_ways, lorry_from_a, lorry_from_b, van_from_a,
+  deck, heavier, light, lorry_both_ways, lorry_from_a, lorry_from_b, van_from_a, van_from_b,
 }
 import ./simulated_span { simulated, slower_tipper_drive, tipper_and, tipper_drive, van_drive }
 
@@ -28,6 +28,25 @@ test "a rejected crossing changes nothing in the report but its own line" {
   survey.crossings.insert(each(0, 1, 2), ("3.csv", slower_tipper_drive(1.1).declared_as(van)))
   rejection = "3.csv is rejected: 2 axles declared, but 3 detected at A and 3 at B"
   expect survey.run("predict", trailer) == printed(0, "{without.stdout}\n{rejection}")
+}
+
+// Unsteady driving
+
+// The axles are 3.5 m apart, where the lorry declares 2.
+test "a truck whose spacing isn't the declared one is rejected, and doesn't change the line" {
+  var stretched = copy lorry_from_a
+  stretched.rows[7].detector_a = 0.0
+  stretched.rows[10].detector_a = 1.0
+  stretched.rows[23].detector_b = 0.0
+  stretched.rows[26].detector_b = 1.0
+  stretched.rows.push(Row { ..stretched.rows[0], time_s: 2.7 })
+  var survey = lorry_both_ways()
+  without = survey.run("line")
+  survey.crossings.push(("c.csv", stretched))
+  rejection =
+    "c.csv is rejected: no steady drive puts the declared axles within 0.3 m of their pulses"
+  expect survey.run("line")
+    == CommandResult { stdout: without.stdout, stderr: "influence: {rejection}\n" }
 }
 
 // Missing rows
@@ -68,6 +87,19 @@ test "missing rows are measured at the speed that the truck had then" {
   expect with_gaps(speeding_up_early, speeding_up_late).run("check", light) == printed(0, report)
 }
 
+// Here the lorry slows down, so it's the early gap that's too wide, though it takes less time.
+const braking_early: [u8] = embed "../../test/braking/early.csv"
+const braking_late: [u8] = embed "../../test/braking/late.csv"
+
+test "missing rows are measured in the same way when the truck brakes" {
+  report = """
+    Lane main: PASS
+      deck: 0.0 to 59.3 microstrain, 49.4% of limit (at worst 49.9%), driving A to B, front axle 6.000 m past end A
+        early.csv is rejected: nothing was recorded while the truck went 0.5 m
+    """
+  expect with_gaps(braking_early, braking_late).run("check", light) == printed(0, report)
+}
+
 // Faint crossings
 
 test "files in strain, and not microstrain, give no result" {
@@ -88,6 +120,34 @@ test "files in strain, and not microstrain, give no result" {
     "b.csv is rejected: the strain never reaches 1 microstrain",
     too_few(0),
   ])
+}
+
+test "a faint crossing has no effect, and its truck wasn't tested" {
+  survey = Survey {
+    crossings: [
+      ("a.csv", lorry_from_a.at_gain(0.01)),
+      ("b.csv", van_from_b),
+      ("c.csv", van_from_a.at_gain(1.03)),
+    ],
+  }
+
+  report = """
+    EXTRAPOLATION: the gross weight and an axle load are above any tested
+
+    Peak strain     59.6 microstrain
+    Position        driving A to B, front axle 5.960 m past end A
+    Disagreement    1.8 microstrain (3.0% of the peak), between c.csv and b.csv
+    Trailer         125 kN gross, heaviest axle 80 kN
+    Tested up to    75 kN gross, heaviest axle 45 kN
+    Influence line  peak 0.6092 microstrain/kN, 3.04 m from A (smoothing 0.08 m)
+
+    Crossing  Direction  Gross      Speed  Recorded peak  Misfit
+    b.csv     B to A     75 kN  14.4 km/h           31.5    1.5%
+    c.csv     A to B     75 kN  18.0 km/h           37.1    1.5%
+
+    a.csv is rejected: the strain never reaches 1 microstrain
+    """
+  expect survey.run("predict", light) == printed(0, report)
 }
 
 // The gauge rests at 200, and reads to three decimal places.

@@ -3,8 +3,8 @@ import server/scenarios
 import ../test_bridge { trailer_of }
 import ./harness { Gauge, Survey, printed }
 import ./short_span {
-  deck, heavier, in_both_signs, in_compression, light, lorry, lorry_from_a, lorry_from_b,
-  north_from_a, south_from_a, two_girders, van, van_from_a, van_from_b, west_and_east,
+  deck, heavier, in_both_signs, in_compression, light, lorry, lorry_both_ways, lorry_from_a,
+  lorry_from_b, north_from_a, south_from_a, two_girders, van, van_from_a, van_from_b, west_and_east,
 }
 
 with scenarios
@@ -189,6 +189,20 @@ test "a truck that was recorded past a limit doesn't pass as the trailer" {
         WARNING: a.csv recorded 88.0 microstrain, which is past the limit.
     """
   expect survey.run("check --smoothing 0.7", lorry) == printed(4, report)
+}
+
+test "a gauge can have both warnings and a rejection" {
+  var survey = lorry_both_ways(gain_from_b: 0.78)
+  survey.crossings.push(("c.csv", lorry_from_a.at_gain(0.0)))
+  survey.gauges = [Gauge { column: "deck", limits_ue: [-60, 75] }]
+  report = """
+    Lane main: MARGINAL
+      deck: 0.0 to 32.0 microstrain, 42.7% of limit (at worst 48.0%), driving A to B, front axle 5.460 m past end A
+        WARNING: the line misses b.csv by 14.1%. Check the smoothing and the declared loads.
+        WARNING: a.csv recorded 78.0 microstrain, which is past the limit.
+        c.csv is rejected: the strain doesn't stand out from the gauge's noise
+    """
+  expect survey.run("check", van) == printed(4, report)
 }
 
 // In the south lane, the bottom gauge recorded exactly its limit of 78.
