@@ -4,7 +4,8 @@ import ./lanes { Lane }
 import ./lines { BridgeLength, Direction }
 import ./motion { Fix, Motion }
 import ./noise { typical_step }
-import ./recordings { GaugeRange, Sample, pulse_times }
+import ./pulses { pulse_times }
+import ./recordings { GaugeRange, Sample }
 import ./vehicles { Vehicle, in_meters }
 
 // The gauge's zero is taken from this many seconds on each side of the crossing.
