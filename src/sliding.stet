@@ -10,6 +10,11 @@ pub data Peak { strain: F64, position: Position }
 
 pub fn Position.travel(self) -> F64 { in_meters(Meters.units(@travel_mm)) }
 
+// The whole passage from A to B comes before the one from B to A.
+fn Position.is_before(self, other: Position) -> Bool {
+  if @direction == other.direction { @travel_mm < other.travel_mm } else { @direction is :a_to_b }
+}
+
 // How far the front axle has gone when the rear one leaves the bridge.
 pub fn passage_mm(line: Line, trailer: Vehicle) -> Int {
   line.length.units + trailer.wheelbase().units
@@ -59,76 +64,19 @@ fn height_at(line: Line, spot_mm: Int) -> F64 {
   line.ordinates[node] * (1.0 - fraction) + line.ordinates[node + 1] * fraction
 }
 
-// Finds the strain of greatest magnitude, whether in tension or compression. If positions tie, the
-// first wins, and A to B comes before B to A.
-pub fn find_peak(line: Line, trailer: Vehicle) -> Peak {
-  claim is_peak(result, line, trailer)
-
-  forward = find_peak_one_way(line, trailer, :a_to_b)
-  backward = find_peak_one_way(line, trailer, :b_to_a)
-  if backward.strain.abs() > forward.strain.abs() { backward } else { forward }
-}
-
-// The peak's position gives its strain, and no position gives a greater one.
-pub spec fn is_peak(peak: Peak, line: Line, trailer: Vehicle) -> Bool {
-  identical(peak.strain, defined_strain(line, trailer, peak.position))
-    and never_exceeds(line, trailer, :a_to_b, peak.strain)
-    and never_exceeds(line, trailer, :b_to_a, peak.strain)
-}
-
-spec fn never_exceeds(line: Line, trailer: Vehicle, direction: Direction, peak: F64) -> Bool {
-  every travel_mm: Int {
-    statics.strain(line, trailer, direction, travel_mm).abs() <= peak.abs()
-  }
-}
-
-fn find_peak_one_way(line: Line, trailer: Vehicle, direction: Direction) -> Peak {
-  claim identical(result.strain, defined_strain(line, trailer, result.position))
-  claim never_exceeds(line, trailer, direction, result.strain)
-
-  start = Position { direction, travel_mm: 0 }
-  end_mm = passage_mm(line, trailer)
-  var peak = Peak { strain: strain_at(line, trailer, start), position: start }
-  for travel_mm in 0..end_mm {
-    invariant peak.strain.is_finite()
-    invariant identical(peak.strain, defined_strain(line, trailer, peak.position))
-    invariant every done in 0..travel_mm {
-      statics.strain(line, trailer, direction, done).abs() <= peak.strain.abs()
-    }
-
-    position = Position { direction, travel_mm }
-    strain = strain_at(line, trailer, position)
-    if strain.abs() > peak.strain.abs() { peak = Peak { strain, position } }
-  }
-
-  prove every other: Int {
-    if not (0 <= other < end_mm) { statics.strain(line, trailer, direction, other) == 0.0 }
-  } by {
-    statics.none_off_the_bridge(line, trailer, direction, other, trailer.axle_loads_kn.size)
-  }
-
-  peak
-}
-
 // The least and greatest strains in a trailer's passage, each with the position that gives it.
 pub data Envelope { least: Peak, greatest: Peak }
 
-// The passage starts with the bridge empty, so zero is always inside the envelope. Positions tie as
-// they do for the peak.
+// The passage starts with the bridge empty, so zero is always inside the envelope. If positions
+// tie, the first wins.
 pub fn find_envelope(line: Line, trailer: Vehicle) -> Envelope {
   claim is_envelope(result, line, trailer)
 
-  forward = find_envelope_one_way(line, trailer, :a_to_b)
+  var envelope = find_envelope_one_way(line, trailer, :a_to_b)
   backward = find_envelope_one_way(line, trailer, :b_to_a)
-  forward.widened(backward)
-}
-
-// A strain that only ties doesn't replace this envelope's.
-fn Envelope.widened(self, other: Envelope) -> Envelope {
-  Envelope {
-    least: if other.least.strain < @least.strain { other.least } else { @least },
-    greatest: if other.greatest.strain > @greatest.strain { other.greatest } else { @greatest },
-  }
+  if backward.least.strain < envelope.least.strain { envelope.least = backward.least }
+  if backward.greatest.strain > envelope.greatest.strain { envelope.greatest = backward.greatest }
+  envelope
 }
 
 // Each end's position gives its strain, and no position gives one that's outside them.
@@ -177,8 +125,12 @@ fn find_envelope_one_way(line: Line, trailer: Vehicle, direction: Direction) -> 
     }
 
     position = Position { direction, travel_mm }
-    here = Peak { strain: strain_at(line, trailer, position), position }
-    envelope = envelope.widened(Envelope { least: here, greatest: here })
+    strain = strain_at(line, trailer, position)
+    if strain > envelope.greatest.strain {
+      envelope.greatest = Peak { strain, position }
+    } else if strain < envelope.least.strain {
+      envelope.least = Peak { strain, position }
+    }
   }
 
   // The positions that weren't tried have no axle on the bridge.
@@ -189,4 +141,28 @@ fn find_envelope_one_way(line: Line, trailer: Vehicle, direction: Direction) -> 
   }
 
   envelope
+}
+
+// Finds the strain of greatest magnitude, whether in tension or compression. It's an end of the
+// envelope, and if the two ends tie, it's the one that comes first.
+pub fn find_peak(line: Line, trailer: Vehicle) -> Peak {
+  claim is_peak(result, line, trailer)
+
+  Envelope { least, greatest } = find_envelope(line, trailer)
+  if -least.strain > greatest.strain { return least }
+  if -least.strain < greatest.strain { return greatest }
+  if least.position.is_before(greatest.position) { least } else { greatest }
+}
+
+// The peak's position gives its strain, and no position gives a greater one.
+pub spec fn is_peak(peak: Peak, line: Line, trailer: Vehicle) -> Bool {
+  identical(peak.strain, defined_strain(line, trailer, peak.position))
+    and never_exceeds(line, trailer, :a_to_b, peak.strain)
+    and never_exceeds(line, trailer, :b_to_a, peak.strain)
+}
+
+spec fn never_exceeds(line: Line, trailer: Vehicle, direction: Direction, peak: F64) -> Bool {
+  every travel_mm: Int {
+    statics.strain(line, trailer, direction, travel_mm).abs() <= peak.abs()
+  }
 }

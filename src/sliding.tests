@@ -18,6 +18,26 @@ test "compression is the peak when it's greater than tension" {
   expect find_peak(line, trailer_of([10], [])).strain == -20.0
 }
 
+test "if tension and compression tie, the one that comes first is the peak" {
+  sign = each(1.0, -1.0)
+  line = Line { length: 4, ordinates: [0.0, sign, 0.0, -sign, 0.0] }
+  expect find_peak(line, trailer_of([10], []))
+    == Peak { strain: 10.0 * sign, position: Position { direction: :a_to_b, travel_mm: 1000 } }
+}
+
+// From B, the opposite strain is reached after only 3 m.
+test "a tie of tension and compression goes to A to B, though the trailer has gone further" {
+  sign = each(1.0, -1.0)
+  heights = [0.0, 0.0, 0.0, 0.0, 0.0, 0.25, 1.0, 0.0, 0.0, -1.0, -0.25, 0.0, 0.0]
+  line = Line { length: 12, ordinates: heights.map(height => sign * height) }
+  trailer = trailer_of([100, 40], [1])
+  envelope = find_envelope(line, trailer)
+  expect envelope.least.strain == -envelope.greatest.strain
+  expect envelope.least.position.direction != envelope.greatest.position.direction
+  expect find_peak(line, trailer)
+    == Peak { strain: 110.0 * sign, position: Position { direction: :a_to_b, travel_mm: 6000 } }
+}
+
 test "a trailer longer than the bridge can peak after its front has left" {
   line = Line { length: 4, ordinates: [0.0, 1.0, 0.0] }
   expect find_peak(line, trailer_of([10, 20, 90], [10, 10]))
