@@ -3,10 +3,10 @@ import ./fitting { Miss, Smoothing }
 import ./lanes { Lane }
 import ./limits { Breach, Limits, is_within, were_recorded_within }
 import ./lines { Line }
-import ./overloads { is_raised_envelope, raise_envelope }
+import ./overloads { raise_envelope }
 import ./prediction { is_heavier_than_tested }
 import ./recovery { Recovery, Refusal, Rejected, Screening }
-import ./sliding { Envelope, find_envelope }
+import ./sliding { Envelope, find_envelope, is_envelope }
 import ./vehicles { Overload, Vehicle }
 
 pub data ScreenedGauge { column: Text, limits: Limits, screening: Screening }
@@ -106,7 +106,7 @@ spec fn is_finding_of(
     and identical(finding.limits, gauge.limits)
     and if finding.outcome is :predicted(strains) {
       recovery.recover(gauge.screening, lane, smoothing) returns recovered
-        and is_raised_envelope(strains.envelope, recovered.line, trailer, overload)
+        and is_envelope(strains.envelope, recovered.line, trailer, overload)
     }
 }
 
@@ -222,7 +222,7 @@ fn strains_of(
   trailer: Vehicle,
   overload: Overload,
 ) -> Strains {
-  claim is_raised_envelope(result.envelope, recovered.line, trailer, overload)
+  claim is_envelope(result.envelope, recovered.line, trailer, overload)
   claim limits.allow(result.envelope) == is_within(limits, recovered.line, trailer, overload)
   claim result.rivals.all(rival => limits.allow(rival))
     == rivals_are_within(limits, recovered, trailer, overload)

@@ -1,8 +1,8 @@
 // The strains that a trailer may add at a gauge, in microstrain, and how much of them it uses.
 import ./crossings { Crossing }
 import ./lines { Line }
-import ./overloads { stays_between }
 import ./sliding { Envelope, Position }
+import ./statics { stays_between }
 import ./vehicles { Overload, Vehicle }
 
 pub type LowLimit = F64 where -1e6 <= it <= -1.0, "must be from -1,000,000 to -1"

@@ -1,7 +1,7 @@
 // Raises a trailer's strains by its overload. They're found for the declared loads and raised
 // afterward, so that rounding can't make two positions tie, and move the one that's reported.
 import ./lines { Direction, Line }
-import ./sliding { Envelope, Peak, defined_strain, is_envelope, is_peak }
+import ./sliding { Envelope, Peak, is_envelope, is_peak }
 import ./statics
 import ./vehicles { Overload, Vehicle }
 
@@ -18,33 +18,9 @@ pub fn raise_peak(peak: Peak, overload: Overload) -> Peak {
   Peak { ..peak, strain: raise(peak.strain, overload) }
 }
 
-// The peak's position gives its strain, and no position gives a greater one, with the overload.
-pub spec fn is_raised_peak(peak: Peak, line: Line, trailer: Vehicle, overload: Overload) -> Bool {
-  is_reached(peak, line, trailer, overload)
-    and never_exceeds(line, trailer, overload, :a_to_b, peak.strain)
-    and never_exceeds(line, trailer, overload, :b_to_a, peak.strain)
-}
-
-spec fn is_reached(peak: Peak, line: Line, trailer: Vehicle, overload: Overload) -> Bool {
-  identical(peak.strain, statics.raised(defined_strain(line, trailer, peak.position), overload))
-}
-
-spec fn never_exceeds(
-  line: Line,
-  trailer: Vehicle,
-  overload: Overload,
-  direction: Direction,
-  peak: F64,
-) -> Bool {
-  every travel_mm: Int {
-    statics.raised(statics.strain(line, trailer, direction, travel_mm), overload).abs()
-      <= peak.abs()
-  }
-}
-
 pub proof fn peak_stays_the_peak(peak: Peak, line: Line, trailer: Vehicle, overload: Overload) {
-  require is_peak(peak, line, trailer)
-  claim is_raised_peak(raise_peak(peak, overload), line, trailer, overload)
+  require is_peak(peak, line, trailer, 0)
+  claim is_peak(raise_peak(peak, overload), line, trailer, overload)
 
   prove every direction: Direction {
     every travel_mm: Int {
@@ -67,44 +43,14 @@ pub fn raise_envelope(envelope: Envelope, overload: Overload) -> Envelope {
   }
 }
 
-// Each end's position gives its strain, and no position gives one outside them, with the overload.
-pub spec fn is_raised_envelope(
-  envelope: Envelope,
-  line: Line,
-  trailer: Vehicle,
-  overload: Overload,
-) -> Bool {
-  is_reached(envelope.least, line, trailer, overload)
-    and is_reached(envelope.greatest, line, trailer, overload)
-    and stays_between(
-      line, trailer, overload, :a_to_b, envelope.least.strain, envelope.greatest.strain,
-    )
-    and stays_between(
-      line, trailer, overload, :b_to_a, envelope.least.strain, envelope.greatest.strain,
-    )
-}
-
-pub spec fn stays_between(
-  line: Line,
-  trailer: Vehicle,
-  overload: Overload,
-  direction: Direction,
-  low: F64,
-  high: F64,
-) -> Bool {
-  every travel_mm: Int {
-    low <= statics.raised(statics.strain(line, trailer, direction, travel_mm), overload) <= high
-  }
-}
-
 pub proof fn envelope_stays_the_envelope(
   envelope: Envelope,
   line: Line,
   trailer: Vehicle,
   overload: Overload,
 ) {
-  require is_envelope(envelope, line, trailer)
-  claim is_raised_envelope(raise_envelope(envelope, overload), line, trailer, overload)
+  require is_envelope(envelope, line, trailer, 0)
+  claim is_envelope(raise_envelope(envelope, overload), line, trailer, overload)
 
   prove every direction: Direction {
     every travel_mm: Int {

@@ -1,9 +1,9 @@
 // What a recovered line says about a proposed trailer.
 import ./disagreement { Gap, find_widest_gap, is_widest_gap }
 import ./fitting { Smoothing }
-import ./overloads { is_raised_peak, raise, raise_peak }
+import ./overloads { raise, raise_peak }
 import ./recovery { Recovery }
-import ./sliding { Peak }
+import ./sliding { Peak, is_peak }
 import ./statics
 import ./vehicles { Excess, Overload, Vehicle }
 
@@ -49,7 +49,7 @@ pub spec fn is_heavier_than_tested(
 }
 
 pub fn predict(recovered: Recovery, trailer: Vehicle, overload: Overload) -> Prediction {
-  claim is_raised_peak(result.peak, recovered.line, trailer, overload)
+  claim is_peak(result.peak, recovered.line, trailer, overload)
   claim result.peak.position == sliding.find_peak(recovered.line, trailer).position
 
   spec declared = find_widest_gap(recovered.own_lines, trailer)

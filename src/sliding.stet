@@ -1,8 +1,9 @@
 // Slides a trailer along an influence line, a millimeter at a time and in both directions. Lengths
 // and spacings are whole millimeters, so every position at which an axle comes on or off is tried.
+// This finds the declared loads' strains, so its claims have an overload of 0.
 import ./lines { Direction, Line }
-import ./statics
-import ./vehicles { Meters, Vehicle, in_meters }
+import ./statics { never_exceeds, stays_between }
+import ./vehicles { Meters, Overload, Vehicle, in_meters }
 
 // `travel_mm` is how far the front axle is past the end where it came on.
 pub data Position { direction: Direction, travel_mm: Int }
@@ -70,7 +71,7 @@ pub data Envelope { least: Peak, greatest: Peak }
 // The passage starts with the bridge empty, so zero is always inside the envelope. If positions
 // tie, the first wins.
 pub fn find_envelope(line: Line, trailer: Vehicle) -> Envelope {
-  claim is_envelope(result, line, trailer)
+  claim is_envelope(result, line, trailer, 0)
 
   var envelope = find_envelope_one_way(line, trailer, :a_to_b)
   backward = find_envelope_one_way(line, trailer, :b_to_a)
@@ -79,36 +80,32 @@ pub fn find_envelope(line: Line, trailer: Vehicle) -> Envelope {
   envelope
 }
 
-// Each end's position gives its strain, and no position gives one that's outside them.
-pub spec fn is_envelope(envelope: Envelope, line: Line, trailer: Vehicle) -> Bool {
-  are_reached(envelope, line, trailer)
-    and stays_between(line, trailer, :a_to_b, envelope.least.strain, envelope.greatest.strain)
-    and stays_between(line, trailer, :b_to_a, envelope.least.strain, envelope.greatest.strain)
-}
-
-spec fn are_reached(envelope: Envelope, line: Line, trailer: Vehicle) -> Bool {
-  identical(envelope.least.strain, defined_strain(line, trailer, envelope.least.position))
-    and identical(
-      envelope.greatest.strain,
-      defined_strain(line, trailer, envelope.greatest.position),
-    )
-}
-
-spec fn stays_between(
+// Each end's position gives its strain, and no position gives one outside them, with the overload.
+pub spec fn is_envelope(
+  envelope: Envelope,
   line: Line,
   trailer: Vehicle,
-  direction: Direction,
-  low: F64,
-  high: F64,
+  overload: Overload,
 ) -> Bool {
-  every travel_mm: Int {
-    low <= statics.strain(line, trailer, direction, travel_mm) <= high
-  }
+  low = envelope.least.strain
+  high = envelope.greatest.strain
+  are_reached(envelope, line, trailer, overload)
+    and stays_between(line, trailer, overload, :a_to_b, low, high)
+    and stays_between(line, trailer, overload, :b_to_a, low, high)
+}
+
+spec fn are_reached(envelope: Envelope, line: Line, trailer: Vehicle, overload: Overload) -> Bool {
+  is_reached(envelope.least, line, trailer, overload)
+    and is_reached(envelope.greatest, line, trailer, overload)
+}
+
+spec fn is_reached(peak: Peak, line: Line, trailer: Vehicle, overload: Overload) -> Bool {
+  identical(peak.strain, statics.raised(defined_strain(line, trailer, peak.position), overload))
 }
 
 fn find_envelope_one_way(line: Line, trailer: Vehicle, direction: Direction) -> Envelope {
-  claim are_reached(result, line, trailer)
-  claim stays_between(line, trailer, direction, result.least.strain, result.greatest.strain)
+  claim are_reached(result, line, trailer, 0)
+  claim stays_between(line, trailer, 0, direction, result.least.strain, result.greatest.strain)
 
   end_mm = passage_mm(line, trailer)
   start = Position { direction, travel_mm: 0 }
@@ -117,7 +114,7 @@ fn find_envelope_one_way(line: Line, trailer: Vehicle, direction: Direction) -> 
   proof statics.none_off_the_bridge(line, trailer, direction, 0, trailer.axle_loads_kn.size)
   for travel_mm in 0..end_mm {
     invariant envelope.least.strain <= 0.0 <= envelope.greatest.strain
-    invariant are_reached(envelope, line, trailer)
+    invariant are_reached(envelope, line, trailer, 0)
     invariant every done in 0..travel_mm {
       envelope.least.strain
         <= statics.strain(line, trailer, direction, done)
@@ -146,7 +143,7 @@ fn find_envelope_one_way(line: Line, trailer: Vehicle, direction: Direction) -> 
 // Finds the strain of greatest magnitude, whether in tension or compression. It's an end of the
 // envelope, and if the two ends tie, it's the one that comes first.
 pub fn find_peak(line: Line, trailer: Vehicle) -> Peak {
-  claim is_peak(result, line, trailer)
+  claim is_peak(result, line, trailer, 0)
 
   Envelope { least, greatest } = find_envelope(line, trailer)
   if -least.strain > greatest.strain { return least }
@@ -154,15 +151,9 @@ pub fn find_peak(line: Line, trailer: Vehicle) -> Peak {
   if least.position.is_before(greatest.position) { least } else { greatest }
 }
 
-// The peak's position gives its strain, and no position gives a greater one.
-pub spec fn is_peak(peak: Peak, line: Line, trailer: Vehicle) -> Bool {
-  identical(peak.strain, defined_strain(line, trailer, peak.position))
-    and never_exceeds(line, trailer, :a_to_b, peak.strain)
-    and never_exceeds(line, trailer, :b_to_a, peak.strain)
-}
-
-spec fn never_exceeds(line: Line, trailer: Vehicle, direction: Direction, peak: F64) -> Bool {
-  every travel_mm: Int {
-    statics.strain(line, trailer, direction, travel_mm).abs() <= peak.abs()
-  }
+// The peak's position gives its strain, and no position gives a greater one, with the overload.
+pub spec fn is_peak(peak: Peak, line: Line, trailer: Vehicle, overload: Overload) -> Bool {
+  is_reached(peak, line, trailer, overload)
+    and never_exceeds(line, trailer, overload, :a_to_b, peak.strain)
+    and never_exceeds(line, trailer, overload, :b_to_a, peak.strain)
 }

@@ -43,6 +43,34 @@ pub spec fn raised(declared: F64, overload: Overload) -> F64 {
   if overload.units == 0 { declared } else { declared * F64(1000 + overload.units) / 1000.0 }
 }
 
+// No position in this direction takes the strain, with the overload, outside `low` to `high`.
+pub spec fn stays_between(
+  line: Line,
+  trailer: Vehicle,
+  overload: Overload,
+  direction: Direction,
+  low: F64,
+  high: F64,
+) -> Bool {
+  every travel_mm: Int {
+    low <= raised(strain(line, trailer, direction, travel_mm), overload) <= high
+  }
+}
+
+// No position in this direction gives a strain, with the overload, of a greater magnitude than
+// this.
+pub spec fn never_exceeds(
+  line: Line,
+  trailer: Vehicle,
+  overload: Overload,
+  direction: Direction,
+  peak: F64,
+) -> Bool {
+  every travel_mm: Int {
+    raised(strain(line, trailer, direction, travel_mm), overload).abs() <= peak.abs()
+  }
+}
+
 // Whether a declared weight plus its overload is above a tested weight.
 pub spec fn outweighs(declared: Int, overload: Overload, tested: Int) -> Bool {
   declared * overload.units > 1000 * (tested - declared)
