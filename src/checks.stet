@@ -1,23 +1,19 @@
 // Checks a trailer against every gauge's limits in a lane, and gives the lane its verdict.
 import ./fitting { Miss, Smoothing }
 import ./lanes { Lane }
-import ./limits { Breach, Limits, is_within, were_recorded_within }
-import ./lines { Line }
-import ./overloads { raise_envelope }
+import ./limits { Breach, Demand, Limits, is_within, were_recorded_within }
 import ./prediction { is_heavier_than_tested }
 import ./recovery { Recovery, Refusal, Rejected, Screening }
-import ./sliding { Envelope, find_envelope, is_envelope }
+import ./sliding { is_envelope }
 import ./vehicles { Overload, Vehicle }
 
 pub data ScreenedGauge { column: Text, limits: Limits, screening: Screening }
 
-// `envelope` is from the lane's line. `rivals` are from each crossing's own line and the lighter
-// fit. Both include the overload, and `declared` is `envelope` without it. `worst_breach` is from
-// the recordings, so an overload leaves it alone.
+// `demand` is by the lane's line. `by_other_fits` has one for each crossing's own line and the
+// lighter fit. `worst_breach` is from the recordings, so an overload leaves it alone.
 pub data Strains {
-  envelope: Envelope,
-  declared: Envelope,
-  rivals: List<Envelope>,
+  demand: Demand,
+  by_other_fits: List<Demand>,
   worst_miss: Miss,
   worst_breach: Breach?,
   is_extrapolation: Bool,
@@ -53,7 +49,7 @@ spec fn earned(
 ) -> Verdict {
   if recovery.recover(gauge.screening, lane, smoothing) returns recovered {
     if not is_within(gauge.limits, recovered.line, trailer, overload) { return :failed }
-    return if rivals_are_within(gauge.limits, recovered, trailer, overload)
+    return if other_fits_are_within(gauge.limits, recovered, trailer, overload)
         and fits_closely(recovered)
         and were_recorded_within(gauge.limits, recovered.crossings) {
       :passed
@@ -65,7 +61,7 @@ spec fn earned(
   :unknown
 }
 
-spec fn rivals_are_within(
+spec fn other_fits_are_within(
   limits: Limits,
   recovered: Recovery,
   trailer: Vehicle,
@@ -106,7 +102,7 @@ spec fn is_finding_of(
     and identical(finding.limits, gauge.limits)
     and if finding.outcome is :predicted(strains) {
       recovery.recover(gauge.screening, lane, smoothing) returns recovered
-        and is_envelope(strains.envelope, recovered.line, trailer, overload)
+        and is_envelope(strains.demand.envelope, recovered.line, trailer, overload)
     }
 }
 
@@ -182,9 +178,13 @@ fn lane_verdict(findings: [Finding]) -> Verdict {
 
 fn Finding.verdict(self) -> Verdict {
   :predicted(strains) = @outcome else return :unknown
-  if not @limits.allow(strains.envelope) { return :failed }
+  if not @limits.allow(strains.demand.envelope) { return :failed }
   if not strains.worst_miss.is_quiet() or strains.worst_breach is not none { return :marginal }
-  if strains.rivals.all(rival => @limits.allow(rival)) { :passed } else { :marginal }
+  if strains.by_other_fits.all(other => @limits.allow(other.envelope)) {
+    :passed
+  } else {
+    :marginal
+  }
 }
 
 fn Finding.is_extrapolation(self) -> Bool {
@@ -222,25 +222,22 @@ fn strains_of(
   trailer: Vehicle,
   overload: Overload,
 ) -> Strains {
-  claim is_envelope(result.envelope, recovered.line, trailer, overload)
-  claim limits.allow(result.envelope) == is_within(limits, recovered.line, trailer, overload)
-  claim result.rivals.all(rival => limits.allow(rival))
-    == rivals_are_within(limits, recovered, trailer, overload)
+  claim is_envelope(result.demand.envelope, recovered.line, trailer, overload)
+  claim limits.allow(result.demand.envelope) == is_within(limits, recovered.line, trailer, overload)
+  claim result.by_other_fits.all(other => limits.allow(other.envelope))
+    == other_fits_are_within(limits, recovered, trailer, overload)
   claim result.worst_miss.is_quiet() == fits_closely(recovered)
   claim (result.worst_breach is none) == were_recorded_within(limits, recovered.crossings)
   claim result.is_extrapolation == is_heavier_than_tested(trailer, overload, recovered)
 
-  declared = find_envelope(recovered.line, trailer)
-  proof overloads.envelope_stays_the_envelope(declared, recovered.line, trailer, overload)
-  var rivals = recovered.own_lines.map(own => find_rival(own, trailer, overload))
+  var by_other_fits = recovered.own_lines.map(own => limits.demand(own, trailer, overload))
   if recovered.lighter_line() is some(lighter) {
-    rivals.push(find_rival(lighter, trailer, overload))
+    by_other_fits.push(limits.demand(lighter, trailer, overload))
   }
 
   Strains {
-    envelope: raise_envelope(declared, overload),
-    declared,
-    rivals,
+    demand: limits.demand(recovered.line, trailer, overload),
+    by_other_fits,
     worst_miss: fitting.worst_miss(recovered.line, recovered.crossings),
     worst_breach: limits.worst_breach(recovered.crossings),
     is_extrapolation: trailer.excess_over(prediction.tested_trucks(recovered), overload)
@@ -248,19 +245,9 @@ fn strains_of(
   }
 }
 
-fn find_rival(line: Line, trailer: Vehicle, overload: Overload) -> Envelope {
-  claim every limits: Limits {
-    limits.allow(result) == is_within(limits, line, trailer, overload)
-  }
-
-  declared = find_envelope(line, trailer)
-  proof overloads.envelope_stays_the_envelope(declared, line, trailer, overload)
-  raise_envelope(declared, overload)
-}
-
-// The greatest share from the lane's line or any of its rivals.
-pub fn Strains.worst_share(self, limits: Limits) -> F64 {
-  var worst = limits.share(@envelope).fraction
-  for rival in @rivals { worst = max(worst, limits.share(rival).fraction) }
+// The greatest share by the lane's line or any of the other fits.
+pub fn Strains.worst_share(self) -> F64 {
+  var worst = @demand.share
+  for other in @by_other_fits { worst = max(worst, other.share) }
   worst
 }

@@ -51,7 +51,7 @@ test "the lighter fit makes a lane marginal, even where predict wouldn't warn of
   recovered = recovery.recover(gauge.screening, :unnamed, smoothing)
   peak = prediction.predict(recovered, one_axle, 0).peak
   expect prediction.sharper_peak(recovered, one_axle, 0, peak) is none
-  expect recovered.own_lines.all(own => gauge.limits.allow(find_envelope(own, one_axle)))
+  expect recovered.own_lines.all(own => gauge.limits.allow(sliding.find_envelope(own, one_axle)))
   expect check_lane([gauge], :unnamed, smoothing, one_axle, 0).verdict == :marginal
 }
 

@@ -1,5 +1,4 @@
 import ./crossings
-import ./sliding { Peak }
 import ./test_bridge { Drive, bridge_length }
 
 const at_least = Position { direction: :b_to_a, travel_mm: 1 }
@@ -13,21 +12,22 @@ fn between(least: F64, greatest: F64) -> Envelope {
 }
 
 test "the smaller strain can govern, and the high limit wins a tie" {
-  limits = Limits { low: -10.0, high: 200.0 }
-  expect limits.share(between(-7.5, 100.0)) == Share { fraction: 0.75, position: at_least }
-  expect limits.share(between(-2.5, 100.0)) == Share { fraction: 0.5, position: at_greatest }
-  expect limits.share(between(-5.0, 100.0)) == Share { fraction: 0.5, position: at_greatest }
+  (least, share, position) =
+    each((-7.5, 0.75, at_least), (-2.5, 0.5, at_greatest), (-5.0, 0.5, at_greatest))
+  envelope = between(least, 100.0)
+  expect Limits { low: -10.0, high: 200.0 }.raised_demand(envelope, 0)
+    == Demand { envelope, share, position }
 }
 
 test "a strain at its limit is allowed, and the very next float is over 100%" (thousandths: u16) {
   limit = 1.0 + F64(thousandths) / 1000.0
   limits = Limits { low: -limit, high: limit }
   expect limits.allow(between(-limit, limit))
-  expect limits.share(between(-limit, limit)).fraction == 1.0
+  expect limits.raised_demand(between(-limit, limit), 0).share == 1.0
 
   beyond = F64.from_bits(limit.bits() + 1)
   envelope = each(between(-beyond, 0.0), between(0.0, beyond))
-  expect not limits.allow(envelope) and limits.share(envelope).fraction > 1.0
+  expect not limits.allow(envelope) and limits.raised_demand(envelope, 0).share > 1.0
 }
 
 // The gauge reads 0 under the truck, apart from these strains.

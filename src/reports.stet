@@ -5,7 +5,7 @@ import ./checks { Finding, LaneCheck, Strains }
 import ./crossings { least_peak }
 import ./fitting { Miss }
 import ./lanes { Lane }
-import ./limits { Breach, Limits }
+import ./limits { Breach, Demand }
 import ./lines { Line }
 import ./motion
 import ./prediction { Prediction, SharperPeak, is_heavier_than_tested }
@@ -167,7 +167,7 @@ fn finding_text(finding: Finding, lane: Lane) -> Text {
   var text = "  {shown(finding.column)}: "
   match finding.outcome {
     :predicted(strains) => {
-      text.add("{strains_text(strains, finding.limits)}\n")
+      text.add("{strains_text(strains)}\n")
       if miss_warning(strains.worst_miss) is some(warning) { text.add("    {warning}\n") }
       if strains.worst_breach is some(breach) { text.add("    {breach_warning(breach)}\n") }
     }
@@ -183,14 +183,10 @@ fn breach_warning(breach: Breach) -> Text {
     + " which is past the limit."
 }
 
-fn strains_text(strains: Strains, limits: Limits) -> Text {
-  envelope = strains.envelope
-  share = limits.share(envelope)
-
-  // Rounding the raised strains could break a tie between the limits, and so move the position.
-  position = limits.share(strains.declared).position
+fn strains_text(strains: Strains) -> Text {
+  Demand { envelope, share, position } = strains.demand
   "{strain_text(envelope.least.strain)} to {strain_text(envelope.greatest.strain)} microstrain,"
-    + " {percent(share.fraction)} of limit (at worst {percent(strains.worst_share(limits))}),"
+    + " {percent(share)} of limit (at worst {percent(strains.worst_share())}),"
     + " {position_text(position)}"
 }
 

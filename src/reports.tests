@@ -1,6 +1,8 @@
 import ./checks { Outcome }
-import ./overloads
+import ./limits { Limits }
 import ./sliding { Envelope, Peak }
+
+const hundred_each_way = Limits { low: -100.0, high: 100.0 }
 
 fn strains_between(least: F64, greatest: F64) -> Strains {
   position = Position { direction: :b_to_a, travel_mm: 1500 }
@@ -10,21 +12,18 @@ fn strains_between(least: F64, greatest: F64) -> Strains {
   }
 
   Strains {
-    envelope,
-    declared: envelope,
-    rivals: [],
+    demand: hundred_each_way.raised_demand(envelope, 0),
+    by_other_fits: [],
     worst_miss: Miss { name: "a.csv", misfit: 0.2 },
     worst_breach: Breach { name: "c\n.csv", strain: -100.04 },
     is_extrapolation: false,
   }
 }
 
-const hundred_each_way = Limits { low: -100.0, high: 100.0 }
-
 test "a strain or a share that rounds to zero has no sign" {
-  expect strains_text(strains_between(each(0.0, -0.049), 0.0), hundred_each_way)
+  expect strains_text(strains_between(each(0.0, -0.049), 0.0))
     .starts_with("0.0 to 0.0 microstrain, 0.0% of limit (at worst 0.0%), ")
-  expect strains_text(strains_between(-0.051, 0.0), hundred_each_way).starts_with("-0.1 to 0.0 ")
+  expect strains_text(strains_between(-0.051, 0.0)).starts_with("-0.1 to 0.0 ")
 }
 
 test "under a gauge come its warnings and then its rejections" {
@@ -43,9 +42,9 @@ test "under a gauge come its warnings and then its rejections" {
 }
 
 test "an overload doesn't move the position, even if the two shares tie" {
-  var declared = strains_between(-1.0, 3.0).declared
+  var declared = strains_between(-1.0, 3.0).demand.envelope
   declared.greatest.position = Position { direction: :a_to_b, travel_mm: 2500 }
-  envelope = overloads.raise_envelope(declared, Overload.units(each(0..100)))
-  strains = Strains { ..strains_between(0.0, 0.0), envelope, declared }
-  expect strains_text(strains, Limits { low: -10.0, high: 30.0 }).ends_with("2.500 m past end A")
+  demand = Limits { low: -10.0, high: 30.0 }.raised_demand(declared, Overload.units(each(0..100)))
+  strains = Strains { ..strains_between(0.0, 0.0), demand }
+  expect strains_text(strains).ends_with("2.500 m past end A")
 }
