@@ -3,7 +3,6 @@ import math
 import ./lanes { Lane }
 import ./lines { BridgeLength, Direction }
 import ./motion { Fix, Motion }
-import ./noise { typical_step }
 import ./pulses { pulse_times }
 import ./recordings { GaugeRange, Sample }
 import ./vehicles { Vehicle, in_meters }
@@ -61,29 +60,13 @@ pub type Crossing {
   pub readonly motion: Motion,
   pub readonly points: List<Point>,
   zero: Zero,
-  noises: List<F64>,
 }
   claim has_declared_axle_count(@run) and stays_in_range(@run)
   claim 0 <= @first < @end <= @run.samples.size
   claim any point in @points { point.recorded().abs() >= 1.0 }
 
-pub type Channel = gauge | detector_a | detector_b
-
-// What a channel read in one of the recording's rows. The gauge's is above its zero.
-pub fn Crossing.level(self, channel: Channel, row: Int) -> F64 {
-  level_of(@run.samples[row], channel, @zero)
-}
-
-// The typical step from one row to the next that's due to the channel's noise.
-pub fn Crossing.noise(self, channel: Channel) -> F64 { @noises[Int(channel)] }
-
-fn level_of(sample: Sample, channel: Channel, zero: Zero) -> F64 {
-  match channel {
-    :gauge => zero.strain_above(sample)
-    :detector_a => sample.detector_a
-    :detector_b => sample.detector_b
-  }
-}
+// The strain above the gauge's zero in any of the recording's rows.
+pub fn Crossing.strain_in(self, row: Int) -> F64 { @zero.strain_above(@run.samples[row]) }
 
 pub spec fn has_declared_axle_count(run: Run) -> Bool {
   pulse_times(run.samples, :a).size == run.truck.axle_loads_kn.size
@@ -134,11 +117,7 @@ pub fn accept(take run: Run, length: BridgeLength) -> Crossing {
   (zero, points) = response(run.samples, first, end, fitted) else fail Rejection.no_response
   if not points.any(point => point.recorded().abs() >= least_peak) { fail Rejection.too_faint }
 
-  noises = Channel.all.map(channel => {
-    typical_step(run.samples.map(sample => level_of(sample, channel, zero)), first, end)
-  })
-
-  Crossing { run, first, end, direction, motion: fitted, points, zero, noises }
+  Crossing { run, first, end, direction, motion: fitted, points, zero }
 }
 
 fn fixes_from(truck: Vehicle, entries: [F64], exits: [F64], length: BridgeLength) -> List<Fix> {

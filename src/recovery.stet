@@ -5,6 +5,7 @@ import ./fitting { Miss, Smoothing }
 import ./lanes { Lane }
 import ./lines { BridgeLength, Line }
 import ./repeats { is_excerpt, is_same_recording }
+import ./shared_noise { Measured, into_crossings, measure }
 
 pub type Reason = unusable(Rejection) | repeat_of(Text)
 pub data Rejected { name: Text, lane: Lane, reason: Reason }
@@ -37,11 +38,12 @@ spec fn are_distinct(given: [Crossing]) -> Bool {
 
 // The crossings that count, in the order listed. They're those of the usable runs, apart from any
 // that repeats one that already counts.
-pub spec fn counted(runs: [Run], length: BridgeLength) -> [Crossing] {
+pub spec fn counted(runs: [Run], length: BridgeLength) -> [Measured] {
   run = runs.last() else return []
   earlier = counted(runs[..runs.size - 1], length)
   if crossings.accept(run, length) returns crossing {
-    if not earlier.any(each => is_same_recording(each, crossing)) { return earlier + [crossing] }
+    measured = measure(crossing)
+    if not earlier.any(each => is_same_recording(each, measured)) { return earlier + [measured] }
   }
 
   earlier
@@ -61,7 +63,8 @@ pub proof fn faulty_run_is_ignored(before: [Run], run: Run, after: [Run], length
 }
 
 pub fn screen(runs: [Run], length: BridgeLength) -> Screening {
-  claim identical(result.accepted, counted(runs, length)) and result.length == length
+  claim identical(result.accepted, counted(runs, length).map(each => each.crossing))
+    and result.length == length
   claim result.accepted.size + result.rejected.size == runs.size
   claim every run in runs {
     if not has_declared_axle_count(run) or not stays_in_range(run) {
@@ -69,24 +72,26 @@ pub fn screen(runs: [Run], length: BridgeLength) -> Screening {
     }
   }
 
-  var accepted = List<Crossing>(), rejected = List<Rejected>()
+  var kept = List<Measured>(), rejected = List<Rejected>()
   for index, run in runs {
     // Whether a run counts depends only on the runs before it.
-    invariant identical(accepted, counted(runs[..index], length))
+    invariant identical(kept, counted(runs[..index], length))
 
     crossing = crossings.accept(run, length) catch rejection {
       rejected.push(Rejected { name: run.name, lane: run.lane, reason: :unusable(rejection) })
       continue
     }
 
-    if accepted.first_where(earlier => is_same_recording(earlier, crossing)) is some(first) {
-      rejected.push(Rejected { name: run.name, lane: run.lane, reason: :repeat_of(first.run.name) })
+    measured = measure(crossing)
+    if kept.first_where(earlier => is_same_recording(earlier, measured)) is some(first) {
+      original = first.crossing.run.name
+      rejected.push(Rejected { name: run.name, lane: run.lane, reason: :repeat_of(original) })
     } else {
-      accepted.push(crossing)
+      kept.push(measured)
     }
   }
 
-  Screening { length, accepted, rejected }
+  Screening { length, accepted: into_crossings(kept), rejected }
 }
 
 // Beyond this there's no result. The recordings can't always settle which crossing is at fault, so

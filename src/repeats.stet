@@ -2,19 +2,19 @@
 // rounded or thinned, and may have another clock or another declared truck.
 import ./crossings { Crossing }
 import ./recordings { Sample }
-import ./shared_noise { predicts_noise }
+import ./shared_noise { Measured, predicts_noise }
 
 // In microstrain. This allows for floats' rounding, and is far below what a gauge can resolve.
 const rounding = 1e-6
 
-pub fn is_same_recording(one: Crossing, other: Crossing) -> Bool {
-  claim if is_excerpt(one.run.samples, other.run.samples) { result }
-  claim if is_excerpt(other.run.samples, one.run.samples) { result }
+pub fn is_same_recording(one: Measured, other: Measured) -> Bool {
+  claim if is_excerpt(one.crossing.run.samples, other.crossing.run.samples) { result }
+  claim if is_excerpt(other.crossing.run.samples, one.crossing.run.samples) { result }
 
-  appears_in(one, other.run.samples)
-    or appears_in(other, one.run.samples)
-    or predicts_noise(one, other)
-    or predicts_noise(other, one)
+  appears_in(one.crossing, other.crossing.run.samples)
+    or appears_in(other.crossing, one.crossing.run.samples)
+    or predicts_noise(one.crossing, other)
+    or predicts_noise(other.crossing, one)
 }
 
 // The strains of `part` are those of some consecutive rows of `whole`, plus a constant. Decimal

@@ -1,11 +1,12 @@
 import ./crossings { Run }
+import ./shared_noise { measure }
 import ./test_bridge { Detectors, Drive, Hum, bridge_length, tipper }
 import ./vehicles { Vehicle }
 
 // The order in which the two are listed mustn't matter.
 fn is_repeat(one: Run, other: Run) -> Bool {
-  first = crossings.accept(one, bridge_length)
-  second = crossings.accept(other, bridge_length)
+  first = measure(crossings.accept(one, bridge_length))
+  second = measure(crossings.accept(other, bridge_length))
   expect is_same_recording(first, second) == is_same_recording(second, first)
   is_same_recording(first, second)
 }

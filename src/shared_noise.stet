@@ -1,7 +1,8 @@
 // Knows an edited copy by its noise. However alike two drives are, one can't predict the other's.
 // This compares the steps from each reading to the next, so that the gauge's zero doesn't matter.
-import ./crossings { Channel, Crossing }
+import ./crossings { Crossing }
 import ./motion { fix_tolerance }
+import ./noise { typical_step }
 
 // With fewer readings than this, two real crossings' noise might agree by chance.
 const fewest_readings = 30
@@ -19,6 +20,41 @@ const worst_miss = 3.0
 // Noise below this is just floats' rounding.
 const least_noise = 1e-5
 
+type Channel = gauge | detector_a | detector_b
+
+// What a channel read in one of the recording's rows. The gauge's is above its zero.
+fn level(crossing: Crossing, channel: Channel, row: Int) -> F64 {
+  match channel {
+    :gauge => crossing.strain_in(row)
+    :detector_a => crossing.run.samples[row].detector_a
+    :detector_b => crossing.run.samples[row].detector_b
+  }
+}
+
+// A crossing, and the typical step from one row to the next that's due to noise in each channel.
+// That's slow to measure, so it's kept while the crossing is compared with others.
+pub type Measured { pub readonly crossing: Crossing, noises: List<F64> }
+
+pub fn measure(take crossing: Crossing) -> Measured {
+  claim identical(result.crossing, old crossing)
+
+  noises = Channel.all.map(channel => {
+    levels = List.filled_by(crossing.run.samples.size, row => level(crossing, channel, row))
+    typical_step(levels, crossing.first, crossing.end)
+  })
+
+  Measured { crossing, noises }
+}
+
+// Drops the noises, without copying the crossings.
+pub fn into_crossings(take measured: List<Measured>) -> List<Crossing> {
+  claim identical(result, (old measured).map(each => each.crossing))
+
+  var bare = List<Crossing>()
+  for each in take measured { bare.push(take each.crossing) }
+  bare
+}
+
 // A copy predicts a channel to within this fraction of its noise, on average. Another drive can't
 // do better than 1, and typically gets 1.5. Nobody tidies a detector's readings, and coarse ones
 // agree more easily by chance, so those have to be all but equal.
@@ -32,7 +68,8 @@ type Timing { from: F64, to: F64, rate: F64 = 1.0 }
 
 fn Timing.convert(self, time: F64) -> F64 { @to + (time - @from) * @rate }
 
-pub fn predicts_noise(source: Crossing, target: Crossing) -> Bool {
+pub fn predicts_noise(source: Crossing, measured: Measured) -> Bool {
+  target = measured.crossing
   readings = target.end - target.first
   if readings < fewest_readings { return false }
 
@@ -40,14 +77,9 @@ pub fn predicts_noise(source: Crossing, target: Crossing) -> Bool {
   rows = List.filled_by(count, index => target.first + index * (readings - 1) / count)
   gain = gain_between(source, target, rows)
   possible_timings(source, target).any(timing => Channel.all.any(channel => {
-    predicts_steps(
-      source,
-      target,
-      rows,
-      timing,
-      channel,
-      if channel is :gauge { gain } else { 1.0 },
-    )
+    channel_gain = if channel is :gauge { gain } else { 1.0 }
+    noise = measured.noises[Int(channel)]
+    predicts_steps(source, target, rows, timing, channel, channel_gain, noise)
   }))
 }
 
@@ -78,10 +110,10 @@ fn possible_timings(source: Crossing, target: Crossing) -> List<Timing> {
 // What the source's strains would be multiplied by, if the target were a recalibrated copy.
 fn gain_between(source: Crossing, target: Crossing, rows: [Int]) -> F64 {
   timing = timing_by_pulses(source, target)
-  by_strain = rows.sorted_by(row => target.level(:gauge, row).abs())
+  by_strain = rows.sorted_by(row => level(target, :gauge, row).abs())
   gains = by_strain.last_items(gain_readings).map(row => {
     time = timing.convert(target.run.samples[row].time_s)
-    target.level(:gauge, row) / level_at(source, :gauge, time)
+    level(target, :gauge, row) / level_at(source, :gauge, time)
   })
 
   gains.sorted_by(gain => gain)[gains.size / 2]
@@ -94,15 +126,15 @@ fn predicts_steps(
   timing: Timing,
   channel: Channel,
   gain: F64,
+  noise: F64,
 ) -> Bool {
-  noise = target.noise(channel)
   if noise < least_noise or not gain.is_finite() { return false }
 
   var missed = 0.0
   for row in rows {
     before = level_at(source, channel, timing.convert(target.run.samples[row].time_s))
     after = level_at(source, channel, timing.convert(target.run.samples[row + 1].time_s))
-    wanted = target.level(channel, row + 1) - target.level(channel, row)
+    wanted = level(target, channel, row + 1) - level(target, channel, row)
     missed += min((wanted - gain * (after - before)).abs() / noise, worst_miss)
     if missed >= unexplained_noise(channel) * F64(rows.size) { return false }
   }
@@ -115,6 +147,6 @@ fn level_at(crossing: Crossing, channel: Channel, time: F64) -> F64 {
   samples = crossing.run.samples
   next = samples.partition_point(sample => sample.time_s <= time).clamp(1, samples.size - 1)
   fraction = (time - samples[next - 1].time_s) / (samples[next].time_s - samples[next - 1].time_s)
-  before = crossing.level(channel, next - 1)
-  before + fraction.clamp(0.0, 1.0) * (crossing.level(channel, next) - before)
+  before = level(crossing, channel, next - 1)
+  before + fraction.clamp(0.0, 1.0) * (level(crossing, channel, next) - before)
 }
