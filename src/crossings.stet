@@ -1,14 +1,11 @@
 // Turns a recording into a crossing, which is strain against position, or else rejects it.
-import math
+import ./gauge_zero { Zero }
 import ./lanes { Lane }
 import ./lines { BridgeLength, Direction }
 import ./motion { Fix, Motion }
 import ./pulses { pulse_times }
 import ./recordings { GaugeRange, Sample }
 import ./vehicles { Vehicle, in_meters }
-
-// The gauge's zero is taken from this many seconds on each side of the crossing.
-const zero_window = 2.0
 
 // The strain under the truck has to be more than this many times that of the empty bridge, in RMS.
 const least_signal_to_noise = 2.0
@@ -79,6 +76,7 @@ pub spec fn stays_in_range(run: Run) -> Bool {
   every sample in run.samples { range[0] < sample.strain_ue < range[1] }
 }
 
+// Fails with the first reason that applies.
 pub fn accept(take run: Run, length: BridgeLength) -> Crossing {
   claim (fails Rejection.axle_count(_, _, _)) == not has_declared_axle_count(old run)
   claim (fails Rejection.clipped)
@@ -92,32 +90,41 @@ pub fn accept(take run: Run, length: BridgeLength) -> Crossing {
     fail Rejection.axle_count(declared, at_a.size, at_b.size)
   }
 
-  if run.gauge_range is some([low, high])
-      and run.samples.any(sample => sample.strain_ue <= low or sample.strain_ue >= high) {
-    fail Rejection.clipped
-  }
+  if is_clipped(run) { fail Rejection.clipped }
 
-  direction: Direction = if at_a[0] < at_b[0] { :a_to_b } else { :b_to_a }
-  fixes = match direction {
-    :a_to_b => fixes_from(run.truck, at_a, at_b, length)
-    :b_to_a => fixes_from(run.truck, at_b, at_a, length)
-  }
-
-  fitted = motion.fit(fixes) else fail Rejection.unsteady_motion
-
-  // Every pulse is inside the recording, so there are samples both before and after these.
-  first = run.samples.partition_point(sample => sample.time_s <= fitted.start)
-  end = run.samples.partition_point(sample => sample.time_s < fitted.end)
-  if first >= end { fail Rejection.no_response }
-
+  (direction, fitted) =
+    fit_motion(run.truck, at_a, at_b, length) else fail Rejection.unsteady_motion
+  (first, end) = rows_during(fitted, run.samples) else fail Rejection.no_response
   if find_gap(run.samples[first - 1..end + 1], fitted, length) is some(meters) {
     fail Rejection.rows_missing(meters)
   }
 
-  (zero, points) = response(run.samples, first, end, fitted) else fail Rejection.no_response
-  if not points.any(point => point.recorded().abs() >= least_peak) { fail Rejection.too_faint }
+  (zero, noise) = gauge_zero.around(run.samples, first, end)
+  if is_dead(zero.mean_square(run.samples[first..end]), noise) { fail Rejection.no_response }
+
+  points = points_of(run.samples, first, end, fitted, zero)
+  if is_faint(points) { fail Rejection.too_faint }
 
   Crossing { run, first, end, direction, motion: fitted, points, zero }
+}
+
+fn is_clipped(run: Run) -> Bool {
+  run.gauge_range is some([low, high])
+    and run.samples.any(sample => sample.strain_ue <= low or sample.strain_ue >= high)
+}
+
+// Takes the times of each axle's pulses. Returns none if no steady drive fits them.
+fn fit_motion(
+  truck: Vehicle,
+  at_a: [F64],
+  at_b: [F64],
+  length: BridgeLength,
+) -> (Direction, Motion)? {
+  if at_a[0] < at_b[0] {
+    (:a_to_b, try motion.fit(fixes_from(truck, at_a, at_b, length)))
+  } else {
+    (:b_to_a, try motion.fit(fixes_from(truck, at_b, at_a, length)))
+  }
 }
 
 fn fixes_from(truck: Vehicle, entries: [F64], exits: [F64], length: BridgeLength) -> List<Fix> {
@@ -128,6 +135,14 @@ fn fixes_from(truck: Vehicle, entries: [F64], exits: [F64], length: BridgeLength
   }
 
   fixes
+}
+
+// Returns the rows `first..end` in which the truck was on the bridge, or none if it crossed between
+// two rows. Every pulse is inside the recording, so there are rows both before and after these.
+fn rows_during(fitted: Motion, samples: [Sample]) -> (Int, Int)? {
+  first = samples.partition_point(sample => sample.time_s <= fitted.start)
+  end = samples.partition_point(sample => sample.time_s < fitted.end)
+  if first < end { (first, end) } else { none }
 }
 
 // Returns about how far the truck went with nothing recorded, if that's too far. A gap that reaches
@@ -145,16 +160,11 @@ fn find_gap(samples: [Sample], fitted: Motion, length: BridgeLength) -> F64? {
   if longest - allowed > 1e-9 { longest } else { none }
 }
 
-// Returns the gauge's zero and the points at which the truck was on the bridge, or none if they
-// don't stand out from the gauge's noise. A dead gauge would otherwise pass for a very stiff
-// bridge.
-fn response(samples: [Sample], first: Int, end: Int, fitted: Motion) -> (Zero, List<Point>)? {
-  before = samples[..first].filter(s => s.time_s >= samples[first - 1].time_s - zero_window)
-  after = samples[end..].filter(s => s.time_s <= samples[end].time_s + zero_window)
-  zero = Zero.between(before, after)
-  noise = zero.mean_square(before + after)
-  if zero.mean_square(samples[first..end]) <= least_signal_to_noise.powi(2) * noise { return none }
+// Takes the mean squares of the strains under the truck and on the empty bridge. A dead gauge would
+// otherwise pass for a very stiff bridge.
+fn is_dead(signal: F64, noise: F64) -> Bool { signal <= least_signal_to_noise.powi(2) * noise }
 
+fn points_of(samples: [Sample], first: Int, end: Int, fitted: Motion, zero: Zero) -> List<Point> {
   var points = List<Point>()
   for index in first..end {
     previous = fitted.travel(max(samples[index - 1].time_s, fitted.start))
@@ -166,30 +176,9 @@ fn response(samples: [Sample], first: Int, end: Int, fitted: Motion) -> (Zero, L
     })
   }
 
-  (zero, points)
+  points
 }
 
-// What the gauge reads on the empty bridge. It drifts with temperature, by `drift` each second.
-type Zero { time: F64, strain: F64, drift: F64 }
-
-fn Zero.between(before: [Sample], after: [Sample]) -> Zero {
-  time = mean(before, sample => sample.time_s)
-  strain = mean(before, sample => sample.strain_ue)
-  rise = mean(after, sample => sample.strain_ue) - strain
-  Zero { time, strain, drift: rise / (mean(after, sample => sample.time_s) - time) }
-}
-
-fn Zero.strain_above(self, sample: Sample) -> F64 {
-  sample.strain_ue - @strain - @drift * (sample.time_s - @time)
-}
-
-fn Zero.mean_square(self, samples: [Sample]) -> F64 {
-  mean(samples, sample => @strain_above(sample).powi(2))
-}
-
-// Summing differences from the first value keeps the digits of Unix times, and is exact for a gauge
-// that's stuck.
-fn mean(samples: [Sample], value: fn(Sample) -> F64) -> F64 {
-  first = value(samples[0])
-  first + math.sum_of(samples, sample => value(sample) - first) / F64(samples.size)
+fn is_faint(points: [Point]) -> Bool {
+  not points.any(point => point.recorded().abs() >= least_peak)
 }
