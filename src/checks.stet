@@ -3,7 +3,7 @@ import ./fitting { Miss, Smoothing }
 import ./lanes { Lane }
 import ./limits { Breach, Demand, Limits, is_within, were_recorded_within }
 import ./prediction { is_heavier_than_tested }
-import ./recovery { Recovery, Refusal, Rejected, Screening }
+import ./recovery { Recovery, NoLine, Rejection, Screening }
 import ./sliding { is_envelope }
 import ./vehicles { Overload, Vehicle }
 
@@ -19,10 +19,10 @@ pub data Strains {
   is_extrapolation: Bool,
 }
 
-pub type Outcome = predicted(Strains) | refused(Refusal)
+pub type Outcome = predicted(Strains) | no_result(NoLine)
 
 // What one gauge says about one lane.
-pub data Finding { column: Text, limits: Limits, outcome: Outcome, rejected: List<Rejected> }
+pub data Finding { column: Text, limits: Limits, outcome: Outcome, rejected: List<Rejection> }
 
 pub table Verdict | label: Str {
   failed          | "FAIL"
@@ -204,8 +204,8 @@ fn check_gauge(
 
   outcome = Outcome.predicted(
     strains_of(recovery.recover(gauge.screening, lane, smoothing), gauge.limits, trailer, overload)
-  ) catch refusal {
-    Outcome.refused(refusal)
+  ) catch no_line {
+    Outcome.no_result(no_line)
   }
 
   Finding {

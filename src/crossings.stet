@@ -30,7 +30,8 @@ pub data Run {
   samples: List<Sample>,
 }
 
-pub type Rejection =
+// What makes a run unusable, whatever the other runs are.
+pub type Flaw =
   | axle_count(declared: Int, at_a: Int, at_b: Int)
   | clipped
   | unsteady_motion
@@ -76,34 +77,32 @@ pub spec fn stays_in_range(run: Run) -> Bool {
   every sample in run.samples { range[0] < sample.strain_ue < range[1] }
 }
 
-// Fails with the first reason that applies.
+// Fails with the first flaw that applies.
 pub fn accept(take run: Run, length: BridgeLength) -> Crossing {
-  claim (fails Rejection.axle_count(_, _, _)) == not has_declared_axle_count(old run)
-  claim (fails Rejection.clipped)
-    == (has_declared_axle_count(old run) and not stays_in_range(old run))
+  claim (fails Flaw.axle_count(_, _, _)) == not has_declared_axle_count(old run)
+  claim (fails Flaw.clipped) == (has_declared_axle_count(old run) and not stays_in_range(old run))
   claim if succeeds { identical(result.run, old run) }
 
   at_a = pulse_times(run.samples, :a)
   at_b = pulse_times(run.samples, :b)
   declared = run.truck.axle_count()
   if at_a.size != declared or at_b.size != declared {
-    fail Rejection.axle_count(declared, at_a.size, at_b.size)
+    fail Flaw.axle_count(declared, at_a.size, at_b.size)
   }
 
-  if is_clipped(run) { fail Rejection.clipped }
+  if is_clipped(run) { fail Flaw.clipped }
 
-  (direction, fitted) =
-    fit_motion(run.truck, at_a, at_b, length) else fail Rejection.unsteady_motion
-  (first, end) = rows_during(fitted, run.samples) else fail Rejection.no_response
+  (direction, fitted) = fit_motion(run.truck, at_a, at_b, length) else fail Flaw.unsteady_motion
+  (first, end) = rows_during(fitted, run.samples) else fail Flaw.no_response
   if find_gap(run.samples[first - 1..end + 1], fitted, length) is some(meters) {
-    fail Rejection.rows_missing(meters)
+    fail Flaw.rows_missing(meters)
   }
 
   (zero, noise) = gauge_zero.around(run.samples, first, end)
-  if is_dead(zero.mean_square(run.samples[first..end]), noise) { fail Rejection.no_response }
+  if is_dead(zero.mean_square(run.samples[first..end]), noise) { fail Flaw.no_response }
 
   points = points_of(run.samples, first, end, fitted, zero)
-  if is_faint(points) { fail Rejection.too_faint }
+  if is_faint(points) { fail Flaw.too_faint }
 
   Crossing { run, first, end, direction, motion: fitted, points, zero }
 }

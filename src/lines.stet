@@ -44,7 +44,9 @@ pub fn Line.at(self, spot: F64) -> F64 {
   @ordinates[node] * (1.0 - fraction) + @ordinates[node + 1] * fraction
 }
 
-// The strain when the front axle is `travel` meters past the end where it came on.
+// The strain when the front axle is `travel` meters past the end where it came on. This is for test
+// trucks, which are recorded at any distance. A trailer is only tried at whole millimeters, so
+// `sliding.strain_at` places its axles exactly, which the claims and the rule for ties rely on.
 pub fn Line.strain(self, axles: [Axle], direction: Direction, travel: F64) -> F64 {
   length = in_meters(@length)
   var total = 0.0

@@ -5,7 +5,7 @@ import system
 import ./checks { LaneCheck, ScreenedGauge }
 import ./fitting { Smoothing }
 import ./lanes { Lane }
-import ./recovery { Recovery, Rejected, Screening }
+import ./recovery { Recovery, Rejection, Screening }
 import ./reports
 import ./surveys { BadInput }
 import ./vehicles { Overload, Vehicle }
@@ -35,8 +35,8 @@ Options is cli.Cli {
 
 fn print_message(message: Str) { Log.line("influence: {system.unquoted_line(message)}") }
 
-fn print_rejections(rejected: [Rejected]) {
-  for each in rejected { print_message(reports.rejection(each)) }
+fn print_rejections(rejected: [Rejection]) {
+  for each in rejected { print_message(reports.rejection_text(each)) }
 }
 
 // Returns the index of the name that an option gave. It may be left out if there's only one choice.
@@ -67,13 +67,13 @@ fn screen(folder: Path, options: Options) -> (Screening, Lane) {
 data NoResult { message: Text }
 
 // Returns the line for the chosen gauge and lane, and that gauge's rejections in that lane.
-fn recover(folder: Path, options: Options) -> (Recovery, List<Rejected>) {
+fn recover(folder: Path, options: Options) -> (Recovery, List<Rejection>) {
   (screening, lane) = screen(folder, options)
   rejected = screening.rejected_in(lane)
   smoothing = options.smoothing else fitting.default_smoothing(screening.length)
-  recovered = recovery.recover(screening, lane, smoothing) catch refusal {
+  recovered = recovery.recover(screening, lane, smoothing) catch no_line {
     print_rejections(rejected)
-    fail NoResult { message: reports.refusal(refusal, lane) }
+    fail NoResult { message: reports.no_result_text(no_line, lane) }
   }
 
   (recovered, rejected)
@@ -145,7 +145,7 @@ fn main() -> u8 {
   options = cli.read<Options>("influence") catch e { return cli.report(e) }
   run(options) catch failure {
     match failure {
-      NoResult(refused) => report_failure(1, refused.message)
+      NoResult(no_result) => report_failure(1, no_result.message)
       BadInput(bad) => report_failure(2, bad.message)
       io.Error(e) => report_failure(3, "the output is incomplete: {e}")
     }

@@ -1,20 +1,22 @@
 // Decides which runs count, and recovers a lane's influence line if there are enough of them in
 // that lane and it fits them all.
-import ./crossings { Crossing, Rejection, Run, has_declared_axle_count, stays_in_range }
+import ./crossings { Crossing, Flaw, Run, has_declared_axle_count, stays_in_range }
 import ./fitting { Miss, Smoothing }
 import ./lanes { Lane }
 import ./lines { BridgeLength, Line }
 import ./repeats { is_excerpt, is_same_recording }
 import ./shared_noise { Measured, into_crossings, measure }
 
-pub type Reason = unusable(Rejection) | repeat_of(Text)
-pub data Rejected { name: Text, lane: Lane, reason: Reason }
+// A run is rejected for a flaw of its own, or for repeating the accepted one with this name.
+pub type RejectionReason = flawed(Flaw) | repeat_of(Text)
+
+pub data Rejection { name: Text, lane: Lane, reason: RejectionReason }
 
 // This covers every lane, since a repeat is rejected even if its original is in another one.
 pub type Screening {
   pub readonly length: BridgeLength,
   pub readonly accepted: List<Crossing>,
-  pub readonly rejected: List<Rejected>,
+  pub readonly rejected: List<Rejection>,
 }
   claim are_distinct(@accepted)
 
@@ -22,7 +24,7 @@ pub fn Screening.accepted_in(self, lane: Lane) -> List<Crossing> {
   @accepted.filter(crossing => crossing.run.lane == lane)
 }
 
-pub fn Screening.rejected_in(self, lane: Lane) -> List<Rejected> {
+pub fn Screening.rejected_in(self, lane: Lane) -> List<Rejection> {
   @rejected.filter(each => each.lane == lane)
 }
 
@@ -36,8 +38,8 @@ spec fn are_distinct(given: [Crossing]) -> Bool {
   }
 }
 
-// The crossings that count, in the order listed. They're those of the usable runs, apart from any
-// that repeats one that already counts.
+// The crossings that count, in the order listed. They're those of the runs with no flaw, apart from
+// any that repeats one that already counts.
 pub spec fn counted(runs: [Run], length: BridgeLength) -> [Measured] {
   run = runs.last() else return []
   earlier = counted(runs[..runs.size - 1], length)
@@ -54,7 +56,7 @@ pub spec fn counted(runs: [Run], length: BridgeLength) -> [Measured] {
 pub proof fn faulty_run_is_ignored(before: [Run], run: Run, after: [Run], length: BridgeLength) {
   require not has_declared_axle_count(run)
     or not stays_in_range(run)
-    or crossings.accept(run, length) fails Rejection.too_faint
+    or crossings.accept(run, length) fails Flaw.too_faint
   claim identical(counted(before + [run] + after, length), counted(before + after, length))
 
   if after.size > 0 {
@@ -72,20 +74,20 @@ pub fn screen(runs: [Run], length: BridgeLength) -> Screening {
     }
   }
 
-  var kept = List<Measured>(), rejected = List<Rejected>()
+  var kept = List<Measured>(), rejected = List<Rejection>()
   for index, run in runs {
     // Whether a run counts depends only on the runs before it.
     invariant identical(kept, counted(runs[..index], length))
 
-    crossing = crossings.accept(run, length) catch rejection {
-      rejected.push(Rejected { name: run.name, lane: run.lane, reason: :unusable(rejection) })
+    crossing = crossings.accept(run, length) catch flaw {
+      rejected.push(Rejection { name: run.name, lane: run.lane, reason: :flawed(flaw) })
       continue
     }
 
     measured = measure(crossing)
     if kept.first_where(earlier => is_same_recording(earlier, measured)) is some(first) {
       original = first.crossing.run.name
-      rejected.push(Rejected { name: run.name, lane: run.lane, reason: :repeat_of(original) })
+      rejected.push(Rejection { name: run.name, lane: run.lane, reason: :repeat_of(original) })
     } else {
       kept.push(measured)
     }
@@ -98,7 +100,8 @@ pub fn screen(runs: [Run], length: BridgeLength) -> Screening {
 // none is dropped to get one.
 const largest_misfit = 0.5
 
-pub type Refusal = too_few_crossings(accepted: Int) | unsolvable | poor_fit(Miss)
+// Why a gauge has no line in a lane, and so no result there.
+pub type NoLine = too_few_crossings(accepted: Int) | unsolvable | poor_fit(Miss)
 
 // Only `recover` makes one of these, and every prediction needs one. `line` is fitted to all of the
 // crossings together, and each of `own_lines` to the crossing with the same index.
@@ -117,8 +120,8 @@ pub type Recovery {
 
 pub fn recover(screening: Screening, lane: Lane, smoothing: Smoothing) -> Recovery {
   spec own_lane = screening.accepted.filter(crossing => crossing.run.lane == lane)
-  claim (fails Refusal.too_few_crossings(_)) == (own_lane.size < 2)
-  claim (fails Refusal.poor_fit(_))
+  claim (fails NoLine.too_few_crossings(_)) == (own_lane.size < 2)
+  claim (fails NoLine.poor_fit(_))
     == (own_lane.size >= 2
       and fitting.fit(own_lane, screening.length, smoothing) is some(line)
       and not every crossing in own_lane { fitting.misfit(line, crossing) <= 0.5 })
@@ -139,17 +142,17 @@ pub fn recover(screening: Screening, lane: Lane, smoothing: Smoothing) -> Recove
   }
 
   accepted = screening.accepted_in(lane)
-  if accepted.size < 2 { fail Refusal.too_few_crossings(accepted.size) }
+  if accepted.size < 2 { fail NoLine.too_few_crossings(accepted.size) }
 
-  line = fitting.fit(accepted, screening.length, smoothing) else fail Refusal.unsolvable
+  line = fitting.fit(accepted, screening.length, smoothing) else fail NoLine.unsolvable
   if not accepted.all(crossing => fitting.misfit(line, crossing) <= largest_misfit) {
-    fail Refusal.poor_fit(fitting.worst_miss(line, accepted))
+    fail NoLine.poor_fit(fitting.worst_miss(line, accepted))
   }
 
   var own_lines = List<Line>()
   for index in 0..accepted.size {
     alone = accepted[index..index + 1]
-    own_lines.push(fitting.fit(alone, screening.length, smoothing) else fail Refusal.unsolvable)
+    own_lines.push(fitting.fit(alone, screening.length, smoothing) else fail NoLine.unsolvable)
   }
 
   Recovery { lane, crossings: accepted, smoothing, line, own_lines }

@@ -11,7 +11,7 @@ test "a rejected crossing has no effect on the line" {
   second = Drive { speed: 11.0 }.run()
   expect recovered([first, miscounted(), second]).line == recovered([first, second]).line
   expect screen([first, miscounted(), second], bridge_length).rejected
-    == [Rejected { name: "miscounted", lane: :unnamed, reason: :unusable(:axle_count(2, 3, 3)) }]
+    == [Rejection { name: "miscounted", lane: :unnamed, reason: :flawed(:axle_count(2, 3, 3)) }]
 }
 
 test "one good crossing isn't enough" {
@@ -25,7 +25,7 @@ test "a copy of a recording isn't a second crossing, even on another clock" {
   for edit sample in again.samples { sample.time_s += 60.0 }
   runs = [Drive {}.run("original"), again]
   expect screen(runs, bridge_length).rejected
-    == [Rejected { name: "copy", lane: :unnamed, reason: :repeat_of("original") }]
+    == [Rejection { name: "copy", lane: :unnamed, reason: :repeat_of("original") }]
   expect recovered(runs) fails :too_few_crossings(1)
 }
 
@@ -39,7 +39,7 @@ test "a clipped copy is rejected as clipped, and doesn't make its original a rep
   var spiked = Run { ..original, name: "spiked" }
   spiked.samples[0].strain_ue = 200.0
   expect screen(each([original, spiked], [spiked, original]), bridge_length).rejected
-    == [Rejected { name: "spiked", lane: :unnamed, reason: :unusable(:clipped) }]
+    == [Rejection { name: "spiked", lane: :unnamed, reason: :flawed(:clipped) }]
 }
 
 test "a faint copy is rejected as faint, and doesn't make its original a repeat" {
@@ -47,7 +47,7 @@ test "a faint copy is rejected as faint, and doesn't make its original a repeat"
   var faint = Run { ..original, name: "faint" }
   for edit sample in faint.samples { sample.strain_ue /= 1000.0 }
   expect screen(each([original, faint], [faint, original]), bridge_length).rejected
-    == [Rejected { name: "faint", lane: :unnamed, reason: :unusable(:too_faint) }]
+    == [Rejection { name: "faint", lane: :unnamed, reason: :flawed(:too_faint) }]
 }
 
 // The line is midway between the two gains, so it misses the weaker by half of their difference.
@@ -150,5 +150,5 @@ test "a repeat is rejected in its own lane, though its original is in another" {
     screen([Drive { lane: north }.run("a"), Drive { lane: south }.run("b")], bridge_length)
   expect screening.rejected_in(north) == [] and screening.accepted_in(south) == []
   expect screening.rejected_in(south)
-    == [Rejected { name: "b", lane: south, reason: :repeat_of("a") }]
+    == [Rejection { name: "b", lane: south, reason: :repeat_of("a") }]
 }

@@ -9,13 +9,13 @@ import ./limits { Breach, Demand }
 import ./lines { Line }
 import ./motion
 import ./prediction { Prediction, SharperPeak, is_heavier_than_tested }
-import ./recovery { Reason, Recovery, Refusal, Rejected }
+import ./recovery { RejectionReason, Recovery, NoLine, Rejection }
 import ./sliding { Position }
 import ./vehicles { Excess, Kilonewtons, Overload, Vehicle }
 
 pub fn assessment(
   recovered: Recovery,
-  rejected: [Rejected],
+  rejected: [Rejection],
   trailer: Vehicle,
   overload: Overload,
 ) -> Text {
@@ -40,7 +40,7 @@ fn label(excess: Excess) -> Text {
 fn details(
   predicted: Prediction,
   recovered: Recovery,
-  rejected: [Rejected],
+  rejected: [Rejection],
   trailer: Vehicle,
   overload: Overload,
 ) -> Text {
@@ -52,12 +52,12 @@ fn details(
 
   text.add("\n{summary(predicted, recovered, trailer, overload)}\n{crossing_table(recovered)}")
   if not rejected.is_empty() { text.add("\n") }
-  for each in rejected { text.add("{rejection(each)}\n") }
+  for each in rejected { text.add("{rejection_text(each)}\n") }
   text
 }
 
-// Too much smoothing flattens every crossing's line alike, so the peak and the disagreement would
-// both look reassuring. Only the misfit gives it away.
+// Too much smoothing flattens every crossing's line alike, so the disagreement doesn't show it. The
+// misfit shows a broad loss, and `prediction.sharper_peak` looks for a narrow one.
 pub fn poor_fit_warning(recovered: Recovery) -> Text? {
   miss_warning(fitting.worst_miss(recovered.line, recovered.crossings))
 }
@@ -171,10 +171,10 @@ fn finding_text(finding: Finding, lane: Lane) -> Text {
       if miss_warning(strains.worst_miss) is some(warning) { text.add("    {warning}\n") }
       if strains.worst_breach is some(breach) { text.add("    {breach_warning(breach)}\n") }
     }
-    :refused(reason) => text.add("{refusal(reason, lane)}\n")
+    :no_result(reason) => text.add("{no_result_text(reason, lane)}\n")
   }
 
-  for each in finding.rejected { text.add("    {rejection(each)}\n") }
+  for each in finding.rejected { text.add("    {rejection_text(each)}\n") }
   text
 }
 
@@ -208,26 +208,26 @@ pub fn line_table(line: Line) -> Text {
 // A name comes from the survey's file, so it mustn't be able to forge a line of the report.
 fn shown(name: Str) -> Text { printf.replace_control_chars(name) }
 
-pub fn rejection(rejected: Rejected) -> Text {
-  "{shown(rejected.name)} is rejected: {explanation(rejected.reason)}"
+pub fn rejection_text(rejection: Rejection) -> Text {
+  "{shown(rejection.name)} is rejected: {explanation(rejection.reason)}"
 }
 
-fn explanation(reason: Reason) -> Text {
+fn explanation(reason: RejectionReason) -> Text {
   match reason {
-    :unusable(:axle_count(declared, at_a, at_b)) =>
+    :flawed(:axle_count(declared, at_a, at_b)) =>
       "{declared.with_noun("axle", "axles")} declared, but {at_a} detected at A and {at_b} at B"
-    :unusable(:clipped) => "the gauge reached the end of its range"
-    :unusable(:unsteady_motion) =>
+    :flawed(:clipped) => "the gauge reached the end of its range"
+    :flawed(:unsteady_motion) =>
       "no steady drive puts the declared axles within {motion.fix_tolerance} m of their pulses"
-    :unusable(:rows_missing(meters)) =>
+    :flawed(:rows_missing(meters)) =>
       "nothing was recorded while the truck went {meters.to_fixed(1)} m"
-    :unusable(:no_response) => "the strain doesn't stand out from the gauge's noise"
-    :unusable(:too_faint) => "the strain never reaches {least_peak} microstrain"
+    :flawed(:no_response) => "the strain doesn't stand out from the gauge's noise"
+    :flawed(:too_faint) => "the strain never reaches {least_peak} microstrain"
     :repeat_of(original) => "it records the same drive as {shown(original)}"
   }
 }
 
-pub fn refusal(reason: Refusal, lane: Lane) -> Text {
+pub fn no_result_text(reason: NoLine, lane: Lane) -> Text {
   place = match lane {
     :unnamed => "survey"
     :named(_) => "lane"

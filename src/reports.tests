@@ -31,7 +31,7 @@ test "under a gauge come its warnings and then its rejections" {
     column: "west",
     limits: hundred_each_way,
     outcome: Outcome.predicted(strains_between(-1.0, 2.0)),
-    rejected: [Rejected { name: "b.csv", lane: :unnamed, reason: :unusable(:clipped) }],
+    rejected: [Rejection { name: "b.csv", lane: :unnamed, reason: :flawed(:clipped) }],
   }
 
   expect finding_text(finding, :unnamed).lines()[1..] == [

@@ -15,7 +15,7 @@ const gain_readings = 15
 
 // A step that's missed by more than this many times the noise counts as no worse, so that a few
 // retouched readings can't outweigh the rest.
-const worst_miss = 3.0
+const step_error_cap = 3.0
 
 // Noise below this is just floats' rounding.
 const least_noise = 1e-5
@@ -135,7 +135,7 @@ fn predicts_steps(
     before = level_at(source, channel, timing.convert(target.run.samples[row].time_s))
     after = level_at(source, channel, timing.convert(target.run.samples[row + 1].time_s))
     wanted = level(target, channel, row + 1) - level(target, channel, row)
-    missed += min((wanted - gain * (after - before)).abs() / noise, worst_miss)
+    missed += min((wanted - gain * (after - before)).abs() / noise, step_error_cap)
     if missed >= unexplained_noise(channel) * F64(rows.size) { return false }
   }
 

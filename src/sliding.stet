@@ -25,6 +25,8 @@ pub spec fn defined_strain(line: Line, trailer: Vehicle, position: Position) -> 
   statics.strain(line, trailer, position.direction, position.travel_mm)
 }
 
+// Unlike `Line.strain`, this places the axles in whole numbers, so that rounding can't move one on
+// or off the bridge, or make the two directions differ at one spot.
 pub fn strain_at(line: Line, trailer: Vehicle, position: Position) -> F64 {
   claim identical(result, defined_strain(line, trailer, position))
   claim result.is_finite()
