@@ -1,9 +1,6 @@
 #!/usr/bin/env python3
 """Checks that a long recording takes no longer because its readings stay level."""
-import os
-import resource
-import subprocess
-
+from program import run
 from simulator import TIPPER, simple_span, write_clean_recording, write_survey
 
 LENGTH = 500
@@ -13,11 +10,9 @@ DRIVES = [("tipper", TIPPER, 8, False), ("tipper", TIPPER, 4, False)]
 def cpu_seconds(name, line):
     """Each survey has 190,000 rows."""
     write_survey(name, line, LENGTH, DRIVES, 1000, write_clean_recording)
-    command = [os.environ["PROGRAM"], "line", name]
-    before = resource.getrusage(resource.RUSAGE_CHILDREN).ru_utime
-    result = subprocess.run(command, check=True, capture_output=True, text=True)
+    result = run("line", name)
     assert "rejected" not in result.stderr, result.stderr
-    return resource.getrusage(resource.RUSAGE_CHILDREN).ru_utime - before
+    return result.cpu_seconds
 
 
 USUAL = cpu_seconds("never_level", simple_span(LENGTH))

@@ -3,9 +3,8 @@
 import functools
 import json
 import os
-import resource
-import subprocess
 
+from program import run
 from simulator import TIPPER, simple_span, write_survey
 
 FEW, MANY = 16, 96
@@ -32,36 +31,24 @@ def write_copy(count):
         json.dump(plan, out)
 
 
-def run(command, survey, *arguments):
-    """Returns the result, and the seconds of CPU time that it took."""
-    before = resource.getrusage(resource.RUSAGE_CHILDREN).ru_utime
-    result = subprocess.run(
-        [os.environ["PROGRAM"], command, str(survey), *arguments], capture_output=True, text=True
-    )
-    return result, resource.getrusage(resource.RUSAGE_CHILDREN).ru_utime - before
-
-
-def check(exit_code, command, *arguments):
+def check(command, *options, **settings):
     """Allows twice the time for each gauge, since the machine may be busy."""
-    (few, few_seconds), (many, many_seconds) = (run(command, count, *arguments) for count in (FEW, MANY))
-    print(f"{command}: {few_seconds:.2f} s for {FEW} gauges, and {many_seconds:.2f} s for {MANY}")
-    assert few.returncode == many.returncode == exit_code, (few, many)
-    assert many_seconds < 2 * MANY / FEW * few_seconds + 0.2
+    few, many = (run(command, count, *options, **settings) for count in (FEW, MANY))
+    print(f"{command}: {few.cpu_seconds:.2f} s for {FEW} gauges, and {many.cpu_seconds:.2f} s for {MANY}")
+    assert many.cpu_seconds < 2 * MANY / FEW * few.cpu_seconds + 0.2
     return many
 
 
-with open("trailer.json", "w") as out:
-    json.dump(TIPPER, out)
 write_survey("one", simple_span(40), 40, [("tipper", TIPPER, 2, n % 2 == 1) for n in range(12)], 500)
 write_copy(FEW)
 write_copy(MANY)
 
-assert check(0, "predict", "trailer.json", "--gauge", "g0").stdout == run("predict", "one", "trailer.json")[0].stdout
-check(0, "line", "--gauge", f"g{FEW - 1}")
-assert len(check(0, "check", "trailer.json").stdout.splitlines()) == 1 + MANY
+assert check("predict", "--gauge", "g0", trailer=TIPPER).stdout == run("predict", "one", trailer=TIPPER).stdout
+check("line", "--gauge", f"g{FEW - 1}")
+assert len(check("check", trailer=TIPPER).stdout.splitlines()) == 1 + MANY
 
 # A bad cell is found as quickly, even in the last gauge of a file's last row.
 for count in (FEW, MANY):
     with open(f"{count}/run1.csv", "a") as out:
         out.write("1000," + "0," * (count - 1) + "oops,0,0\n")
-assert f"g{MANY - 1}: must be a number" in check(2, "line", "--gauge", "g0").stderr
+assert f"g{MANY - 1}: must be a number" in check("line", "--gauge", "g0", exit_code=2).stderr

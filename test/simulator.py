@@ -9,6 +9,14 @@ VAN = {"axle_loads_kn": [45, 80], "axle_spacings_m": [4.2]}
 TIPPER = {"axle_loads_kn": [65, 95, 95], "axle_spacings_m": [3.8, 1.35]}
 
 
+def low_loader(trailer_axles):
+    """A tractor with three axles, and a trailer with this many."""
+    return {
+        "axle_loads_kn": [70, 110, 110] + [120] * trailer_axles,
+        "axle_spacings_m": [3.6, 1.4, 6] + [1.5] * (trailer_axles - 1),
+    }
+
+
 def simple_span(length):
     """The line for a gauge at midspan, which reads 0.6 microstrain per kN there."""
     return lambda x: 0.6 * max(0, 1 - abs(2 * x / length - 1))
@@ -48,6 +56,24 @@ def axle_spots(vehicle, length, travel, from_b):
 def strain(line, length, vehicle, travel, from_b):
     spots = axle_spots(vehicle, length, travel, from_b)
     return sum(load * line(spot) for load, spot in zip(vehicle["axle_loads_kn"], spots))
+
+
+def true_envelope(line, length, vehicle, travels=None):
+    """The least and greatest strains in either direction, with the front axle at these travels.
+
+    By default they're 0.05 m apart, which takes in the corners of the lines above. Each is nudged
+    both ways, to put an axle on each side of a shear gauge.
+    """
+    if travels is None:
+        steps = int(20 * (length + sum(vehicle["axle_spacings_m"])))
+        travels = (step / 20 + nudge for step in range(steps) for nudge in (-1e-9, 1e-9))
+    strains = [strain(line, length, vehicle, travel, from_b) for travel in travels for from_b in (False, True)]
+    return min(strains), max(strains)
+
+
+def true_peak(line, length, vehicle, travels=None):
+    """The strain of greatest magnitude."""
+    return max(true_envelope(line, length, vehicle, travels), key=abs)
 
 
 def write_recording(path, line, length, truck, speed, from_b, rate):
