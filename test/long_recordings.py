@@ -1,7 +1,7 @@
 #!/usr/bin/env python3
 """Checks that a long recording takes no longer because its readings stay level."""
 from program import run
-from simulator import TIPPER, simple_span, write_clean_recording, write_survey
+from simulator import TIPPER, clean_rows, simple_span, write_survey
 
 LENGTH = 500
 DRIVES = [("tipper", TIPPER, 8, False), ("tipper", TIPPER, 4, False)]
@@ -9,7 +9,7 @@ DRIVES = [("tipper", TIPPER, 8, False), ("tipper", TIPPER, 4, False)]
 
 def cpu_seconds(name, line):
     """Each survey has 190,000 rows."""
-    write_survey(name, line, LENGTH, DRIVES, 1000, write_clean_recording)
+    write_survey(name, line, LENGTH, DRIVES, 1000, clean_rows)
     result = run("line", name)
     assert "rejected" not in result.stderr, result.stderr
     return result.cpu_seconds

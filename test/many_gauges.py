@@ -1,34 +1,27 @@
 #!/usr/bin/env python3
 """Checks that the time grows no faster than the number of gauges, up to 70 MB of recordings."""
 import functools
-import json
-import os
 
 from program import run
-from simulator import TIPPER, simple_span, write_survey
+from simulator import TIPPER, noisy_rows, simple_span, write_girders, write_survey
 
 FEW, MANY = 16, 96
+LENGTH, RATE = 40, 500
+LINE = simple_span(LENGTH)
+DRIVES = [("tipper", TIPPER, 2, n % 2 == 1) for n in range(12)]
 
 
-def write_copy(count):
-    """Copies the survey "one" with this many gauges. The first reads what its one gauge did."""
+def write_gauges(count):
+    """Simulating every gauge would take minutes, so each reads the first's strain at its own gain."""
     @functools.cache
     def cells(strain):
-        return ",".join(f"{float(strain) * (1 - gauge / 200):.1f}" for gauge in range(count))
+        return [f"{float(strain) * (1 - gauge / 200):.1f}" for gauge in range(count)]
 
-    os.makedirs(str(count), exist_ok=True)
-    columns = [f"g{gauge}" for gauge in range(count)]
-    with open("one/survey.json") as source:
-        plan = json.load(source)
-    for crossing in plan["crossings"]:
-        with open(f"one/{crossing['file']}") as source, open(f"{count}/{crossing['file']}", "w") as out:
-            out.write(next(source).replace("strain_ue", ",".join(columns)))
-            for row in source:
-                time, strain, detectors = row.split(",", 2)
-                out.write(f"{time},{cells(strain)},{detectors}")
-    plan["gauges"] = [{"column": column, "limits_ue": [-100, 400]} for column in columns]
-    with open(f"{count}/survey.json", "w") as out:
-        json.dump(plan, out)
+    def rows(*crossing):
+        return ((time, *cells(strain), a, b) for time, strain, a, b in noisy_rows(*crossing))
+
+    limits = {f"g{gauge}": [-100, 400] for gauge in range(count)}
+    write_girders(str(count), {None: {"g0": LINE}}, limits, LENGTH, DRIVES, RATE, rows)
 
 
 def check(command, *options, **settings):
@@ -39,9 +32,9 @@ def check(command, *options, **settings):
     return many
 
 
-write_survey("one", simple_span(40), 40, [("tipper", TIPPER, 2, n % 2 == 1) for n in range(12)], 500)
-write_copy(FEW)
-write_copy(MANY)
+write_survey("one", LINE, LENGTH, DRIVES, RATE)
+write_gauges(FEW)
+write_gauges(MANY)
 
 assert check("predict", "--gauge", "g0", trailer=TIPPER).stdout == run("predict", "one", trailer=TIPPER).stdout
 check("line", "--gauge", f"g{FEW - 1}")

@@ -2,8 +2,7 @@
 """Checks the printed peak and its position against the line that the program itself prints."""
 from program import predict, run
 from simulator import (
-    TIPPER, VAN, axle_spots, shear, simple_span, strain, true_peak, two_spans,
-    write_clean_recording, write_survey,
+    TIPPER, VAN, axle_spots, clean_rows, shear, simple_span, strain, true_peak, two_spans, write_survey,
 )
 
 TRAILER = {"axle_loads_kn": [70, 110, 140, 120], "axle_spacings_m": [3.607, 1.403, 1.511]}
@@ -25,7 +24,7 @@ def printed_line(survey, length):
 
 def check(name, true_line, length):
     drives = [("tipper", TIPPER, 7, False), ("van", VAN, 8, True)]
-    write_survey(name, true_line, length, drives, 1000, write_clean_recording)
+    write_survey(name, true_line, length, drives, 1000, clean_rows)
     peak, travel, from_b, report = predict(name, TRAILER)
     line, nodes = printed_line(name, length)
 

@@ -2,8 +2,8 @@
 """Measures what smoothing takes off a sharp peak, and checks that it doesn't go unmentioned."""
 from program import predict, read_gauge, run
 from simulator import (
-    TIPPER, VAN, low_loader, off_center, shear, simple_span, spiked, true_peak, two_spans,
-    write_clean_recording, write_girders, write_recording, write_survey,
+    TIPPER, VAN, clean_rows, low_loader, noisy_rows, off_center, shear, simple_span, spiked, true_peak,
+    two_spans, write_girders, write_survey,
 )
 
 LOW_LOADER = low_loader(8)
@@ -16,7 +16,7 @@ DRIVES = [
 
 def check(name, line, length, loss):
     """`loss` is README.md's figure: the percent that the default takes off the low loader's peak."""
-    for record in (write_clean_recording, write_recording):
+    for record in (clean_rows, noisy_rows):
         write_survey(name, line, length, DRIVES, 500, record)
         for trailer in (LOW_LOADER, ONE_AXLE):
             truth = abs(true_peak(line, length, trailer))
@@ -26,7 +26,7 @@ def check(name, line, length, loss):
             print(f"{name}, {record.__name__}: {error:+.1f}% of {truth:.1f}, warns: {warns}")
             assert -2.5 < error < 2.5 or (error < 0 and warns)
             assert loss > 2.5 or not warns
-            if record is write_clean_recording and trailer is LOW_LOADER:
+            if record is clean_rows and trailer is LOW_LOADER:
                 assert abs(error + loss) < 0.2
 
 

@@ -76,77 +76,63 @@ def true_peak(line, length, vehicle, travels=None):
     return max(true_envelope(line, length, vehicle, travels), key=abs)
 
 
-def write_recording(path, line, length, truck, speed, from_b, rate):
-    """Records a crossing with a changing speed, a drifting zero, noise and a vibrating deck."""
-    rng = random.Random(os.path.basename(path))
+def noisy_rows(name, lines, length, truck, speed, from_b, rate):
+    """Records a crossing with a changing speed, a drifting zero, noise and a vibrating deck.
+
+    Each row is its cells: the time, a strain for each line, and the two detectors. The file's name
+    is the seed, and the gauges share their faults.
+    """
+    rng = random.Random(name)
     acceleration = rng.uniform(-0.05, 0.05) * speed * speed / length
     zero, phase = rng.uniform(-40, 40), rng.uniform(0, math.tau)
-    with open(path, "w") as out:
-        out.write("time_s,strain_ue,detector_a,detector_b\n")
-        index, travel = 0, 0
-        while travel < length + sum(truck["axle_spacings_m"]) + 3:
-            time = index / rate
-            travel = -3 + time * (speed + acceleration * time / 2)
-            static = strain(line, length, truck, travel, from_b)
-            vibration = 0.02 * static * math.sin(math.tau * 6 * time + phase)
-            reading = static + vibration + zero + 0.3 * time + rng.gauss(0, 0.8)
-            axles = list(zip(truck["axle_loads_kn"], axle_spots(truck, length, travel, from_b)))
-            a, b = (
-                sum(load * math.exp(-((spot - end) / 0.3) ** 2) for load, spot in axles)
-                + rng.gauss(0, 1)
-                for end in (0, length)
-            )
-            out.write(f"{time:.4f},{reading:.1f},{a:.0f},{b:.0f}\n")
-            index += 1
+    index, travel = 0, 0
+    while travel < length + sum(truck["axle_spacings_m"]) + 3:
+        time = index / rate
+        travel = -3 + time * (speed + acceleration * time / 2)
+        vibration, noise = 0.02 * math.sin(math.tau * 6 * time + phase), rng.gauss(0, 0.8)
+        statics = (strain(line, length, truck, travel, from_b) for line in lines)
+        readings = (static + vibration * static + zero + 0.3 * time + noise for static in statics)
+        axles = list(zip(truck["axle_loads_kn"], axle_spots(truck, length, travel, from_b)))
+        a, b = (
+            sum(load * math.exp(-((spot - end) / 0.3) ** 2) for load, spot in axles) + rng.gauss(0, 1)
+            for end in (0, length)
+        )
+        yield f"{time:.4f}", *(f"{reading:.1f}" for reading in readings), f"{a:.0f}", f"{b:.0f}"
+        index += 1
 
 
-def write_clean_recording(path, line, length, truck, speed, from_b, rate):
+def clean_rows(_name, lines, length, truck, speed, from_b, rate):
     """Records a crossing at a steady speed, with perfect instruments."""
-    with open(path, "w") as out:
-        out.write("time_s,strain_ue,detector_a,detector_b\n")
-        for index in range(int((length + sum(truck["axle_spacings_m"]) + 6) / speed * rate)):
-            travel = -3 + speed * index / rate
-            spots = axle_spots(truck, length, travel, from_b)
-            a, b = (sum(math.exp(-((spot - end) / 0.3) ** 2) for spot in spots) for end in (0, length))
-            reading = strain(line, length, truck, travel, from_b)
-            out.write(f"{index / rate:.4f},{reading:.4f},{a:.5f},{b:.5f}\n")
+    for index in range(int((length + sum(truck["axle_spacings_m"]) + 6) / speed * rate)):
+        travel = -3 + speed * index / rate
+        spots = axle_spots(truck, length, travel, from_b)
+        a, b = (sum(math.exp(-((spot - end) / 0.3) ** 2) for spot in spots) for end in (0, length))
+        readings = (strain(line, length, truck, travel, from_b) for line in lines)
+        yield f"{index / rate:.4f}", *(f"{reading:.4f}" for reading in readings), f"{a:.5f}", f"{b:.5f}"
 
 
-def write_survey(folder, line, length, drives, rate=100, record=write_recording):
-    """Each drive is the declared truck's name, the real truck, its speed and if it came from B."""
+def write_girders(folder, lanes, limits, length, drives, rate=100, record=noisy_rows):
+    """Writes a survey in which each lane gets all the drives.
+
+    `lanes[lane][gauge]` is a true line, and `limits[gauge]` a pair. A lane of None has no name, and
+    with no limits, the survey lists no gauges. Each drive is the declared truck's name, the real
+    truck, its speed and whether it came from B.
+    """
     os.makedirs(folder, exist_ok=True)
-    crossings = []
-    for number, (declared, truck, speed, from_b) in enumerate(drives, 1):
-        name = f"run{number}.csv"
-        record(f"{folder}/{name}", line, length, truck, speed, from_b, rate)
-        crossings.append({"file": name, "truck": declared})
-    plan = {"length_m": length, "trucks": {"van": VAN, "tipper": TIPPER}, "crossings": crossings}
-    with open(f"{folder}/survey.json", "w") as out:
-        json.dump(plan, out)
-
-
-def write_girders(folder, lanes, limits, length, drives, rate=100):
-    """`lanes[lane][gauge]` is a true line, and `limits[gauge]` a pair. Each lane gets all the drives."""
-    os.makedirs(folder, exist_ok=True)
-    crossings = []
+    plan = {"length_m": length, "trucks": {"van": VAN, "tipper": TIPPER}, "crossings": []}
+    if limits:
+        plan["gauges"] = [{"column": gauge, "limits_ue": pair} for gauge, pair in limits.items()]
     for lane, lines in lanes.items():
-        for number, (declared, truck, speed, from_b) in enumerate(drives, 1):
-            name = f"{lane}{number}.csv"
-            tables = []
-            for gauge in limits:  # The file's name decides the motion, so the gauges share it.
-                write_recording(f"{folder}/{name}", lines[gauge], length, truck, speed, from_b, rate)
-                with open(f"{folder}/{name}") as written:
-                    tables.append([row.split(",") for row in written][1:])
+        for number, (declared, *drive) in enumerate(drives, 1):
+            name = f"{lane or 'run'}{number}.csv"
             with open(f"{folder}/{name}", "w") as out:
-                out.write(",".join(["time_s", *limits, "detector_a", "detector_b\n"]))
-                for rows in zip(*tables):
-                    out.write(",".join([rows[0][0], *(row[1] for row in rows), *rows[0][2:]]))
-            crossings.append({"file": name, "truck": declared, "lane": lane})
-    plan = {
-        "length_m": length,
-        "gauges": [{"column": gauge, "limits_ue": pair} for gauge, pair in limits.items()],
-        "trucks": {"van": VAN, "tipper": TIPPER},
-        "crossings": crossings,
-    }
+                out.write(f"time_s,{','.join(limits or lines)},detector_a,detector_b\n")
+                out.writelines(",".join(row) + "\n" for row in record(name, lines.values(), length, *drive, rate))
+            plan["crossings"].append({"file": name, "truck": declared, **({"lane": lane} if lane else {})})
     with open(f"{folder}/survey.json", "w") as out:
         json.dump(plan, out)
+
+
+def write_survey(folder, line, length, drives, rate=100, record=noisy_rows):
+    """Writes a survey that names no gauges or lanes."""
+    write_girders(folder, {None: {"strain_ue": line}}, None, length, drives, rate, record)
