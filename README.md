@@ -107,7 +107,8 @@ Under a gauge's row come any of these, in this order:
   one under a test truck, with the gauge's zero taken off. The warning names the one with the greatest share.
 - **The crossings that were rejected,** each with its reason. A crossing is rejected if its axle count isn't the
   declared one, it's clipped, the truck was unsteady, rows are missing, the gauge is dead, the strain never
-  reaches 1 microstrain, or it repeats another crossing. [NOTES.md](NOTES.md) has the exact rules.
+  reaches 1 microstrain, or it repeats another crossing. [NOTES.md](NOTES.md) has the exact rules, and
+  the ranges of the input.
 
 A gauge has no result in a lane if it has fewer than two accepted crossings there, or if any of their misfits
 is over 50%. The recordings can't always settle which crossing is at fault, so none is dropped to get a result.
@@ -192,7 +193,7 @@ Each of these can give a false `PASS`, with no warning.
 - **The speed was uneven, or the truck stopped briefly.** A gentle surge in the middle of the bridge took 8% off
   the peak. A truck with one axle is always taken to be steady.
 - **`length_m` isn't the distance between the detectors.** Giving a span of 16 m for detectors that were 18 m
-  apart took 10% off the peak.
+  apart took 10% off the peak, and the crossings were still accepted.
 - **The logger is too slow for a short bridge.** At 25 rows a second on a 2 m culvert, the peak was up to 17% low.
 - **A few rows are missing.** A gap of up to a twentieth of the bridge is accepted, and can hide a narrow peak.
 - **A short lead-in has one stray reading,** which moves the gauge's zero. With only 0.15 s of empty bridge
@@ -285,20 +286,20 @@ These are proved, for each gauge in each lane:
 Every run checks the input's ranges, that every strain is finite as the trailer slides, and the 50% limit on the
 misfit. It's proved that no result skips that limit, and that a lane within it isn't refused for its misfit.
 
-These are only tested:
-- **Reading the input** is only tested, as is handing the proved code the right columns, lanes, range, limits and
-  overload.
-- **Judging a recording** covers finding its axles, converting time to position, taking off the gauge's zero, and
-  noticing unsteady driving, missing rows or a dead gauge. It also covers accepting a good recording, and not
-  taking it for a repeat or calling it faint.
-- **An edited copy** is caught beside its original if it's trimmed, recalibrated, detrended, finely rounded,
-  thinned, interpolated, lightly retouched or declared as another truck, within
-  [the limits above](#copies-that-can-pass).
-- **The fit** covers its arithmetic and smoothing, the misfit, and that good crossings give a result at all.
-- **Accuracy** is tried on four simulated surveys from 3 m to 2 km long, each with a gauge at the middle of a
-  span, and with noise, drift, vibration and changing speed. Their peaks are within 2.5% of the truth. The six
-  gauges in the table of sharp peaks, with and without noise, are either that close or get the warning.
-- **The output** is only tested, apart from `predict`'s label. That covers the printed figures and verdicts,
-  `check`'s shares and positions, the warnings, the rejections, the exit code and the examples on this page.
-- **A survey with no gauges or lanes** is treated as having one of each, and an overload of 0 is the same as none.
-- **The time** grows no faster than the number of gauges.
+The rest is only tested:
+- **The input.** Tests cover reading it, and handing the proved code the right columns, lanes, range, limits and
+  overload. They show that a survey with no gauges or lanes is treated as having one of each, and that an overload
+  of 0 is the same as none.
+- **Judging a recording.** Tests cover finding its axles, converting time to position, taking off the gauge's
+  zero, and noticing unsteady driving, missing rows or a dead gauge. They also show that a good recording is
+  accepted, and isn't taken for a repeat or called faint.
+- **Edited copies.** Within [the limits above](#copies-that-can-pass), a copy is caught beside its original if
+  it's trimmed, recalibrated, detrended, finely rounded, thinned, interpolated, lightly retouched or declared as
+  another truck.
+- **The fit.** Tests cover its arithmetic and smoothing, the misfit, and that good crossings give a result at all.
+- **Accuracy.** Four simulated surveys from 3 m to 2 km long, each with a gauge at the middle of a span, and with
+  noise, drift, vibration and changing speed, give peaks within 2.5% of the truth. The six gauges in the table of
+  sharp peaks, with and without noise, are either that close or get the warning.
+- **The output,** apart from `predict`'s label. Tests cover the printed figures and verdicts, `check`'s shares
+  and positions, the warnings, the rejections, the exit code and the examples on this page.
+- **Speed.** The time grows no faster than the number of gauges.
