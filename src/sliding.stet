@@ -105,7 +105,8 @@ spec fn is_reached(peak: Peak, line: Line, trailer: Vehicle, overload: Overload)
   identical(peak.strain, statics.raised(defined_strain(line, trailer, peak.position), overload))
 }
 
-fn find_envelope_one_way(line: Line, trailer: Vehicle, direction: Direction) -> Envelope {
+// Without `inline`, `predict` takes about 2% longer on a long bridge.
+inline fn find_envelope_one_way(line: Line, trailer: Vehicle, direction: Direction) -> Envelope {
   claim are_reached(result, line, trailer, 0)
   claim stays_between(line, trailer, 0, direction, result.least.strain, result.greatest.strain)
 
